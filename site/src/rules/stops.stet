@@ -1,0 +1,75 @@
+// The changes that a strategist makes to a plan. Each is one call of `Plan.fit`, so it either keeps
+// the plan's rules or is refused and changes nothing.
+import ./plan { Plan, Seat, Stint }
+import ./tires { TireSet }
+
+// Splits the stint that `lap` is in, with a stop at the end of that lap for `set`.
+pub fn add(edit plan: Plan, seat: Seat, lap: Int, set: TireSet) {
+  require 1 <= lap < plan.laps() and not plan.stops_on(seat, lap)
+  claim plan.laps() == old plan.laps()
+  claim if succeeds {
+    plan.set_on(seat, lap + 1) == set and every other in 1..plan.laps() {
+      plan.stops_on(seat, other) == (other == lap or (old plan).stops_on(seat, other))
+    }
+  }
+
+  plan.fit(seat, after_split(plan, seat, lap, set))
+}
+
+// The second of the two stints that a new stop on `lap` would make.
+pub fn after_split(plan: Plan, seat: Seat, lap: Int, set: TireSet) -> Stint {
+  Stint { first: lap + 1, last: plan.stint_at(seat, lap).last, set }
+}
+
+// The first and last laps that a stop can move to, leaving a lap in each stint beside it.
+pub fn reach(plan: Plan, seat: Seat, stop: Int) -> (Int, Int) {
+  require plan.stops_on(seat, stop)
+
+  (plan.stint_at(seat, stop).first, plan.stint_at(seat, stop + 1).last - 1)
+}
+
+pub fn move(edit plan: Plan, seat: Seat, from: Int, to: Int) {
+  require plan.stops_on(seat, from)
+  require reach(plan, seat, from).0 <= to <= reach(plan, seat, from).1
+  claim plan.laps() == old plan.laps()
+  claim if succeeds {
+    every lap in 1..plan.laps() {
+      plan.stops_on(seat, lap) == (lap == to or (lap != from and (old plan).stops_on(seat, lap)))
+    }
+  }
+
+  if to > from {
+    plan.fit(seat, Stint { ..plan.stint_at(seat, from), last: to })
+  } else if to < from {
+    plan.fit(seat, Stint { ..plan.stint_at(seat, from + 1), first: to + 1 })
+  }
+}
+
+// Joins the stints on either side of a stop. They run on the earlier one's set if that's free for
+// so long, and otherwise on the later one's.
+pub fn remove(edit plan: Plan, seat: Seat, stop: Int) {
+  require plan.stops_on(seat, stop)
+  claim plan.laps() == old plan.laps()
+  claim if succeeds {
+    every lap in 1..plan.laps() {
+      plan.stops_on(seat, lap) == (lap != stop and (old plan).stops_on(seat, lap))
+    }
+  }
+
+  (before, after) = (plan.stint_at(seat, stop), plan.stint_at(seat, stop + 1))
+  stay_out = Stint { ..before, last: after.last }
+  start_early = Stint { ..after, first: before.first }
+  plan.fit(seat, if plan.clash(seat, stay_out) is none { stay_out } else { start_early })
+}
+
+// Changes the set of the stint that `lap` is in.
+pub fn change_set(edit plan: Plan, seat: Seat, lap: Int, set: TireSet) {
+  require 1 <= lap <= plan.laps()
+  claim plan.laps() == old plan.laps()
+  claim if succeeds { plan.set_on(seat, lap) == set }
+  claim every other in 1..plan.laps() {
+    plan.stops_on(seat, other) == (old plan).stops_on(seat, other)
+  }
+
+  plan.fit(seat, Stint { ..plan.stint_at(seat, lap), set })
+}
