@@ -1,0 +1,101 @@
+// A team's garage while the race is run. It has one pit box, and it knows which set is on each car.
+//
+// A plan keeps sets apart by laps, but two cars aren't always on the same lap. One that's far ahead
+// can come in for a set that its teammate is still driving on, and then it has to wait.
+import ./plan { Plan, Seat }
+import ./tires { TireSet }
+
+// A car's turn in the box, at the end of `lap`. Times are milliseconds since the start.
+pub data Visit { seat: Seat, lap: Int, arrives: Int, starts: Int, leaves: Int }
+
+pub type Garage {
+  pub readonly plan: Plan,
+  pub readonly visits: List<Visit> = [],
+  first_lap: Int = 1,
+  second_lap: Int = 1,
+}
+  claim 1 <= @first_lap <= @plan.laps() and 1 <= @second_lap <= @plan.laps()
+  // A car has a set only once its teammate has run all of its own earlier laps on it.
+  claim is_done_with(@plan, :second, @plan.set_on(:first, @first_lap), @second_lap, @first_lap)
+  claim is_done_with(@plan, :first, @plan.set_on(:second, @second_lap), @first_lap, @second_lap)
+  // Work on a car starts only when it has arrived, and every car before it has left.
+  claim every visit in @visits { visit.arrives <= visit.starts < visit.leaves }
+  claim every later in 0..@visits.size {
+    every earlier in 0..later { @visits[earlier].leaves <= @visits[later].starts }
+  }
+
+pub fn Garage.new(take plan: Plan) -> Garage { Garage { plan } }
+
+// Whether a car stays off a set from lap `from` to lap `to`.
+spec fn is_done_with(plan: Plan, seat: Seat, set: TireSet, from: Int, to: Int) -> Bool {
+  every lap in 1..=plan.laps() {
+    if from <= lap <= to { plan.set_on(seat, lap) != set }
+  }
+}
+
+// The lap that a car is on. One that's waiting for tires is still on the lap that it came in from.
+pub fn Garage.lap(self, seat: Seat) -> Int {
+  if seat == :first { @first_lap } else { @second_lap }
+}
+
+pub fn Garage.set_on(self, seat: Seat) -> TireSet { @plan.set_on(seat, @lap(seat)) }
+
+// Whether the car has another lap to run, and the set for it is ready.
+pub fn Garage.can_go_on(self, seat: Seat) -> Bool {
+  claim result == @is_ready(seat)
+
+  next = @lap(seat) + 1
+  if next > @plan.laps() { return false }
+  for lap in @lap(seat.other())..=next {
+    if @plan.set_on(seat.other(), lap) == @plan.set_on(seat, next) { return false }
+  }
+
+  true
+}
+
+spec fn Garage.is_ready(self, seat: Seat) -> Bool {
+  @lap(seat) < @plan.laps()
+    and is_done_with(
+      @plan,
+      seat.other(),
+      @plan.set_on(seat, @lap(seat) + 1),
+      @lap(seat.other()),
+      @lap(seat) + 1,
+    )
+}
+
+// Sends a car on to its next lap without a stop.
+pub fn Garage.wave_by(edit self, seat: Seat) {
+  require @lap(seat) < @plan.laps() and not @plan.stops_on(seat, @lap(seat))
+  claim @lap(seat) == old @lap(seat) + 1 and @set_on(seat) == old @set_on(seat)
+  claim @visits == old @visits
+
+  if seat == :first { @first_lap += 1 } else { @second_lap += 1 }
+}
+
+// Changes a car's tires, which takes `duration`, as soon as the box is free.
+pub fn Garage.serve(edit self, seat: Seat, arrives: Int, duration: Int) -> Visit {
+  require @can_go_on(seat) and duration > 0
+  claim @visits == old @visits + [result] and @lap(seat) == old @lap(seat) + 1
+  claim result.arrives == arrives and result.leaves == result.starts + duration
+
+  // Nobody waits for longer than it takes the car before to leave.
+  claim result.starts == arrives or result.starts == (old @visits).last()?.leaves
+
+  starts = max(arrives, @visits.last()?.leaves else arrives)
+  visit = Visit { seat, lap: @lap(seat), arrives, starts, leaves: starts + duration }
+  @visits.push(visit)
+  if seat == :first { @first_lap += 1 } else { @second_lap += 1 }
+  visit
+}
+
+// However far apart the cars are, they never have the same set on.
+pub proof fn no_set_is_on_both_cars(garage: Garage) {
+  claim garage.set_on(:first) != garage.set_on(:second)
+}
+
+// The cars are never both waiting for each other's tires.
+pub proof fn a_car_can_always_go_on(garage: Garage) {
+  require garage.lap(:first) < garage.plan.laps() or garage.lap(:second) < garage.plan.laps()
+  claim garage.is_ready(:first) or garage.is_ready(:second)
+}
