@@ -1,0 +1,154 @@
+// Everything that the strategist has decided or assumed about a race. It's what the page saves,
+// and what Undo brings back. Times are in milliseconds.
+import json { Json }
+import ./field { Car, Team }
+import ./plan { Plan, Stint }
+import ./stops
+import ./tires { Rubber, TireSet }
+
+pub const min_laps = 10
+pub const max_laps = 78
+
+// The lap of a car that has no deficit, on tires that cost nothing.
+pub const best_lap = 80_000
+
+pub type RaceLaps = Int where min_laps <= it <= max_laps
+pub type Deficit = Int where 0 <= it <= 5000
+pub type PassingMargin = Int where 0 <= it <= 3000
+pub type LaneLoss = Int where 10_000 <= it <= 35_000
+pub type StopTime = Int where 2000 <= it <= 12_000
+
+// To pass, a car has to be `passing_margin` a lap faster. A stop costs `lane_loss` for the slow
+// drive down the pit lane, and `stop_time` standing in the box.
+pub data Conditions {
+  passing_margin: PassingMargin = 800,
+  lane_loss: LaneLoss = 18_000,
+  stop_time: StopTime = 3000,
+}
+
+pub data Caution { first: Int, last: Int } where 1 <= first <= last
+
+pub fn Caution.laps(self) -> Int { @last - @first + 1 }
+
+// The same period from another lap, or as near to that as fits in a race of `race_laps`.
+pub fn Caution.moved_to(self, first: Int, race_laps: RaceLaps) -> Caution {
+  claim result.last <= race_laps and result.laps() == min(@laps(), race_laps)
+
+  laps = min(@laps(), race_laps)
+  start = first.clamp(1, race_laps - laps + 1)
+  Caution { first: start, last: start + laps - 1 }
+}
+
+// The lists are in the order of `Team.all`, `Car.all` and `TireSet.all`.
+pub type Scenario {
+  pub readonly laps: RaceLaps,
+  pub readonly caution: Caution? = none,
+  pub readonly grid: List<Car>,
+  pub conditions: Conditions = Conditions {},
+  plans: List<Plan>,
+  deficits: List<Deficit>,
+  racks: List<List<Rubber>>,
+}
+  claim @plans.size == Team.all.size and every plan in @plans { plan.laps() == @laps }
+  claim @racks.size == Team.all.size and every rack in @racks { rack.size == TireSet.all.size }
+  claim @deficits.size == Car.all.size
+  claim @grid.size == Car.all.size and every car in Car.all { @grid.has(car) }
+  claim if @caution is some(caution) { caution.last <= @laps }
+
+Conditions is Json
+Caution is Json
+pub Scenario is Json
+
+// Equal cars, which all run to the flag on mediums.
+pub fn Scenario.new(laps: RaceLaps) -> Scenario {
+  Scenario {
+    laps,
+    grid: Car.all,
+    plans: List.filled(Team.all.size, Plan(laps, :m1, :m2)),
+    deficits: List.filled(Car.all.size, 0),
+    racks: List.filled(Team.all.size, TireSet.all.map(set => Rubber(set.compound))),
+  }
+}
+
+pub fn Scenario.plan(self, team: Team) -> read Plan { @plans[Int(team)] }
+
+pub fn Scenario.rubber(self, team: Team, set: TireSet) -> Rubber { @racks[Int(team)][Int(set)] }
+
+pub fn Scenario.deficit(self, car: Car) -> Deficit { @deficits[Int(car)] }
+
+pub fn Scenario.stints(self, car: Car) -> List<Stint> {
+  claim result.sum(stint => stint.laps()) == @laps
+
+  @plan(car.team).stints(car.seat)
+}
+
+pub fn Scenario.stops(self, car: Car) -> List<Int> { @plan(car.team).stops(car.seat) }
+
+pub fn Scenario.set_on(self, car: Car, lap: Int) -> TireSet {
+  @plan(car.team).set_on(car.seat, lap)
+}
+
+// How old a car's tires are as it begins a lap.
+pub fn Scenario.tire_age(self, car: Car, lap: Int) -> Int {
+  set = @set_on(car, lap)
+  @rubber(car.team, set).age(@plan(car.team).laps_before(set, lap))
+}
+
+// How long a lap would take a car if it had the circuit to itself.
+pub fn Scenario.clear_lap(self, car: Car, lap: Int) -> Int {
+  set = @set_on(car, lap)
+  raced_laps = @plan(car.team).laps_before(set, lap)
+  best_lap + @deficit(car) + @rubber(car.team, set).lap_cost(raced_laps)
+}
+
+pub fn Scenario.is_caution(self, lap: Int) -> Bool {
+  @caution is some(caution) and caution.first <= lap <= caution.last
+}
+
+pub type Change =
+  | add_stop(car: Car, lap: Int, set: TireSet)
+  | move_stop(car: Car, from: Int, to: Int)
+  | remove_stop(car: Car, lap: Int)
+  | change_set(car: Car, lap: Int, set: TireSet)
+  | caution(Caution?)
+  | laps(RaceLaps)
+  | conditions(Conditions)
+  | deficit(car: Car, deficit: Deficit)
+  | rubber(team: Team, set: TireSet, rubber: Rubber)
+  | grid_slot(car: Car, slot: Int)
+
+// Fails with a `plan.Clash` if the tires aren't free.
+pub fn Scenario.apply(edit self, change: Change) {
+  match change {
+    :add_stop(car, lap, set) => stops.add(edit @plans[Int(car.team)], car.seat, lap, set)
+    // allow(slow-guard): checking the move only reads the two stints beside the stop.
+    :move_stop(car, from, to) => stops.move(edit @plans[Int(car.team)], car.seat, from, to)
+    :remove_stop(car, lap) => stops.remove(edit @plans[Int(car.team)], car.seat, lap)
+    :change_set(car, lap, set) => stops.change_set(edit @plans[Int(car.team)], car.seat, lap, set)
+    :caution(caution) => @caution = caution.map(it => it.moved_to(it.first, @laps))
+    :laps(laps) => @resize(laps)
+    :conditions(conditions) => @conditions = conditions
+    :deficit(car, deficit) => @deficits[Int(car)] = deficit
+    :rubber(team, set, rubber) => @racks[Int(team)][Int(set)] = rubber
+    :grid_slot(car, slot) => @move_on_grid(car, slot)
+  }
+}
+
+// The scenario as it would be after a change.
+pub fn Scenario.after(self, change: Change) -> Scenario {
+  var changed = self
+  changed.apply(change)
+  changed
+}
+
+fn Scenario.resize(edit self, laps: RaceLaps) {
+  for edit plan in @plans { plan.resize(laps) }
+  @laps = laps
+  @caution = @caution.map(it => it.moved_to(it.first, laps))
+}
+
+// Slots count from 0, which is pole position.
+fn Scenario.move_on_grid(edit self, car: Car, slot: Int) {
+  from = @grid.find(car) else panic("every car is on the grid")
+  @grid.insert(slot, @grid.remove(from))
+}
