@@ -1,0 +1,45 @@
+// A race that has been run: what happened to each car on each lap. Times are milliseconds since the
+// start. simulation.stet makes these.
+import ./field { Car }
+
+// A car `arrives` at its box, and work `starts` on it when the box and its tires are free.
+pub data Stop { arrives: Int, starts: Int, leaves: Int, rejoins: Int }
+
+pub fn Stop.wait(self) -> Int { @starts - @arrives }
+
+// `pace` is what the lap would take on a clear circuit, and `ends` leaves out any stop.
+pub data Lap { starts: Int, ends: Int, pace: Int, held_by: Car?, stop: Stop? = none }
+
+// When the next lap begins, or the car takes the flag.
+pub fn Lap.done(self) -> Int { @stop?.rejoins else @ends }
+
+// There's a list of laps for each of `Car.all`.
+pub data Race { cars: List<List<Lap>> }
+
+pub fn Race.laps(self) -> Size { @cars[0].size }
+
+pub fn Race.lap(self, car: Car, lap: Int) -> Lap { @cars[Int(car)][lap - 1] }
+
+// When a car is done with a lap and its stop. Lap 0 is the start.
+pub fn Race.time(self, car: Car, lap: Int) -> Int {
+  if lap == 0 { @lap(car, 1).starts } else { @lap(car, lap).done() }
+}
+
+// The running order after a lap and its stops.
+pub fn Race.order(self, lap: Int) -> List<Car> {
+  claim is_permutation(result, Car.all)
+
+  Car.all.sorted_by(car => @time(car, lap))
+}
+
+pub fn Race.position(self, car: Car, lap: Int) -> Int {
+  (@order(lap).find(car) else panic("every car is in the order")) + 1
+}
+
+pub fn Race.leader_time(self, lap: Int) -> Int {
+  Car.all.map(car => @time(car, lap)).min() else panic("there are no cars")
+}
+
+pub fn Race.gap_to_leader(self, car: Car, lap: Int) -> Int { @time(car, lap) - @leader_time(lap) }
+
+pub fn Race.finish(self, car: Car) -> Int { @position(car, @laps()) }
