@@ -1,0 +1,59 @@
+// One car's row of the timeline.
+import ../editor
+import ../rules/field { Car }
+import ../rules/plan { Stint }
+import ./axis
+import ./words
+
+pub view CarRow(car: Car) {
+  <div
+    class="timeline-row car"
+    class.ours={car.is_ours()}
+    id="row-{car.name}"
+    role="group"
+    aria-label={car.driver}
+    data-team={car.team.name}
+  >
+    <span class="name">{car.driver}</span>
+    <div class="lane">
+      <div class="stints">
+        for at, stint in editor.scenario.stints(car) key at { <StintBar car={car} stint={stint}/> }
+      </div>
+    </div>
+    <Finish car={car}/>
+  </div>
+}
+
+// A bar darkens as its set wears, so a reused set begins as dark as it was left.
+view StintBar(car: Car, stint: Stint) {
+  live age = editor.scenario.tire_age(car, stint.first)
+  live wear_rate = editor.scenario.rubber(car.team, stint.set).wear_rate
+
+  <div
+    class="stint"
+    data-compound={stint.set.compound.name}
+    style.left="{axis.percent(stint.first - 1)}%"
+    style.width="{axis.percent(stint.laps())}%"
+    style.--worn-from="{shade(@age * @wear_rate)}%"
+    style.--worn-to="{shade((@age + stint.laps()) * @wear_rate)}%"
+  >
+    <b>{stint.set.label}</b>
+    <span>" {stint.laps().with_noun("lap", "laps")}"</span>
+    if @age > 0 { <i>" · {@age} old"</i> }
+  </div>
+}
+
+// How dark to draw a set that has lost this many milliseconds a lap, as a percentage.
+fn shade(wear: Int) -> Int { min(wear / 45, 55) }
+
+view Finish(car: Car) {
+  live position = editor.race.finish(car)
+  live gap = editor.race.gap_to_leader(car, editor.race.laps())
+
+  <span class="finish">
+    <b>"P{@position} "</b>
+    <span>
+      if @position == 1 { "wins" } else { {words.signed(@gap)} }
+    </span>
+  </span>
+}

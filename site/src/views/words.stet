@@ -1,0 +1,23 @@
+// How the page writes times and laps.
+
+// Milliseconds as seconds, to the nearest tenth.
+pub fn tenths(time: Int) -> Text {
+  rounded = (time.abs() + 50) / 100
+  "{rounded / 10}.{rounded % 10}"
+}
+
+pub fn seconds(time: Int) -> Text { "{tenths(time)} s" }
+
+// The same with a sign, unless it rounds to nothing.
+pub fn signed(time: Int) -> Text {
+  sign = if time >= 50 { "+" } else if time <= -50 { "−" } else { "" }
+  "{sign}{tenths(time)}"
+}
+
+pub fn lap_range(first: Int, last: Int) -> Text {
+  if first == last { "lap {first}" } else { "laps {first}–{last}" }
+}
+
+expect [0, 49, 50, 949, 950, 61_234].map(tenths) == ["0.0", "0.0", "0.1", "0.9", "1.0", "61.2"]
+expect [-1250, -49, 0, 400].map(signed) == ["−1.3", "0.0", "0.0", "+0.4"]
+expect lap_range(3, 3) == "lap 3" and lap_range(3, 9) == "laps 3–9"
