@@ -1,16 +1,17 @@
 // A pit wall's editor for race strategy. rules/ has the model, views/ draws it, and the files
 // beside this one hold the page's state.
-import ./editor
+import widgets/toasts
+import widgets/tooltips
 import ./views/timeline { Timeline }
+import ./views/top_bar { TopBar }
 
 view Page() {
   <div class="app dark">
-    <header class="top">
-      <h1>"Race Stint Editor"</h1>
-      <p class="hint">"Kestrel pit wall · {editor.scenario.laps} laps"</p>
-    </header>
+    <TopBar/>
     <main>
       <Timeline/>
     </main>
+    <toasts.ToastList/>
+    <tooltips.Tooltips/>
   </div>
 }

@@ -1,10 +1,65 @@
 import test_tabs { css, open_tab }
+import ./helpers { click_lap, finish_of, open_race, stints_of, stops_of }
+import ./rules/examples { procession }
 
 with test_tabs
 
 test "the page opens on a race, with every car's stints" {
   tab = open_tab("/")
   expect tab.count(css(".car")) == 10
-  expect tab.texts(css("#row-lindqvist .stint"))
-    == ["S3 9 laps", "M2 25 laps", "S1 10 laps · 9 old"]
+  expect stints_of(tab, :lindqvist) == ["S3 9 laps", "M2 25 laps", "S1 10 laps · 9 old"]
+}
+
+test "a click splits a stint at the nearest lap, and the stop costs its time" {
+  tab = open_race(procession(20))
+  expect finish_of(tab, :okafor) == "P1 wins"
+  click_lap(tab, :okafor, 7.6)
+  expect stints_of(tab, :okafor) == ["M1 8 laps", "S1 12 laps"]
+  expect finish_of(tab, :okafor) == "P10 +20.6"
+  expect finish_of(tab, :lindqvist) == "P1 wins"
+}
+
+test "a stint's bar covers its laps, with the stop at its end" {
+  tab = open_race(procession(20).after(:add_stop(:moreau, 5, :h1)))
+  lane = tab.bounding_box(css("#row-moreau .lane"))
+  bar = tab.bounding_boxes(css("#row-moreau .stint"))[1]
+  stop = tab.bounding_box(css("#row-moreau .stop"))
+  expect (bar.x - lane.x - lane.width / 4.0).abs() < 1.0
+    and (bar.width - lane.width * 0.75).abs() < 1.0
+  expect (stop.x + stop.width / 2.0 - bar.x).abs() < 1.0
+}
+
+test "clicking twice, or at the very end, still leaves laps in every stint" {
+  tab = open_race(procession(20))
+  for laps in [7.6, 7.6, 0.1, 19.9] { click_lap(tab, :moreau, laps) }
+  expect stops_of(tab, :moreau) == ["1", "8", "19"]
+}
+
+test "changes can be undone and redone, and are there after a reload" {
+  tab = open_race(procession(20))
+  expect tab.is_disabled("Undo")
+  click_lap(tab, :okafor, 5.0)
+  click_lap(tab, :okafor, 12.0)
+  tab.click("Undo")
+  expect stops_of(tab, :okafor) == ["5"]
+  tab.click("Redo")
+  expect tab.is_disabled("Redo")
+  tab.reload()
+  expect stops_of(tab, :okafor) == ["5", "12"]
+}
+
+test "another tab's change shows here, and Undo can't erase it" {
+  tab = open_race(procession(20))
+  click_lap(tab, :okafor, 5.0)
+  other = open_tab("/")
+  click_lap(other, :okafor, 12.0)
+  expect stops_of(tab, :okafor) == ["5", "12"]
+  expect tab.is_disabled("Undo")
+}
+
+test "a damaged save gives the example race" {
+  tab = open_tab("/")
+  tab.store(:local, "scenario", `{"laps":3}`)
+  tab.reload()
+  expect stops_of(tab, :okafor) == ["9", "27"]
 }

@@ -1,9 +1,15 @@
 .car { height: 23px; border-radius: 5px }
 .car.ours { height: 34px }
 
+.car.selected { background: color-mix(in srgb, var(--team) 14%, transparent) }
+
 .name {
+  height: calc(100% - 6px);
+  min-height: 0;
+  border-radius: 0;
+  text-align: left;
   margin-right: 8px;
-  padding-left: 8px;
+  padding: 0 0 0 8px;
   border-left: 3px solid var(--team);
   color: var(--muted-foreground);
   font-size: 12px;
@@ -13,7 +19,7 @@
 .ours .name { color: var(--foreground); font-size: 14px; font-weight: 700; line-height: 22px }
 
 .lane { position: relative; height: 100% }
-.stints { position: absolute; inset: 0 }
+.stints { position: absolute; inset: 0; cursor: crosshair }
 
 .stint {
   position: absolute;
@@ -32,7 +38,7 @@
   color: var(--ink);
   font-size: 11px;
   white-space: pre;
-  opacity: 0.72;
+  opacity: 0.8;
 }
 
 .ours .stint { font-size: 12px; opacity: 1 }
@@ -41,6 +47,28 @@
 @container (width < 135px) { .stint i { display: none } }
 @container (width < 88px) { .stint span { display: none } }
 @container (width < 34px) { .stint b { display: none } }
+
+.stop {
+  position: absolute;
+  z-index: 2;
+  inset-block: 2px;
+  display: grid;
+  place-items: center;
+  width: 20px;
+  min-height: 0;
+  padding: 0;
+  translate: -50% 0;
+  border: 1px solid var(--input);
+  border-radius: 5px;
+  background: var(--ink);
+  color: var(--foreground);
+  font-size: 10px;
+  font-weight: 700;
+}
+
+.ours .stop { font-size: 11px }
+.stop:hover { border-color: var(--foreground) }
+.stop.selected { z-index: 3; border-color: var(--ink); background: var(--team); color: var(--ink); box-shadow: 0 0 0 2px var(--team) }
 
 .finish {
   display: flex;

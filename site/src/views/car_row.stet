@@ -2,6 +2,7 @@
 import ../editor
 import ../rules/field { Car }
 import ../rules/plan { Stint }
+import ../selection
 import ./axis
 import ./words
 
@@ -9,16 +10,24 @@ pub view CarRow(car: Car) {
   <div
     class="timeline-row car"
     class.ours={car.is_ours()}
+    class.selected={selection.car == car}
     id="row-{car.name}"
     role="group"
     aria-label={car.driver}
     data-team={car.team.name}
   >
-    <span class="name">{car.driver}</span>
+    <button
+      class="plain name"
+      aria-pressed={selection.car == car}
+      on.click={selection.select_car(car)}
+    >
+      {car.driver}
+    </button>
     <div class="lane">
-      <div class="stints">
+      <div class="stints" on.click={selection.stop_on(car, axis.stop_lap(event))}>
         for at, stint in editor.scenario.stints(car) key at { <StintBar car={car} stint={stint}/> }
       </div>
+      for at, lap in editor.scenario.stops(car) key at { <StopHandle car={car} lap={lap}/> }
     </div>
     <Finish car={car}/>
   </div>
@@ -45,6 +54,18 @@ view StintBar(car: Car, stint: Stint) {
 
 // How dark to draw a set that has lost this many milliseconds a lap, as a percentage.
 fn shade(wear: Int) -> Int { min(wear / 45, 55) }
+
+view StopHandle(car: Car, lap: Int) {
+  <button
+    class="plain stop"
+    class.selected={selection.car == car and selection.stop == lap}
+    aria-label="{car.driver}'s stop on lap {lap}"
+    style.left="{axis.percent(lap)}%"
+    on.click={selection.select_stop(car, lap)}
+  >
+    {lap}
+  </button>
+}
 
 view Finish(car: Car) {
   live position = editor.race.finish(car)

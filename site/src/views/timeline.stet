@@ -8,6 +8,7 @@ pub view Timeline() {
   <section class="panel timeline" aria-label="Timeline">
     <header>
       <h2>"Stints"</h2>
+      <p class="hint">"Click a stint to split it with a pit stop."</p>
     </header>
     <div class="rows">
       <div class="timeline-row">

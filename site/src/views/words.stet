@@ -1,4 +1,5 @@
-// How the page writes times and laps.
+// How the page writes times and laps, and explains a refusal.
+import ../rules/plan { Clash }
 
 // Milliseconds as seconds, to the nearest tenth.
 pub fn tenths(time: Int) -> Text {
@@ -16,6 +17,13 @@ pub fn signed(time: Int) -> Text {
 
 pub fn lap_range(first: Int, last: Int) -> Text {
   if first == last { "lap {first}" } else { "laps {first}–{last}" }
+}
+
+pub fn clash(clash: Clash) -> Text {
+  match clash {
+    :on_teammate(set, lap) => "{set.label} is on the team's other car on lap {lap}, and needs a lap in the garage between cars."
+    :no_change(set) => "That would take {set.label} off and put it straight back on."
+  }
 }
 
 expect [0, 49, 50, 949, 950, 61_234].map(tenths) == ["0.0", "0.0", "0.1", "0.9", "1.0", "61.2"]

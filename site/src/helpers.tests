@@ -1,0 +1,34 @@
+// Steps and questions that the page tests share.
+import json
+import test_tabs { BrowserTab, css, open_blank_tab }
+import ./rules/field { Car }
+import ./rules/scenario { Scenario }
+
+pub fn open_race(scenario: Scenario) -> BrowserTab {
+  tab = open_blank_tab()
+  tab.store(:local, "scenario", json.encode(scenario))
+  tab.visit("/")
+  tab
+}
+
+// Moves the pointer to a place on a car's row, measured in laps of a race that has 20.
+pub fn point_at_lap(tab: BrowserTab, car: Car, laps: F64) {
+  lane = css("#row-{car.name} .lane")
+  tab.point_at(lane, tab.bounding_box(lane).width * laps / 20.0, 10.0)
+}
+
+pub fn click_lap(tab: BrowserTab, car: Car, laps: F64) {
+  point_at_lap(tab, car, laps)
+  tab.pointer_down()
+  tab.pointer_up()
+}
+
+pub fn stints_of(tab: BrowserTab, car: Car) -> List<Text> {
+  tab.texts(css("#row-{car.name} .stint"))
+}
+
+pub fn stops_of(tab: BrowserTab, car: Car) -> List<Text> { tab.texts(css("#row-{car.name} .stop")) }
+
+pub fn finish_of(tab: BrowserTab, car: Car) -> Text {
+  tab.texts(css("#row-{car.name} .finish")).join("")
+}

@@ -1,0 +1,25 @@
+// Chooses the tires for a new stop, so that splitting a stint takes just one click.
+import ./field { Car }
+import ./plan { Stint }
+import ./scenario { Change, Scenario }
+import ./stops
+import ./tires { TireSet }
+
+// A stop at the end of `lap`, for whichever free set would cost the team least time. It's none if
+// the car can't stop there, or no set is free.
+pub fn at(scenario: Scenario, car: Car, lap: Int) -> Change? {
+  plan = scenario.plan(car.team)
+  if lap < 1 or lap >= scenario.laps or plan.stops_on(car.seat, lap) { return none }
+  choices = TireSet.all.map(set => stops.after_split(plan, car.seat, lap, set))
+  free = choices.filter(stint => plan.clash(car.seat, stint) is none)
+  best = try free.min_by(stint => cost(scenario, car, stint))
+  :add_stop(car, lap, best.set)
+}
+
+// The stint's laps are priced as the last that the set runs. That counts the wear that they would
+// add to any later stint on the same set.
+fn cost(scenario: Scenario, car: Car, stint: Stint) -> Int {
+  rubber = scenario.rubber(car.team, stint.set)
+  planned = scenario.plan(car.team).laps_before(stint.set, scenario.laps + 1)
+  List.filled_by(stint.laps(), at => rubber.lap_cost(planned + at)).sum()
+}

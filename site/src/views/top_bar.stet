@@ -1,0 +1,29 @@
+import icons { Icon }
+import ../editor
+
+pub view TopBar() {
+  <header>
+    <h1>"Race Stint Editor"</h1>
+    <p class="hint">"Kestrel pit wall · {editor.scenario.laps} laps"</p>
+    <div class="row end">
+      <button
+        class="ghost icon"
+        aria-label="Undo"
+        data-tip="Undo"
+        disabled={not editor.can_undo}
+        on.click={editor.undo()}
+      >
+        <Icon name={icons.undo_2}/>
+      </button>
+      <button
+        class="ghost icon"
+        aria-label="Redo"
+        data-tip="Redo"
+        disabled={not editor.can_redo}
+        on.click={editor.redo()}
+      >
+        <Icon name={icons.redo_2}/>
+      </button>
+    </div>
+  </header>
+}
