@@ -59,3 +59,9 @@
   grid-template-columns: var(--name-column) minmax(0, 1fr) var(--finish-column);
   align-items: center;
 }
+
+.over-laps {
+  position: absolute;
+  inset: 0 var(--finish-column) 0 var(--name-column);
+  pointer-events: none;
+}

@@ -3,16 +3,30 @@ import storage
 import extra/undo
 import widgets/toasts
 import ./rules/example
+import ./rules/plan { Clash }
 import ./rules/scenario { Change, Scenario }
 import ./rules/simulation
 import ./views/words
 
 var history = undo.History<Scenario>.new(max_steps: 200)
 
-// Undo is cleared when another tab saves, or it would erase that tab's work.
-live saved = storage.slot("scenario", example.scenario(), on.outside_change: @history.clear())
+// A change that's shown while it's being dragged, and hasn't been made yet.
+var draft: Change? = none
 
-pub live scenario = @saved.value
+// Undo is cleared when another tab saves, or it would erase that tab's work.
+live saved = storage.slot("scenario", example.scenario(), on.outside_change: {
+  @history.clear()
+  @draft = none
+})
+
+pub live committed = @saved.value
+
+pub live scenario = if @draft is some(change) {
+  @committed.after(change) catch _ { @committed }
+} else {
+  @committed
+}
+
 pub live race = simulation.run(@scenario)
 pub live can_undo = @history.can_undo()
 pub live can_redo = @history.can_redo()
@@ -20,7 +34,7 @@ pub live can_redo = @history.can_redo()
 // Makes a change, or says why it can't be made and returns false.
 pub fn apply(change: Change) -> ignorable Bool {
   changed = @saved.value.after(change) catch clash {
-    toasts.show(words.clash(clash), kind: :warning)
+    explain(clash)
     return false
   }
 
@@ -28,18 +42,28 @@ pub fn apply(change: Change) -> ignorable Bool {
   true
 }
 
+pub fn preview(change: Change?) { @draft = change }
+
+// A warning would never be replaced, so holding down a key would pile them up.
+pub fn explain(clash: Clash) { toasts.show(words.clash(clash)) }
+
 fn replace_with(scenario: Scenario) {
-  if scenario == @saved.value { return }
-  @history.record(@saved.value)
-  @saved.set(scenario)
+  if scenario != @saved.value { @history.record(@saved.value) }
+  save(scenario)
+}
+
+// A draft only fits the scenario that it was made for.
+fn save(scenario: Scenario) {
+  @draft = none
+  if scenario != @saved.value { @saved.set(scenario) }
 }
 
 pub fn undo() {
   var restored = copy @saved.value
-  if @history.undo(edit restored) { @saved.set(restored) }
+  if @history.undo(edit restored) { save(restored) }
 }
 
 pub fn redo() {
   var restored = copy @saved.value
-  if @history.redo(edit restored) { @saved.set(restored) }
+  if @history.redo(edit restored) { save(restored) }
 }

@@ -26,7 +26,7 @@ pub fn stop_on(car: Car, lap: Int) {
   if split.at(editor.scenario, car, lap) is some(change) {
     editor.apply(change)
   } else if not editor.scenario.stops(car).has(lap) {
-    return toasts.show("No tire set is free for {car.driver} after lap {lap}.", kind: :warning)
+    return toasts.show("No tire set is free for {car.driver} after lap {lap}.")
   }
 
   select_stop(car, lap)

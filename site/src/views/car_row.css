@@ -64,6 +64,8 @@
   color: var(--foreground);
   font-size: 10px;
   font-weight: 700;
+  cursor: ew-resize;
+  touch-action: none;
 }
 
 .ours .stop { font-size: 11px }

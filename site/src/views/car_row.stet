@@ -3,6 +3,7 @@ import ../editor
 import ../rules/field { Car }
 import ../rules/plan { Stint }
 import ../selection
+import ../sliding
 import ./axis
 import ./words
 
@@ -61,7 +62,12 @@ view StopHandle(car: Car, lap: Int) {
     class.selected={selection.car == car and selection.stop == lap}
     aria-label="{car.driver}'s stop on lap {lap}"
     style.left="{axis.percent(lap)}%"
-    on.click={selection.select_stop(car, lap)}
+    on.focus={selection.select_stop(car, lap)}
+    on.pointerdown={
+      selection.select_stop(car, lap)
+      sliding.grab(:stop(car, lap), event)
+    }
+    on.keydown={sliding.press_key(:stop(car, lap), event)}
   >
     {lap}
   </button>

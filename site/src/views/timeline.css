@@ -1,4 +1,4 @@
-.rows { position: relative; user-select: none }
+.rows, .cars { position: relative; user-select: none }
 .finish-heading { text-align: right; white-space: nowrap }
 
 .ruler {

@@ -3,22 +3,29 @@ import ../editor
 import ../rules/field { Car }
 import ./axis
 import ./car_row { CarRow }
+import ./caution_row { CautionRow, CautionShade }
 
 pub view Timeline() {
   <section class="panel timeline" aria-label="Timeline">
     <header>
       <h2>"Stints"</h2>
-      <p class="hint">"Click a stint to split it with a pit stop."</p>
+      <p class="hint">
+        "Click a stint to split it with a pit stop. Drag a stop or the caution to move it."
+      </p>
     </header>
     <div class="rows">
       <div class="timeline-row">
         <span class="hint">"Lap"</span>
-        <div class="ruler" style.--laps={editor.scenario.laps}>
+        <div id="ruler" class="ruler" style.--laps={editor.scenario.laps}>
           for lap in axis.numbered_laps() { <span style.left="{axis.percent(lap)}%">{lap}</span> }
         </div>
         <span class="hint finish-heading">"At the flag"</span>
       </div>
-      for car in Car.all key car { <CarRow car={car}/> }
+      <CautionRow/>
+      <div class="cars">
+        for car in Car.all key car { <CarRow car={car}/> }
+        <div class="over-laps"><CautionShade/></div>
+      </div>
     </div>
   </section>
 }

@@ -1,0 +1,31 @@
+.caution-row { height: 28px }
+.lane { position: relative; display: flex; align-items: center; height: 100% }
+.all-green { margin: auto }
+
+.period {
+  position: absolute;
+  z-index: 2;
+  inset-block: 4px 2px;
+  display: flex;
+  justify-content: center;
+  border-radius: 5px 5px 0 0;
+  background: var(--caution);
+}
+
+.period button { min-height: 0; padding: 0; color: var(--ink); touch-action: none }
+.band { flex: 1; min-width: 0; overflow: hidden; font-size: 11px; font-weight: 700; text-align: center; white-space: nowrap; cursor: grab }
+
+/* The edges are mostly outside the band, so that a short one can still be grabbed in the middle. */
+.edge { position: absolute; inset-block: 0; width: 12px; cursor: ew-resize }
+.edge:first-child { left: -10px }
+.edge:last-child { right: -10px }
+.edge::after { content: ""; position: absolute; inset: 4px; border-radius: 2px; background: var(--caution) }
+
+.toggle { justify-self: end; min-height: 22px; padding: 0 4px; color: var(--muted-foreground); font-size: 12px }
+
+.shade {
+  position: absolute;
+  inset-block: 0;
+  border-inline: 1px dashed var(--caution);
+  background: repeating-linear-gradient(135deg, rgb(251 191 36 / 0.26) 0 5px, rgb(251 191 36 / 0.08) 5px 10px);
+}

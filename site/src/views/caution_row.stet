@@ -1,0 +1,82 @@
+// The caution period, which can be dragged along the race or stretched at either end.
+import icons { Icon }
+import ../editor
+import ../rules/handles { Handle }
+import ../rules/scenario { Caution }
+import ../sliding
+import ./axis
+import ./words
+
+const usual_laps = 3
+
+fn add_caution(first: Int) {
+  editor.apply(:caution(Caution { first, last: first + usual_laps - 1 }))
+}
+
+pub view CautionRow() {
+  <div class="timeline-row caution-row">
+    <span class="hint">"Caution"</span>
+    <div class="lane">
+      if editor.scenario.caution is some(caution) {
+        <div
+          class="period"
+          style.left="{axis.percent(caution.first - 1)}%"
+          style.width="{axis.percent(caution.laps())}%"
+        >
+          <Grip handle={:caution_start} class="edge" aria-label="Start of the caution">""</Grip>
+          <Grip
+            handle={:caution}
+            class="band"
+            aria-label="Caution on {words.lap_range(caution.first, caution.last)}"
+          >
+            if caution.laps() == 1 { "{caution.first}" } else { "{caution.first}–{caution.last}" }
+          </Grip>
+          <Grip handle={:caution_end} class="edge" aria-label="End of the caution">""</Grip>
+        </div>
+      } else {
+        <span class="hint all-green">"Green flag from start to finish"</span>
+      }
+    </div>
+    <button
+      class="ghost small toggle"
+      aria-label={
+        if editor.scenario.caution is none { "Add a caution" } else { "Remove the caution" }
+      }
+      on.click={
+        if editor.scenario.caution is none {
+          add_caution(editor.scenario.laps / 2)
+        } else {
+          editor.apply(:caution(none))
+        }
+      }
+    >
+      if editor.scenario.caution is none {
+        <Icon name={icons.plus}/>"Add"
+      } else {
+        <Icon name={icons.x}/>"Remove"
+      }
+    </button>
+  </div>
+}
+
+view Grip(handle: Handle, children: view(), ...button) {
+  <button
+    class="plain"
+    on.pointerdown={sliding.grab(handle, event)}
+    on.keydown={sliding.press_key(handle, event)}
+    ...
+  >
+    children()
+  </button>
+}
+
+// Tints the laps under caution, behind whatever is drawn on the axis.
+pub view CautionShade() {
+  if editor.scenario.caution is some(caution) {
+    <div
+      class="shade"
+      style.left="{axis.percent(caution.first - 1)}%"
+      style.width="{axis.percent(caution.laps())}%"
+    ></div>
+  }
+}
