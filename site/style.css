@@ -50,6 +50,8 @@
 }
 
 .hint { margin: 0; color: var(--muted-foreground); font-size: 12px }
+.good { color: var(--good) }
+.bad { color: var(--bad) }
 
 /* The timeline's rows and the chart have the same three columns, so that their laps line up. */
 :root { --name-column: 96px; --finish-column: 84px }

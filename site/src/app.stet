@@ -2,6 +2,7 @@
 // beside this one hold the page's state.
 import widgets/toasts
 import widgets/tooltips
+import ./views/stop_panel { StopPanel }
 import ./views/timeline { Timeline }
 import ./views/top_bar { TopBar }
 
@@ -10,6 +11,7 @@ view Page() {
     <TopBar/>
     <main>
       <Timeline/>
+      <div class="panel"><StopPanel/></div>
     </main>
     <toasts.ToastList/>
     <tooltips.Tooltips/>

@@ -20,7 +20,7 @@ const entries: List<Entry> = [
 ]
 
 pub fn scenario() -> Scenario {
-  build() catch clash { panic("the example has a clash of tire sets") }
+  build() catch _ { panic("the example has a clash of tire sets") }
 }
 
 fn build() -> Scenario {

@@ -6,7 +6,7 @@ import ./tires { TireSet }
 import ./traffic { Traffic }
 
 // How far up and down the road the preview looks.
-pub const horizon = 10_000
+pub const horizon = 5000
 
 // Another car, as ours rejoins. `lead` is how far ahead it is on the road, and is negative if it's
 // behind. `advantage` is how much faster ours is on the lap that's beginning. `can_pass` says

@@ -56,8 +56,9 @@ test "a lapped car rejoins among the leaders" {
   var scenario = procession(12)
   for lap, set in [TireSet.s1, :s2, :s1, :s2] { scenario.apply(:add_stop(:duarte, lap + 1, set)) }
 
-  // Duarte is out at 3.6 + 320 + 84 s, and Okafor began lap 6 at 400 s.
+  // Duarte is out at 3.6 + 320 + 84 s, and Haddad and Walsh began lap 6 at 402.8 s and 403.2 s.
   found = rejoin(scenario, :duarte, 4)
-  expect found.nearby.size == 9 and found.behind is none
-  expect found.nearby.first().map(it => (it.car, it.lead, it.laps_ahead)) == (Car.okafor, 7600, 1)
+  expect found.behind is none
+  expect found.nearby.map(it => (it.car, it.lead, it.laps_ahead))
+    == [(Car.haddad, 4800, 1), (Car.walsh, 4400, 1)]
 }

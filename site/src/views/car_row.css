@@ -38,10 +38,10 @@
   color: var(--ink);
   font-size: 11px;
   white-space: pre;
-  opacity: 0.8;
+  filter: saturate(0.75) brightness(0.85);
 }
 
-.ours .stint { font-size: 12px; opacity: 1 }
+.ours .stint { font-size: 12px; filter: none }
 .stint i { font-style: normal }
 
 @container (width < 135px) { .stint i { display: none } }
@@ -71,6 +71,33 @@
 .ours .stop { font-size: 11px }
 .stop:hover { border-color: var(--foreground) }
 .stop.selected { z-index: 3; border-color: var(--ink); background: var(--team); color: var(--ink); box-shadow: 0 0 0 2px var(--team) }
+
+.cut {
+  position: absolute;
+  z-index: 6;
+  inset-block: 0;
+  width: 3px;
+  translate: -50% 0;
+  background: white;
+  box-shadow: 0 0 0 2px var(--ink);
+  pointer-events: none;
+}
+
+.cut span {
+  position: absolute;
+  bottom: calc(100% + 3px);
+  left: -8px;
+  padding: 2px 8px;
+  border-radius: 5px;
+  background: white;
+  box-shadow: 0 2px 8px rgb(0 0 0 / 0.6);
+  color: var(--ink);
+  font-size: 12px;
+  font-weight: 600;
+  white-space: nowrap;
+}
+
+.cut.late span { right: -8px; left: auto }
 
 .finish {
   display: flex;

@@ -1,5 +1,6 @@
 // One car's row of the timeline.
 import ../editor
+import ../preview
 import ../rules/field { Car }
 import ../rules/plan { Stint }
 import ../selection
@@ -25,10 +26,31 @@ pub view CarRow(car: Car) {
       {car.driver}
     </button>
     <div class="lane">
-      <div class="stints" on.click={selection.stop_on(car, axis.stop_lap(event))}>
+      <div
+        class="stints"
+        role="presentation"
+        on.pointermove={
+          if not event.touch and not sliding.is_pressed {
+            preview.point_at((car, axis.stop_lap(event)))
+          }
+        }
+        on.pointerleave={preview.point_at(none)}
+        on.click={selection.stop_on(car, axis.stop_lap(event))}
+      >
         for at, stint in editor.scenario.stints(car) key at { <StintBar car={car} stint={stint}/> }
       </div>
       for at, lap in editor.scenario.stops(car) key at { <StopHandle car={car} lap={lap}/> }
+      if preview.is_split and preview.outlook is some(outlook) and outlook.car == car {
+        <div
+          class="cut"
+          class.late={outlook.lap * 4 > editor.scenario.laps * 3}
+          style.left="{axis.percent(outlook.lap)}%"
+        >
+          <span>
+            "Pit on lap {outlook.lap}: rejoins P{outlook.position}, finishes P{preview.race.finish(car)}"
+          </span>
+        </div>
+      }
     </div>
     <Finish car={car}/>
   </div>

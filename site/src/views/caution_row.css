@@ -27,5 +27,5 @@
   position: absolute;
   inset-block: 0;
   border-inline: 1px dashed var(--caution);
-  background: repeating-linear-gradient(135deg, rgb(251 191 36 / 0.26) 0 5px, rgb(251 191 36 / 0.08) 5px 10px);
+  background: repeating-linear-gradient(135deg, rgb(251 191 36 / 0.4) 0 5px, rgb(251 191 36 / 0.12) 5px 10px);
 }

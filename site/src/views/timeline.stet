@@ -23,8 +23,8 @@ pub view Timeline() {
       </div>
       <CautionRow/>
       <div class="cars">
-        for car in Car.all key car { <CarRow car={car}/> }
         <div class="over-laps"><CautionShade/></div>
+        for car in Car.all key car { <CarRow car={car}/> }
       </div>
     </div>
   </section>

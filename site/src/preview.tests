@@ -1,0 +1,57 @@
+import test_tabs { css }
+import ./helpers { open_race, point_at_lap, stops_of }
+import ./rules/examples { procession }
+import ./rules/scenario { Scenario }
+
+with test_tabs
+
+// Walsh loses 0.5 s a lap, and Duarte 2 s.
+fn slow_tail() -> Scenario {
+  procession(20).after(:deficit(:walsh, 500)).after(:deficit(:duarte, 2000))
+}
+
+test "pointing at a stint previews the split, without making it" {
+  tab = open_race(slow_tail())
+  point_at_lap(tab, :okafor, 10.2)
+  expect tab.texts(css(".cut")) == ["Pit on lap 10: rejoins P9, finishes P9"]
+  expect tab.texts(css(".headline")) == ["Okafor stops on lap 10 from P1 for S1 and rejoins P9"]
+  expect tab.texts(css(".rejoin dd")) == [
+    "Walsh by 12.8 s, on M1 · 0.5 s slower · can't be passed",
+    "Duarte by 2.6 s, on M2 · 2.0 s slower · can't pass",
+    "Never held up.",
+  ]
+  expect stops_of(tab, :okafor).is_empty()
+
+  tab.hover(css("h1"))
+  expect tab.count(css(".cut")) == 0
+  expect tab.is_visible("Okafor runs to the flag without a stop. Point at the stint to try one.")
+}
+
+test "the road has each nearby car, as far from the exit as its gap" {
+  // Okafor is out at 661 s. Duarte went by at 659.6 s, and Walsh at 647.2 s.
+  tab = open_race(slow_tail().after(:add_stop(:okafor, 8, :s1)))
+  expect tab.texts(css(".road li")) == ["DUA"]
+  expect tab.name_of(css(".road li")) == "Duarte: 1.4 s ahead, on M2, 8 laps old"
+  (road, car) = (tab.bounding_box(css(".road")), tab.bounding_box(css(".road li")))
+  expect ((car.x + car.width / 2.0 - road.x) / road.width - (0.5 + 0.47 * 1.4 / 5.0)).abs() < 0.005
+}
+
+test "the preview tells of a car that's too hard to pass" {
+  var narrow_circuit = slow_tail().after(:add_stop(:okafor, 8, :s1))
+  narrow_circuit.conditions.passing_margin = 2100
+  expect open_race(narrow_circuit).texts(css(".rejoin dd")) == [
+    "Duarte by 1.4 s, on M2 · 2.0 s slower · can't be passed",
+    "Nobody. It's last.",
+    "Held up for 12 laps, losing 23.0 s, behind Duarte.",
+  ]
+}
+
+test "only the second of two teammates who stop together waits" {
+  tab = open_race(
+    procession(20).after(:add_stop(:okafor, 5, :h1)).after(:add_stop(:lindqvist, 5, :h2))
+  )
+  expect not tab.has_text(css(".rejoin"), "Waits")
+  tab.click("Lindqvist's stop on lap 5")
+  expect tab.is_visible("Waits 2.6 s until Okafor has left.")
+  expect tab.texts(css(".rejoin dd"))[0] == "Okafor by 3.0 s, on H1 · same pace · can't be passed"
+}

@@ -1,0 +1,16 @@
+// The selected car's stints, and all about the stop that's being previewed.
+import ../preview
+import ../selection
+import ./rejoin_preview { RejoinPreview }
+
+pub view StopPanel() {
+  <div class="stop-panel">
+    if preview.outlook is some(outlook) {
+      <RejoinPreview outlook={outlook}/>
+    } else {
+      <p class="no-stop">
+        "{selection.car.driver} runs to the flag without a stop. Point at the stint to try one."
+      </p>
+    }
+  </div>
+}
