@@ -1,12 +1,14 @@
 // The selected car's stints, and all about the stop that's being previewed.
 import ../preview
 import ../selection
+import ./comparison { Comparison }
 import ./rejoin_preview { RejoinPreview }
 
 pub view StopPanel() {
   <div class="stop-panel">
     if preview.outlook is some(outlook) {
       <RejoinPreview outlook={outlook}/>
+      <Comparison car={outlook.car} stop={outlook.lap}/>
     } else {
       <p class="no-stop">
         "{selection.car.driver} runs to the flag without a stop. Point at the stint to try one."

@@ -15,6 +15,11 @@ pub fn signed(time: Int) -> Text {
   "{sign}{tenths(time)}"
 }
 
+pub fn time_change(loss: Int) -> Text {
+  if loss.abs() < 50 { return "in the same time" }
+  "{seconds(loss)} {if loss < 0 { "faster" } else { "slower" }}"
+}
+
 pub fn lap_range(first: Int, last: Int) -> Text {
   if first == last { "lap {first}" } else { "laps {first}–{last}" }
 }

@@ -1,0 +1,55 @@
+import json
+import test_tabs { css }
+import ../helpers { open_race, stops_of }
+import ../rules/examples { procession }
+import ../rules/scenario { Scenario }
+import ../rules/tires { Rubber }
+
+with test_tabs
+
+// Okafor starts last, on two sets that each wear by 0.1 s a lap. Stopping n laps from half distance
+// costs 0.1 n² s.
+fn stop_on(lap: Int) -> Scenario {
+  var scenario = procession(20).after(:grid_slot(:okafor, 9))
+  scenario.apply(:rubber(:kestrel, :m1, Rubber { pace: 0, wear_rate: 100 }))
+  scenario.apply(:rubber(:kestrel, :h1, Rubber { pace: 0, wear_rate: 100 }))
+  scenario.after(:add_stop(:okafor, lap, :h1))
+}
+
+test "nearby laps are compared with the plan, and pressing one moves the stop" {
+  tab = open_race(stop_on(8))
+  expect tab.texts(css(".option .time"))
+    == ["+3.2", "+2.1", "+1.2", "+0.5", "0.0", "−0.3", "−0.4", "−0.3", "0.0"]
+  expect tab.texts(css(".advice")) == ["Best is 2 laps later: P10, 0.4 s faster."]
+  bars = tab.bounding_boxes(css(".option .bar"))
+  expect (bars[0].height - 38.0).abs() < 0.5 and (bars[2].height - 38.0 * 1.2 / 3.2).abs() < 0.5
+  expect tab.count(css(".option .bar.slower")) == 4
+
+  tab.click("Stop on lap 10: rejoins P10, finishes P10, 0.4 s faster")
+  expect stops_of(tab, :okafor) == ["10"]
+  expect tab.texts(css(".advice")) == ["No nearby lap beats lap 10."]
+}
+
+test "each lap has its own positions on rejoining and at the flag" {
+  // Duarte loses 2 s a lap, and is a whole stop behind from lap 9. Before that, Okafor gets stuck.
+  var scenario = procession(20).after(:deficit(:duarte, 2000)).after(:deficit(:walsh, 1000))
+  scenario.conditions.passing_margin = 3000
+  tab = open_race(scenario.after(:add_stop(:okafor, 8, :h1)))
+  expect tab.texts(css(".option .rejoins"))
+    == ["P10", "P10", "P10", "P10", "P10", "P9", "P9", "P9", "P9"]
+  expect tab.texts(css(".option .finishes"))
+    == ["P10", "P10", "P10", "P10", "P10", "P9", "P9", "P9", "P9"]
+
+  scenario.conditions.passing_margin = 800
+  tab.store(:local, "scenario", json.encode(scenario.after(:add_stop(:okafor, 8, :h1))))
+  expect tab.texts(css(".option .rejoins"))[4] == "P10"
+    and tab.texts(css(".option .finishes"))[4] == "P8"
+}
+
+test "a lap that can't be used says why" {
+  tab = open_race(stop_on(3).after(:add_stop(:lindqvist, 6, :m1)))
+  expect tab.texts(css(".option small")) == ["No room", "No room", "Set in use", "Set in use"]
+  tab.click("Stop on lap 6: the set is in use")
+  expect stops_of(tab, :okafor) == ["3"]
+  expect tab.has_text(css(".toast"), "M1 is on the team's other car on lap 7")
+}
