@@ -108,7 +108,7 @@ fn describe_fight(other: Neighbor) -> Text { fight(other.lead >= 0, other.can_pa
 
 fn describe_neighbor(other: Neighbor) -> Text {
   side = if other.lead >= 0 { "ahead" } else { "behind" }
-  tires = "{other.set.label}, {other.tire_age.with_noun("lap", "laps")} old"
+  tires = "{other.set.label}, {words.age(other.tire_age)}"
   laps = other.laps_ahead.abs().with_noun("lap", "laps")
   lapped = if other.laps_ahead == 0 {
     ""

@@ -3,8 +3,10 @@ import ../preview
 import ../selection
 import ./comparison { Comparison }
 import ./rejoin_preview { RejoinPreview }
+import ./stint_list { StintList }
 
 pub view StopPanel() {
+  <StintList car={selection.car}/>
   <div class="stop-panel">
     if preview.outlook is some(outlook) {
       <RejoinPreview outlook={outlook}/>

@@ -20,6 +20,10 @@ pub fn time_change(loss: Int) -> Text {
   "{seconds(loss)} {if loss < 0 { "faster" } else { "slower" }}"
 }
 
+pub fn age(laps: Int) -> Text {
+  if laps == 0 { "new" } else { "{laps.with_noun("lap", "laps")} old" }
+}
+
 pub fn lap_range(first: Int, last: Int) -> Text {
   if first == last { "lap {first}" } else { "laps {first}–{last}" }
 }

@@ -1,0 +1,85 @@
+// The selected car's plan as plain controls, for choosing tires and for use without a mouse.
+import icons { Icon }
+import ../editor
+import ../rules/field { Car }
+import ../rules/plan { Stint }
+import ../rules/tires { TireSet }
+import ../selection
+import ./marks { CarMark }
+import ./words
+
+pub view StintList(car: Car) {
+  <div
+    class="stint-list"
+    role="group"
+    aria-label="{car.driver}'s stints"
+    data-team={car.team.name}
+    tabindex="-1"
+  >
+    <CarMark car={car}/>
+    for at, stint in editor.scenario.stints(car) key at {
+      <StintControls car={car} stint={stint}/>
+      if stint.last < editor.scenario.laps { <StopControls car={car} lap={stint.last}/> }
+    }
+  </div>
+}
+
+view StintControls(car: Car, stint: Stint) {
+  live laps = words.lap_range(stint.first, stint.last)
+
+  <div class="chip tires" data-compound={stint.set.compound.name}>
+    <select
+      aria-label="Tires for {@laps}"
+      value={stint.set}
+      on.change={editor.apply(:change_set(car, stint.first, value))}
+    >
+      for set in TireSet.all key set {
+        obstacle = obstacle_to(car, Stint { ..stint, set })
+        <option value={set.name} disabled={obstacle is not none}>
+          "{set.label} · {obstacle else age_at(car, set, stint.first)}"
+        </option>
+      }
+    </select>
+    <button
+      class="ghost icon small"
+      aria-label="Split {@laps}"
+      data-tip="Split {@laps} in half"
+      disabled={stint.laps() == 1}
+      on.click={selection.stop_on(car, (stint.first + stint.last - 1) / 2)}
+    >
+      <Icon name={icons.scissors}/>
+    </button>
+  </div>
+}
+
+fn obstacle_to(car: Car, stint: Stint) -> Text? {
+  match try editor.scenario.plan(car.team).clash(car.seat, stint) {
+    :on_teammate(_, _) => "on {car.teammate().code}"
+    :no_change(_) => "no change"
+  }
+}
+
+fn age_at(car: Car, set: TireSet, lap: Int) -> Text {
+  raced_laps = editor.scenario.plan(car.team).laps_before(set, lap)
+  words.age(editor.scenario.rubber(car.team, set).age(raced_laps))
+}
+
+view StopControls(car: Car, lap: Int) {
+  <div class="chip pit" class.selected={selection.stop == lap}>
+    <button
+      class="ghost small"
+      aria-pressed={selection.stop == lap}
+      on.click={selection.select_stop(car, lap)}
+    >
+      "Lap {lap}"
+    </button>
+    <button
+      class="ghost icon small"
+      aria-label="Remove the stop on lap {lap}"
+      data-tip="Remove this stop"
+      on.click={editor.apply(:remove_stop(car, lap))}
+    >
+      <Icon name={icons.x}/>
+    </button>
+  </div>
+}

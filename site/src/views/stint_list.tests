@@ -1,0 +1,39 @@
+import test_tabs { css }
+import ../helpers { open_race, stints_of, stops_of }
+import ../rules/examples { procession }
+import ../rules/scenario { Scenario }
+
+with test_tabs
+
+fn both_stop() -> Scenario {
+  procession(20).after(:add_stop(:okafor, 6, :h1)).after(:add_stop(:lindqvist, 12, :h2))
+}
+
+test "a teammate's old set can be chosen, with its wear, and one that's in use can't" {
+  tab = open_race(both_stop())
+  tab.click("Lindqvist")
+  expect tab.texts(css(`[aria-label="Tires for laps 13–20"] option:disabled`))
+    == ["M2 · no change", "H1 · on OKA"]
+  tab.type("Tires for laps 13–20", "M1 · 6 laps old")
+  expect stints_of(tab, :lindqvist) == ["M2 12 laps", "M1 8 laps · 6 old"]
+}
+
+test "a rival's stint is split in half and joined again without the timeline" {
+  tab = open_race(both_stop())
+  tab.click("Reyes")
+  tab.click("Split laps 1–20")
+  tab.click("Split laps 11–20")
+  expect stops_of(tab, :reyes) == ["10", "15"]
+  expect tab.has_text(css(".headline"), "Reyes stops on lap 15")
+  tab.click("Lap 10")
+  expect tab.has_text(css(".headline"), "Reyes stops on lap 10")
+  tab.click("Remove the stop on lap 10")
+  expect stints_of(tab, :reyes) == ["M1 15 laps", "S2 5 laps"]
+}
+
+test "a stint of one lap can't be split" {
+  tab = open_race(procession(20).after(:add_stop(:okafor, 2, :h1)))
+  tab.click("Split laps 1–2")
+  expect stops_of(tab, :okafor) == ["1", "2"]
+  expect tab.is_disabled("Split lap 1")
+}
