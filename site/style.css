@@ -67,3 +67,9 @@
   inset: 0 var(--finish-column) 0 var(--name-column);
   pointer-events: none;
 }
+
+/* A data table that's as dense as a timing screen. */
+.compact { --row-background: var(--card); border: 0; background: none }
+.compact table { width: 100%; font-size: 13px }
+.compact th, .compact td { height: 27px; padding: 0 6px }
+.compact th { background: none; color: var(--muted-foreground); font-size: 11px }

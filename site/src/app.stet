@@ -2,6 +2,8 @@
 // beside this one hold the page's state.
 import widgets/toasts
 import widgets/tooltips
+import ./views/circuit { Circuit }
+import ./views/running_order { RunningOrder }
 import ./views/stop_panel { StopPanel }
 import ./views/timeline { Timeline }
 import ./views/top_bar { TopBar }
@@ -11,7 +13,9 @@ view Page() {
     <TopBar/>
     <main>
       <Timeline/>
+      <Circuit/>
       <div class="panel"><StopPanel/></div>
+      <RunningOrder/>
     </main>
     <toasts.ToastList/>
     <tooltips.Tooltips/>

@@ -1,6 +1,7 @@
 // The car and the stop that the strategist is looking at.
 import widgets/toasts
 import ./editor
+import ./playback
 import ./rules/field { Car }
 import ./rules/split
 
@@ -19,6 +20,7 @@ pub fn select_car(car: Car) { @car = car }
 pub fn select_stop(car: Car, lap: Int) {
   @car = car
   @wanted_stop = editor.scenario.stops(car).count(stop => stop < lap)
+  playback.follow_selection()
 }
 
 // Splits a stint at the end of `lap`, unless there's a stop there already, and selects that stop.

@@ -1,24 +1,21 @@
 // The race from left to right, with a row of stints for each car.
-import ../editor
 import ../rules/field { Car }
-import ./axis
 import ./car_row { CarRow }
 import ./caution_row { CautionRow, CautionShade }
+import ./scrubber { Playhead, Scrubber }
 
 pub view Timeline() {
   <section class="panel timeline" aria-label="Timeline">
     <header>
       <h2>"Stints"</h2>
       <p class="hint">
-        "Click a stint to split it with a pit stop. Drag a stop or the caution to move it."
+        "Click a stint to split it with a pit stop. Drag a stop or the caution to move it, and the ruler to scrub."
       </p>
     </header>
     <div class="rows">
       <div class="timeline-row">
         <span class="hint">"Lap"</span>
-        <div id="ruler" class="ruler" style.--laps={editor.scenario.laps}>
-          for lap in axis.numbered_laps() { <span style.left="{axis.percent(lap)}%">{lap}</span> }
-        </div>
+        <Scrubber/>
         <span class="hint finish-heading">"At the flag"</span>
       </div>
       <CautionRow/>
@@ -26,6 +23,7 @@ pub view Timeline() {
         <div class="over-laps"><CautionShade/></div>
         for car in Car.all key car { <CarRow car={car}/> }
       </div>
+      <div class="over-laps under-ruler"><Playhead/></div>
     </div>
   </section>
 }

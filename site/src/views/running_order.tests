@@ -1,0 +1,27 @@
+import test_tabs { BrowserTab, css }
+import ../helpers { open_race }
+import ../rules/examples { procession }
+
+with test_tabs
+
+fn rows(tab: BrowserTab) -> List<Text> { tab.texts(css(".order tbody tr")) }
+
+test "the order follows the playhead, through a stop and on to the result" {
+  tab = open_race(procession(20).after(:add_stop(:okafor, 5, :h1)))
+  tab.type("Scrub through the race", "50")
+  expect rows(tab)[..3] == [
+    "1 Okafor M1 2 laps old Leader",
+    "2 Lindqvist M2 2 laps old +0.4",
+    "3 Moreau M1 2 laps old +0.8",
+  ]
+
+  tab.type("Scrub through the race", "102")
+  expect rows(tab)[9] == "10 Okafor M1 4 laps old In pits"
+
+  tab.type("Scrub through the race", "110")
+  expect rows(tab)[9] == "10 Okafor H1 new +20.6"
+
+  tab.type("Scrub through the race", "400")
+  expect rows(tab)[0] == "1 Lindqvist M2 19 laps old Winner"
+  expect rows(tab)[9] == "10 Okafor H1 14 laps old +20.6"
+}

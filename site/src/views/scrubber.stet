@@ -1,0 +1,27 @@
+// The ruler above the timeline, which is a slider that moves the field round the circuit.
+import ../editor
+import ../playback
+import ./axis
+
+const steps_a_lap = 20.0
+
+pub view Scrubber() {
+  live step = (playback.laps_run * steps_a_lap).round().to_int_clamped(0, Int.max_value())
+
+  <div id="ruler" class="ruler" style.--laps={editor.scenario.laps}>
+    for lap in axis.numbered_laps() { <span style.left="{axis.percent(lap)}%">{lap}</span> }
+    <input
+      type="range"
+      aria-label="Scrub through the race"
+      aria-valuetext="Lap {playback.lap}"
+      min="0"
+      max={F64(editor.scenario.laps) * steps_a_lap}
+      value={@step}
+      on.input={playback.scrub_to(F64(value) / steps_a_lap)}
+    />
+  </div>
+}
+
+pub view Playhead() {
+  <div class="playhead" style.left="{100.0 * playback.laps_run / F64(editor.scenario.laps)}%"></div>
+}
