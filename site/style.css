@@ -11,6 +11,7 @@
   --good: #4ade80;
   --bad: #fb7185;
   --ink: #0b0f14;
+  --held: radial-gradient(circle, var(--ink) 1.4px, transparent 1.9px) center / 50% 4px;
   font-variant-numeric: tabular-nums;
 }
 

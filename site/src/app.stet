@@ -4,9 +4,9 @@ import widgets/toasts
 import widgets/tooltips
 import ./views/circuit { Circuit }
 import ./views/running_order { RunningOrder }
-import ./views/stop_panel { StopPanel }
 import ./views/timeline { Timeline }
 import ./views/top_bar { TopBar }
+import ./views/workbench { Workbench }
 
 view Page() {
   <div class="app dark">
@@ -14,7 +14,7 @@ view Page() {
     <main>
       <Timeline/>
       <Circuit/>
-      <div class="panel"><StopPanel/></div>
+      <Workbench/>
       <RunningOrder/>
     </main>
     <toasts.ToastList/>

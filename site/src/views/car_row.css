@@ -48,6 +48,8 @@
 @container (width < 88px) { .stint span { display: none } }
 @container (width < 34px) { .stint b { display: none } }
 
+.held { position: absolute; bottom: 3px; height: 4px; background: var(--held) }
+
 .stop {
   position: absolute;
   z-index: 2;

@@ -38,6 +38,13 @@ pub view CarRow(car: Car) {
         on.click={selection.stop_on(car, axis.stop_lap(event))}
       >
         for at, stint in editor.scenario.stints(car) key at { <StintBar car={car} stint={stint}/> }
+        for lap in held_laps(car) {
+          <div
+            class="held"
+            style.left="{axis.percent(lap - 1)}%"
+            style.width="{axis.percent(1)}%"
+          ></div>
+        }
       </div>
       for at, lap in editor.scenario.stops(car) key at { <StopHandle car={car} lap={lap}/> }
       if preview.is_split and preview.outlook is some(outlook) and outlook.car == car {
@@ -54,6 +61,15 @@ pub view CarRow(car: Car) {
     </div>
     <Finish car={car}/>
   </div>
+}
+
+// Marking every car would clutter the timeline.
+fn held_laps(car: Car) -> List<Int> {
+  if not car.is_ours() and car != selection.car { return [] }
+  laps = List.filled_by(editor.race.laps(), at => at + 1)
+  laps.filter(
+    lap => editor.race.lap(car, lap).held_by is not none and not editor.scenario.is_caution(lap)
+  )
 }
 
 // A bar darkens as its set wears, so a reused set begins as dark as it was left.

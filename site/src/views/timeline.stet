@@ -11,6 +11,7 @@ pub view Timeline() {
       <p class="hint">
         "Click a stint to split it with a pit stop. Drag a stop or the caution to move it, and the ruler to scrub."
       </p>
+      <p class="hint key">"Held up"</p>
     </header>
     <div class="rows">
       <div class="timeline-row">

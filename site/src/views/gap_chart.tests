@@ -1,0 +1,32 @@
+import test_tabs { css }
+import ../helpers { open_race, point_at_lap }
+import ../rules/examples { procession }
+import ../rules/scenario { Caution }
+
+with test_tabs
+
+test "a trace drops at a stop, and climbs back under caution" {
+  scenario = procession(10).after(:add_stop(:duarte, 2, :h1))
+  tab = open_race(scenario.after(:caution(Caution { first: 5, last: 6 })))
+  tab.click("Gaps")
+  expect tab.attribute(css("#trace-duarte"), "points")
+    == "0,3.6 1,3.6 2,24.6 3,24.6 4,24.6 5,6.6 6,3.6 7,3.6 8,3.6 9,3.6 10,3.6"
+  expect tab.attribute(css(".plot svg"), "viewBox") == "0 0 10 40"
+  expect tab.texts(css(".scale span")) == ["Leader", "+10 s", "+20 s", "+30 s", "+40 s"]
+}
+
+test "the split under the pointer is traced beside the plan" {
+  tab = open_race(procession(20))
+  tab.click("Gaps")
+  point_at_lap(tab, :moreau, 19.0)
+  expect tab.attribute(css(".if-split"), "points")?.ends_with("18,0.8 19,21.8 20,21.8") == true
+  expect tab.attribute(css("#trace-moreau"), "points")?.ends_with("19,0.8 20,0.8") == true
+}
+
+test "the timeline marks the green laps on which a car is held up" {
+  // Walsh is too slow by 0.5 s, and Duarte begins right behind.
+  scenario = procession(20).after(:deficit(:walsh, 500))
+  tab = open_race(scenario.after(:caution(Caution { first: 5, last: 7 })))
+  tab.click("Duarte")
+  expect tab.count(css("#row-duarte .held")) == 17 and tab.count(css(".held")) == 17
+}

@@ -1,0 +1,31 @@
+// The panel under the timeline. Its tabs keep the timeline in sight while anything is changed.
+import widgets/tabs
+import ./gap_chart { GapChart }
+import ./stop_panel { StopPanel }
+
+table Tab | label: Str {
+  stop    | "Pit stop"
+  gaps    | "Gaps"
+}
+
+pub view Workbench() {
+  var open = Tab.stop
+
+  <section class="panel workbench">
+    <tabs.Tabs
+      id="workbench"
+      aria-label="Details"
+      items={Tab.all}
+      selected={@open}
+      on.select={@open = value}
+    >
+      view label(tab) { {tab.label} }
+    </tabs.Tabs>
+    <tabs.Panel id="workbench" class="tab-panel">
+      match @open {
+        :stop => <StopPanel/>
+        :gaps => <GapChart/>
+      }
+    </tabs.Panel>
+  </section>
+}
