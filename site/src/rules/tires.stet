@@ -21,9 +21,13 @@ pub table TireSet | label: Str | compound: Compound {
 
 pub TireSet is Json
 
-pub type Pace = Int where 0 <= it <= 5000
-pub type WearRate = Int where 0 <= it <= 500
-pub type UsedLaps = Int where 0 <= it <= 30
+pub const max_pace = 5000
+pub const max_wear_rate = 500
+pub const max_used_laps = 30
+
+pub type Pace = Int where 0 <= it <= max_pace
+pub type WearRate = Int where 0 <= it <= max_wear_rate
+pub type UsedLaps = Int where 0 <= it <= max_used_laps
 
 // `pace` is what a new set adds to a lap, and `wear_rate` is what each lap on it adds to that.
 // `used_laps` is how far it had run before the race.

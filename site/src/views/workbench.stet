@@ -2,10 +2,12 @@
 import widgets/tabs
 import ./gap_chart { GapChart }
 import ./stop_panel { StopPanel }
+import ./tire_sets { TireSets }
 
 table Tab | label: Str {
   stop    | "Pit stop"
   gaps    | "Gaps"
+  tires | "Tire sets"
 }
 
 pub view Workbench() {
@@ -25,6 +27,7 @@ pub view Workbench() {
       match @open {
         :stop => <StopPanel/>
         :gaps => <GapChart/>
+        :tires => <TireSets/>
       }
     </tabs.Panel>
   </section>

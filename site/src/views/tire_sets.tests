@@ -1,0 +1,51 @@
+import test_tabs { BrowserTab, css }
+import ../helpers { finish_of, open_race, stints_of }
+import ../rules/examples { procession }
+
+with test_tabs
+
+fn enter(tab: BrowserTab, label: Str, text: Str) {
+  tab.type(label, text)
+  tab.press("enter")
+}
+
+test "a set's pace, wear and age each slow the car that has it" {
+  tab = open_race(procession(20))
+  tab.click("Tire sets")
+  tab.click("Marlin")
+  enter(tab, "M2's pace", "0.5")
+  expect finish_of(tab, :duarte) == "P10 +13.6"
+
+  // The set begins its 20 laps at the ages 0 to 19, which add up to 190.
+  enter(tab, "M2's wear", "0.1")
+  expect finish_of(tab, :duarte) == "P10 +32.6"
+  enter(tab, "M2's age", "4")
+  expect finish_of(tab, :duarte) == "P10 +40.6"
+  expect stints_of(tab, :duarte) == ["M2 20 laps · 4 old"]
+
+  tab.click("Kestrel")
+  expect tab.value("M2's age") == "0"
+}
+
+test "the table shows who has each set, and how old it ends up" {
+  tab = open_race(
+    procession(20).after(:add_stop(:okafor, 6, :h1)).after(:add_stop(:lindqvist, 12, :m1))
+  )
+  tab.click("Tire sets")
+  expect tab.texts(css("#usage-m1 span")) == ["OKA 1–6", "LIN 13–20"]
+  expect tab.texts(css(".sets .age"))
+    == ["0 laps", "0 laps", "0 laps", "14 laps", "12 laps", "0 laps", "14 laps", "0 laps"]
+}
+
+test "an entry that's out of range or blank changes nothing" {
+  tab = open_race(procession(20))
+  tab.click("Tire sets")
+  enter(tab, "M1's wear", "0.6")
+  expect tab.is_visible("M1's wear has to be from 0 to 0.5 s.")
+  expect tab.value("M1's wear").to_float() == 0.0
+  enter(tab, "M1's age", "-1")
+  expect tab.is_visible("M1's age has to be from 0 to 30 laps.")
+  enter(tab, "M1's pace", "")
+  tab.click("Gaps")
+  expect tab.is_disabled("Undo")
+}
