@@ -72,5 +72,5 @@
 /* A data table that's as dense as a timing screen. */
 .compact { --row-background: var(--card); border: 0; background: none }
 .compact table { width: 100%; font-size: 13px }
-.compact th, .compact td { height: 27px; padding: 0 6px }
+.compact th, .compact td { height: 30px; padding: 0 6px }
 .compact th { background: none; color: var(--muted-foreground); font-size: 11px }

@@ -42,6 +42,11 @@ pub fn apply(change: Change) -> ignorable Bool {
   true
 }
 
+pub fn start_over() {
+  replace_with(example.scenario())
+  toasts.show("This is the example race again. Undo brings yours back.")
+}
+
 pub fn preview(change: Change?) { @draft = change }
 
 // A warning would never be replaced, so holding down a key would pile them up.

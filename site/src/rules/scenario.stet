@@ -8,15 +8,21 @@ import ./tires { Rubber, TireSet }
 
 pub const min_laps = 10
 pub const max_laps = 78
+pub const max_deficit = 5000
+pub const max_passing_margin = 3000
+pub const min_lane_loss = 10_000
+pub const max_lane_loss = 35_000
+pub const min_stop_time = 2000
+pub const max_stop_time = 12_000
 
 // The lap of a car that has no deficit, on tires that cost nothing.
 pub const best_lap = 80_000
 
 pub type RaceLaps = Int where min_laps <= it <= max_laps
-pub type Deficit = Int where 0 <= it <= 5000
-pub type PassingMargin = Int where 0 <= it <= 3000
-pub type LaneLoss = Int where 10_000 <= it <= 35_000
-pub type StopTime = Int where 2000 <= it <= 12_000
+pub type Deficit = Int where 0 <= it <= max_deficit
+pub type PassingMargin = Int where 0 <= it <= max_passing_margin
+pub type LaneLoss = Int where min_lane_loss <= it <= max_lane_loss
+pub type StopTime = Int where min_stop_time <= it <= max_stop_time
 
 // To pass, a car has to be `passing_margin` a lap faster. A stop costs `lane_loss` for the slow
 // drive down the pit lane, and `stop_time` standing in the box.

@@ -1,1 +1,1 @@
-input { width: 74px; height: 23px; min-height: 0; padding: 0 2px 0 6px; font-size: 12px }
+input { width: 74px; height: 23px; min-height: 0; border-color: var(--border); background: var(--background); padding: 0 2px 0 6px; font-size: 12px }

@@ -24,6 +24,7 @@ pub view TopBar() {
       >
         <Icon name={icons.redo_2}/>
       </button>
+      <button class="ghost" on.click={editor.start_over()}>"Start over"</button>
     </div>
   </header>
 }

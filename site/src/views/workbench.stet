@@ -1,6 +1,7 @@
 // The panel under the timeline. Its tabs keep the timeline in sight while anything is changed.
 import widgets/tabs
 import ./gap_chart { GapChart }
+import ./race_setup { RaceSetup }
 import ./stop_panel { StopPanel }
 import ./tire_sets { TireSets }
 
@@ -8,6 +9,7 @@ table Tab | label: Str {
   stop    | "Pit stop"
   gaps    | "Gaps"
   tires | "Tire sets"
+  setup | "Race setup"
 }
 
 pub view Workbench() {
@@ -28,6 +30,7 @@ pub view Workbench() {
         :stop => <StopPanel/>
         :gaps => <GapChart/>
         :tires => <TireSets/>
+        :setup => <RaceSetup/>
       }
     </tabs.Panel>
   </section>

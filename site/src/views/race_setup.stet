@@ -1,0 +1,95 @@
+// What's assumed about the race: its length, its pit lane, how hard it is to pass, and the grid.
+import extra/sortable { Sortable }
+import ../editor
+import ../rules/scenario { Change, Conditions }
+import ./marks { CarMark }
+import ./number_fields { SecondsField }
+import ./words
+
+table Setting    | label: Str          | hint: Str                               | low: Int                       | high: Int                   | step: Int {
+  passing_margin | "Advantage to pass" | "A car that isn't this much faster a lap stays behind." | 0              | scenario.max_passing_margin | 100
+  lane_loss      | "Pit lane loss"     | "It's halved under caution."            | scenario.min_lane_loss         | scenario.max_lane_loss      | 500
+  stop_time      | "Tire change"       | "A team has one box for both its cars." | scenario.min_stop_time         | scenario.max_stop_time      | 100
+  laps           | "Race distance"     | "Each car's last stint stretches or shrinks to fit." | scenario.min_laps | scenario.max_laps           | 1
+}
+
+fn Setting.current(self) -> Int {
+  match self {
+    :passing_margin => editor.scenario.conditions.passing_margin
+    :lane_loss => editor.scenario.conditions.lane_loss
+    :stop_time => editor.scenario.conditions.stop_time
+    :laps => editor.scenario.laps
+  }
+}
+
+fn Setting.change_to(self, value: Int) -> Change {
+  now = editor.committed.conditions
+  match self {
+    :passing_margin => :conditions(Conditions { ..now, passing_margin: value })
+    :lane_loss => :conditions(Conditions { ..now, lane_loss: value })
+    :stop_time => :conditions(Conditions { ..now, stop_time: value })
+    :laps => :laps(value)
+  }
+}
+
+pub view RaceSetup() {
+  <div class="setup">
+    <div class="settings">
+      for setting in Setting.all key setting { <Slider setting={setting}/> }
+    </div>
+    <StartingGrid/>
+  </div>
+}
+
+// The race follows the slider as it moves, and letting go makes that one change.
+view Slider(setting: Setting) {
+  live current = setting.current()
+  live shown = if setting == :laps { "{@current} laps" } else { words.seconds(@current) }
+
+  <div class="setting">
+    <label for="setting-{setting.name}">{setting.label}</label>
+    <b>{@shown}</b>
+    <input
+      type="range"
+      id="setting-{setting.name}"
+      aria-valuetext={@shown}
+      min={setting.low}
+      max={setting.high}
+      step={setting.step}
+      value={@current}
+      on.input={editor.preview(setting.change_to(value))}
+      on.change={editor.apply(setting.change_to(value))}
+    />
+    <p class="hint">{setting.hint}</p>
+  </div>
+}
+
+view StartingGrid() {
+  <section aria-label="Grid and pace">
+    <h3>"Grid and pace"</h3>
+    <p class="hint">
+      "Drag a car to another slot. Its pace is the seconds that it adds to a lap of {words.seconds(scenario.best_lap)}."
+    </p>
+    <Sortable
+      class="starting-grid"
+      items={editor.scenario.grid}
+      id={car => car}
+      name={car => car.driver}
+      label="Starting grid"
+      flow={:across}
+      on.move={editor.apply(:grid_slot(value.id, value.to.index))}
+    >
+      view row(car) {
+        <span class="slot">
+          <CarMark car={car}/>
+          <SecondsField
+            label="{car.driver}'s pace"
+            time={editor.scenario.deficit(car)}
+            limit={scenario.max_deficit}
+            on.enter={editor.apply(:deficit(car, value))}
+          />
+        </span>
+      }
+    </Sortable>
+  </section>
+}
