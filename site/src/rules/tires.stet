@@ -22,7 +22,7 @@ pub table TireSet | label: Str | compound: Compound {
 pub TireSet is Json
 
 pub const max_pace = 5000
-pub const max_wear_rate = 500
+pub const max_wear_rate = 600
 pub const max_used_laps = 30
 
 pub type Pace = Int where 0 <= it <= max_pace

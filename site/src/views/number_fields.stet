@@ -10,7 +10,14 @@ pub view SecondsField(label: Str, time: Int, limit: Int, on.enter: Int) {
     toasts.show("{label} has to be from 0 to {F64(limit) / 1000.0} s.")
   }
 
-  <input type="number" aria-label={label} min="0" step="0.005" value={Seconds.units(time)} on.change={enter(value)}/>
+  <input
+    type="number"
+    aria-label={label}
+    min="0"
+    step="0.005"
+    value={Seconds.units(time)}
+    on.change={enter(value)}
+  />
 }
 
 pub view LapsField(label: Str, laps: Int, limit: Int, on.enter: Int) {

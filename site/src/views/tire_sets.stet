@@ -3,6 +3,7 @@ import fields
 import extra/data_table
 import ../editor
 import ../rules/field { Team }
+import ../rules/forecast
 import ../rules/plan { Seat }
 import ../rules/tires { Rubber, TireSet }
 import ../selection
@@ -69,7 +70,7 @@ view Cell(team: Team, set: TireSet, field: Str) {
     "wear" => <SecondsField
       label="{set.label}'s wear"
       time={@rubber.wear_rate}
-      limit={tires.max_wear_rate}
+      limit={forecast.max_planned_wear}
       on.enter={change(Rubber { ..@rubber, wear_rate: value })}
     />
     "used" => <LapsField

@@ -1,7 +1,7 @@
 import icons { Icon }
 import ../editor
 
-pub view TopBar() {
+pub view TopBar(on.print) {
   <header>
     <h1>"Race Stint Editor"</h1>
     <p class="hint">"Kestrel pit wall · {editor.scenario.laps} laps"</p>
@@ -25,6 +25,9 @@ pub view TopBar() {
         <Icon name={icons.redo_2}/>
       </button>
       <button class="ghost" on.click={editor.start_over()}>"Start over"</button>
+      <button class="primary" on.click={on.print()}>
+        <Icon name={icons.printer}/>"Print plan"
+      </button>
     </div>
   </header>
 }

@@ -8,8 +8,8 @@ import ./tire_sets { TireSets }
 table Tab | label: Str {
   stop    | "Pit stop"
   gaps    | "Gaps"
-  tires | "Tire sets"
-  setup | "Race setup"
+  tires   | "Tire sets"
+  setup   | "Race setup"
 }
 
 pub view Workbench() {

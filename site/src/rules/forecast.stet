@@ -1,0 +1,35 @@
+// How far the result can be trusted. Wear is the least certain thing in a scenario, so the race is
+// also run with less and more of it.
+import ./field { Team }
+import ./race { Race }
+import ./scenario { Scenario }
+import ./simulation
+import ./tires { Rubber, TireSet }
+
+pub const doubt_percent = 20
+
+// The most wear that can be entered, which leaves room to try more.
+pub const max_planned_wear = tires.max_wear_rate * 100 / (100 + doubt_percent)
+
+pub data Forecast { less_wear: Race, more_wear: Race }
+
+pub fn of(scenario: Scenario) -> Forecast {
+  Forecast {
+    less_wear: simulation.run(with_wear(scenario, 100 - doubt_percent)),
+    more_wear: simulation.run(with_wear(scenario, 100 + doubt_percent)),
+  }
+}
+
+fn with_wear(take scenario: Scenario, percent: Size) -> Scenario {
+  for team in Team.all {
+    for set in TireSet.all {
+      rubber = scenario.rubber(team, set)
+      wear_rate = min(rubber.wear_rate * percent / 100, tires.max_wear_rate)
+      scenario.apply(:rubber(team, set, Rubber { ..rubber, wear_rate })) catch _ {
+        panic("wear can't clash")
+      }
+    }
+  }
+
+  scenario
+}
