@@ -2,7 +2,9 @@
 // beside this one hold the page's state.
 import widgets/toasts
 import widgets/tooltips
+import ./commands
 import ./views/circuit { Circuit }
+import ./views/help { Help }
 import ./views/plan_sheet { PlanSheet }
 import ./views/running_order { RunningOrder }
 import ./views/timeline { Timeline }
@@ -10,17 +12,16 @@ import ./views/top_bar { TopBar }
 import ./views/workbench { Workbench }
 
 view Page() {
-  var shows_plan = false
-
-  <div class="app dark">
-    <TopBar on.print={@shows_plan = true}/>
+  <div class="app dark" on.keydown={commands.press(event)}>
+    <TopBar/>
     <main>
       <Timeline/>
       <Circuit/>
       <Workbench/>
       <RunningOrder/>
     </main>
-    if @shows_plan { <PlanSheet on.close={@shows_plan = false}/> }
+    if commands.dialog == :plan { <PlanSheet on.close={commands.close()}/> }
+    if commands.dialog == :help { <Help on.close={commands.close()}/> }
     <toasts.ToastList/>
     <tooltips.Tooltips/>
   </div>

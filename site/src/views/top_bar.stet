@@ -1,7 +1,8 @@
 import icons { Icon }
+import ../commands
 import ../editor
 
-pub view TopBar(on.print) {
+pub view TopBar() {
   <header>
     <h1>"Race Stint Editor"</h1>
     <p class="hint">"Kestrel pit wall · {editor.scenario.laps} laps"</p>
@@ -24,8 +25,11 @@ pub view TopBar(on.print) {
       >
         <Icon name={icons.redo_2}/>
       </button>
+      <button class="ghost icon" aria-label="How it works" data-tip="How it works" on.click={commands.open(:help)}>
+        <Icon name={icons.circle_question_mark}/>
+      </button>
       <button class="ghost" on.click={editor.start_over()}>"Start over"</button>
-      <button class="primary" on.click={on.print()}>
+      <button class="primary" on.click={commands.open(:plan)}>
         <Icon name={icons.printer}/>"Print plan"
       </button>
     </div>
