@@ -61,5 +61,5 @@ test "a damaged save gives the example race" {
   tab = open_tab("/")
   tab.store(:local, "scenario", `{"laps":3}`)
   tab.reload()
-  expect stops_of(tab, :okafor) == ["9", "27"]
+  expect stops_of(tab, :okafor) == ["9", "26"]
 }

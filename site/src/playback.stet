@@ -1,5 +1,6 @@
 // The moment of the race that the circuit shows. It stays with the selected stop's rejoin until
-// someone scrubs or plays, and goes back there when a stop is next selected.
+// someone scrubs or plays, and goes back there when a stop is next selected. It also follows a
+// caution that's being moved.
 import ./editor
 import ./rules/replay { Replay }
 import ./selection
@@ -43,6 +44,12 @@ pub fn previous_lap() { scrub_to(@laps_run.ceil() - 1.0) }
 
 pub fn follow_selection() {
   if not @is_playing { @scrubbed_to = none }
+}
+
+// Goes to late in the caution's last lap, when the field is at its closest.
+pub fn follow_caution() {
+  caution = editor.scenario.caution else return
+  if not @is_playing { @scrubbed_to = F64(caution.last) - 0.2 }
 }
 
 pub fn toggle() {

@@ -3,6 +3,7 @@
 import page
 import extra/sortable/dragging
 import ./editor
+import ./playback
 import ./rules/handles { Handle }
 
 // Where the pointer went down, in pixels from the left of the window.
@@ -35,6 +36,7 @@ fn follow() {
   laps = F64(editor.scenario.laps) * (@drag.pointer.x - @grabbed_at) / lane.width
   @laps_moved = laps.round().to_int_clamped(-editor.scenario.laps, editor.scenario.laps)
   editor.preview(handles.slide(editor.committed, handle, @laps_moved)?.change)
+  if handle is not :stop(_, _) { playback.follow_caution() }
 }
 
 fn drop() {
@@ -71,6 +73,7 @@ pub fn press_key(handle: Handle, event: KeyEvent) {
 fn move(handle: Handle, laps: Int) {
   slide = handles.slide(editor.committed, handle, laps) else return
   editor.apply(slide.change)
+  if handle is not :stop(_, _) { playback.follow_caution() }
   if slide.blocked_by is some(clash) { editor.explain(clash) }
 }
 

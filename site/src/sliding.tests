@@ -79,6 +79,7 @@ test "a caution dragged past a stop bunches up the car that made it" {
   pull(tab, "Caution on laps 1–2", 9.0)
   tab.pointer_up()
   expect tab.texts(css(".band")) == ["10–11"]
+  expect tab.texts(css(".circuit header > *")) == ["Lap 11 of 20", "Caution"]
   expect finish_of(tab, :okafor) == "P10 +3.6"
 }
 

@@ -1,4 +1,5 @@
-// The race that the page opens with.
+// The race that the page opens with. Our plan is poor on purpose: both cars stop together, and
+// then one rejoins behind a train that it could have cleared.
 import ./field { Car }
 import ./scenario { Caution, Deficit, Scenario }
 import ./tires { Rubber, TireSet }
@@ -9,7 +10,7 @@ data Entry { car: Car, deficit: Deficit, starts_on: TireSet, stops: List<(Int, T
 const entries: List<Entry> = [
   Entry { car: :moreau, deficit: 0, starts_on: :s1, stops: [(9, :m1), (31, :s2)] },
   Entry { car: :reyes, deficit: 150, starts_on: :s1, stops: [(9, :m1), (28, :m2)] },
-  Entry { car: :okafor, deficit: 100, starts_on: :s1, stops: [(9, :m1), (27, :s2)] },
+  Entry { car: :okafor, deficit: 100, starts_on: :s1, stops: [(9, :m1), (26, :s2)] },
   Entry { car: :tanaka, deficit: 350, starts_on: :m2, stops: [(20, :h2)] },
   Entry { car: :lindqvist, deficit: 300, starts_on: :s3, stops: [(9, :m2), (34, :s1)] },
   Entry { car: :novak, deficit: 600, starts_on: :s2, stops: [(10, :h2)] },
@@ -26,7 +27,7 @@ pub fn scenario() -> Scenario {
 fn build() -> Scenario {
   var scenario = Scenario(44)
   scenario.apply(:caution(Caution { first: 9, last: 11 }))
-  scenario.conditions.passing_margin = 1300
+  scenario.conditions.passing_margin = 1200
 
   // Our second set of softs was used in qualifying.
   scenario.apply(:rubber(:kestrel, :s2, Rubber { ..Rubber(:soft), used_laps: 3 }))

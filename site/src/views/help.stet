@@ -9,12 +9,24 @@ pub view Help(on.close) {
     <h2>"How it works"</h2>
     <div class="sides">
       <ul>
-        <li>"A lap takes the car's pace, plus its set's pace, plus the set's wear for each lap that it has done."</li>
-        <li>"A car without the advantage to pass is held " {words.seconds(traffic.following_gap)} " behind. Lapped cars give way."</li>
-        <li>"Under caution nobody passes, the field closes up, and the pit lane costs half as much."</li>
-        <li>"Teammates share eight sets. A set keeps its wear, and needs a lap in the garage between cars."</li>
+        <li>
+          "A lap takes the car's pace, plus its set's pace, plus the set's wear for each lap that it has done."
+        </li>
+        <li>
+          "A car without the advantage to pass is held "
+          {words.seconds(traffic.following_gap)}
+          " behind. Lapped cars give way."
+        </li>
+        <li>
+          "Under caution nobody passes, the field closes up, and the pit lane costs half as much."
+        </li>
+        <li>
+          "Teammates share eight sets. A set keeps its wear, and needs a lap in the garage between cars."
+        </li>
         <li>"They share one box too, so the second to arrive waits for the first."</li>
-        <li>"On a stop or the caution, the arrow keys move it and Delete removes it. Escape cancels a drag."</li>
+        <li>
+          "On a stop or the caution, the arrow keys move it and Delete removes it. Escape cancels a drag."
+        </li>
       </ul>
       <shortcuts.Sheet commands={commands.all}/>
     </div>

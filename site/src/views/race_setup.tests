@@ -47,7 +47,7 @@ test "a car that's moved up the grid starts from there" {
 test "starting over brings back the example, and can be undone" {
   tab = open_race(procession(20).after(:add_stop(:okafor, 15, :h1)))
   tab.click("Start over")
-  expect stops_of(tab, :okafor) == ["9", "27"]
+  expect stops_of(tab, :okafor) == ["9", "26"]
   tab.click("Undo")
   expect stops_of(tab, :okafor) == ["15"]
 }

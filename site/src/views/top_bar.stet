@@ -25,7 +25,12 @@ pub view TopBar() {
       >
         <Icon name={icons.redo_2}/>
       </button>
-      <button class="ghost icon" aria-label="How it works" data-tip="How it works" on.click={commands.open(:help)}>
+      <button
+        class="ghost icon"
+        aria-label="How it works"
+        data-tip="How it works"
+        on.click={commands.open(:help)}
+      >
         <Icon name={icons.circle_question_mark}/>
       </button>
       <button class="ghost" on.click={editor.start_over()}>"Start over"</button>
