@@ -57,6 +57,11 @@
 /* The timeline's rows and the chart have the same three columns, so that their laps line up. */
 :root { --name-column: 96px; --finish-column: 84px }
 
+@media (width < 700px) {
+  :root { --name-column: 48px; --finish-column: 34px }
+  .panel { padding-inline: 8px }
+}
+
 .timeline-row {
   display: grid;
   grid-template-columns: var(--name-column) minmax(0, 1fr) var(--finish-column);

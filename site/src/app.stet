@@ -16,8 +16,8 @@ view Page() {
     <TopBar/>
     <main>
       <Timeline/>
-      <Circuit/>
       <Workbench/>
+      <Circuit/>
       <RunningOrder/>
     </main>
     if commands.dialog == :plan { <PlanSheet on.close={commands.close()}/> }

@@ -63,3 +63,23 @@ test "a damaged save gives the example race" {
   tab.reload()
   expect stops_of(tab, :okafor) == ["9", "26"]
 }
+
+test "every tab fits a phone, where the circuit has its own slider" {
+  tab = open_race(procession(20))
+  tab.resize(390, 800)
+  tab.click("Split laps 1–20")
+  for name in ["Gaps", "Tire sets", "Race setup", "Pit stop"] {
+    tab.click(name)
+    expect not tab.overflows_horizontally(css("html"))
+  }
+
+  tab.type("Move the field", "60")
+  expect tab.texts(css(".circuit .lap")) == ["Lap 4 of 20"]
+}
+
+test "the page survives being used at random" {
+  set_time_limit(120s)
+  tab = open_tab("/")
+  tab.set_frame_rate(2)
+  tab.run_random_steps(60)
+}

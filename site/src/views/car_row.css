@@ -1,5 +1,5 @@
-.car { height: 23px; border-radius: 5px }
-.car.ours { height: 34px }
+.car { height: clamp(23px, 3.1dvh, 34px); border-radius: 5px }
+.car.ours { height: clamp(34px, 4.5dvh, 48px) }
 
 .car.selected { background: color-mix(in srgb, var(--team) 14%, transparent) }
 
@@ -110,3 +110,12 @@
 }
 
 .ours .finish b { color: var(--team); font-size: 15px; line-height: 18px }
+
+@media (width < 700px) {
+  .name { margin-right: 2px; padding-left: 4px }
+  .ours .name { font-size: 12px }
+  .stop { width: 17px }
+  .finish { padding: 0 0 0 6px }
+  .finish span { display: none }
+  .ours .finish b { font-size: 13px }
+}

@@ -23,7 +23,8 @@ pub view CarRow(car: Car) {
       aria-pressed={selection.car == car}
       on.click={selection.select_car(car)}
     >
-      {car.driver}
+      <span class="wide-only">{car.driver}</span>
+      <span class="narrow-only">{car.code}</span>
     </button>
     <div class="lane">
       <div

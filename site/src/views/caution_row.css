@@ -13,7 +13,9 @@
 }
 
 .period button { min-height: 0; padding: 0; color: var(--ink); touch-action: none }
-.band { flex: 1; min-width: 0; overflow: hidden; font-size: 11px; font-weight: 700; text-align: center; white-space: nowrap; cursor: grab }
+.band { flex: 1; container-type: inline-size; min-width: 0; overflow: hidden; font-size: 11px; font-weight: 700; text-align: center; white-space: nowrap; cursor: grab }
+@container (width < 32px) { .range { display: none } }
+@container (width < 13px) { .band span { display: none } }
 
 /* The edges are mostly outside the band, so that a short one can still be grabbed in the middle. */
 .edge { position: absolute; inset-block: 0; width: 12px; cursor: ew-resize }

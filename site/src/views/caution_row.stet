@@ -29,7 +29,9 @@ pub view CautionRow() {
             class="band"
             aria-label="Caution on {words.lap_range(caution.first, caution.last)}"
           >
-            if caution.laps() == 1 { "{caution.first}" } else { "{caution.first}–{caution.last}" }
+            <span class.range={caution.laps() > 1}>
+              if caution.laps() == 1 { "{caution.first}" } else { "{caution.first}–{caution.last}" }
+            </span>
           </Grip>
           <Grip handle={:caution_end} class="edge" aria-label="End of the caution">""</Grip>
         </div>
@@ -51,9 +53,9 @@ pub view CautionRow() {
       }
     >
       if editor.scenario.caution is none {
-        <Icon name={icons.plus}/>"Add"
+        <Icon name={icons.plus}/><span class="wide-only">"Add"</span>
       } else {
-        <Icon name={icons.x}/>"Remove"
+        <Icon name={icons.x}/><span class="wide-only">"Remove"</span>
       }
     </button>
   </div>

@@ -19,7 +19,7 @@
 .caution .flag { border-color: transparent; background: var(--caution); color: var(--ink) }
 .flag.finished { color: var(--foreground) }
 
-.circuit > svg { flex: 1; width: 100%; max-height: 300px; overflow: visible }
+.circuit > svg { flex: 1; width: 100%; max-height: 360px; overflow: visible }
 polygon, polyline, .line { fill: none; stroke-linejoin: round }
 .edge { stroke: var(--edge); stroke-width: 16; transition: stroke 0.2s }
 .tarmac { stroke: #2b3038; stroke-width: 13.5 }
@@ -40,3 +40,7 @@ text { font-size: 10px; font-weight: 700; text-anchor: middle; dominant-baseline
 .play { width: 78px }
 .segmented { margin-left: auto }
 .segmented button { padding-inline: 6px; font-size: 12px }
+
+/* This second slider is for screens where the timeline's ruler is out of sight. */
+.near-scrubber { width: 100%; margin-block: 6px }
+@media (width >= 1180px) { .near-scrubber { display: none } }

@@ -4,6 +4,7 @@ import ../editor
 import ../playback { Speed }
 import ../rules/replay { Place }
 import ../selection
+import ./scrubber { ScrubSlider }
 import ./track
 
 pub view Circuit() {
@@ -16,7 +17,7 @@ pub view Circuit() {
         if playback.is_finished { "Finish" } else if @is_caution { "Caution" } else { "Green" }
       </span>
     </header>
-    <svg viewBox="0 0 320 232" role="img" aria-label="The cars on the circuit">
+    <svg viewBox="-10 0 346 234" role="img" aria-label="The cars on the circuit">
       <polyline class="pit-lane" points={track.pit_lane_points}/>
       <polygon class="edge" points={track.circuit_points}/>
       <polygon class="tarmac" points={track.circuit_points}/>
@@ -25,6 +26,7 @@ pub view Circuit() {
       if @is_caution { <SafetyCar/> }
       for place in playback.places.sorted_by(it => is_named(it)) { <Dot place={place}/> }
     </svg>
+    <ScrubSlider class="near-scrubber" aria-label="Move the field"/>
     <Controls/>
   </section>
 }

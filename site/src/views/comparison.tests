@@ -22,7 +22,9 @@ test "nearby laps are compared with the plan, and pressing one moves the stop" {
     == ["+3.2", "+2.1", "+1.2", "+0.5", "0.0", "−0.3", "−0.4", "−0.3", "0.0"]
   expect tab.texts(css(".advice")) == ["Best is 2 laps later: P10, 0.4 s faster."]
   bars = tab.bounding_boxes(css(".option .bar"))
-  expect (bars[0].height - 38.0).abs() < 0.5 and (bars[2].height - 38.0 * 1.2 / 3.2).abs() < 0.5
+  tallest = tab.bounding_boxes(css("button .bars"))[0].height / 2.0
+  expect (bars[0].height - tallest).abs() < 0.5
+    and (bars[2].height - tallest * 1.2 / 3.2).abs() < 0.5
   expect tab.count(css(".option .bar.slower")) == 4
 
   tab.click("Stop on lap 10: rejoins P10, finishes P10, 0.4 s faster")

@@ -26,3 +26,9 @@ polyline.if-split { stroke: white; stroke-dasharray: 1 5; stroke-linecap: round 
 .names li { position: absolute; left: 10px; translate: 0 -50%; color: var(--team); font-size: 11px; font-weight: 700 }
 .names li::before { content: ""; display: inline-block; width: 16px; margin-right: 5px; border-top: 2px solid; vertical-align: middle }
 .names .second::before { border-top-style: dashed }
+
+@media (width < 700px) {
+  .scale span { right: 4px }
+  .names li { left: 5px }
+  .names li::before { display: none }
+}

@@ -36,7 +36,7 @@ fn result_in(race: Race, car: Car) -> Text {
 pub view LikelyResult() {
   live columns = [
     data_table.column("car", "Driver", sortable: false),
-    data_table.column("stops", "Stops on lap", sortable: false, cell_class: "wrap"),
+    data_table.column("stops", "Stops on lap", sortable: false),
     data_table.column("likely", "Likely", sortable: false),
     data_table.column("less_wear", "With {doubt_percent}% less wear", sortable: false),
     data_table.column("more_wear", "With {doubt_percent}% more wear", sortable: false),

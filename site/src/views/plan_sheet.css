@@ -6,7 +6,7 @@ h2 { flex: 1; margin: 0; font-size: 22px; font-style: italic; font-weight: 800 }
 
 .assumptions { margin: 4px 0 0; color: var(--muted-foreground) }
 .sheet :global(section) { margin-top: 18px; break-inside: avoid }
-.sheet :global(td), .sheet :global(th) { height: 25px }
+.sheet :global(td), .sheet :global(th) { height: 25px; white-space: normal }
 
 /* A white tire wouldn't show on paper. */
 .sheet :global([data-compound="hard"]) { --compound: #b8c0ca }

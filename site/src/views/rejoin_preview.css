@@ -1,6 +1,6 @@
 .headline { margin: 4px 0 0; font-size: 15px }
 
-.road { position: relative; height: 116px; margin: 2px 0 6px; font-size: 10px }
+.road { position: relative; height: 116px; margin: clamp(2px, 5dvh - 32px, 24px) 0; font-size: 10px }
 .road ul { margin: 0; padding: 0; list-style: none }
 
 .tarmac, .pit-exit { position: absolute; background: #363c46 }
@@ -36,3 +36,8 @@ dt { color: var(--muted-foreground); font-weight: 400 }
 dd { margin: 0 }
 
 @media (prefers-reduced-motion: reduce) { .road li { transition: none } }
+
+@media (width >= 1500px) and (height >= 900px) {
+  .road { zoom: 1.35; margin-block: 14px }
+  dl { row-gap: 6px; font-size: 15px }
+}

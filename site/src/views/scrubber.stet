@@ -6,20 +6,24 @@ import ./axis
 const steps_a_lap = 20.0
 
 pub view Scrubber() {
-  live step = (playback.laps_run * steps_a_lap).round().to_int_clamped(0, Int.max_value())
-
   <div id="ruler" class="ruler" style.--laps={editor.scenario.laps}>
     for lap in axis.numbered_laps() { <span style.left="{axis.percent(lap)}%">{lap}</span> }
-    <input
-      type="range"
-      aria-label="Scrub through the race"
-      aria-valuetext="Lap {playback.lap}"
-      min="0"
-      max={F64(editor.scenario.laps) * steps_a_lap}
-      value={@step}
-      on.input={playback.scrub_to(F64(value) / steps_a_lap)}
-    />
+    <ScrubSlider aria-label="Scrub through the race"/>
   </div>
+}
+
+pub view ScrubSlider(...input) {
+  live step = (playback.laps_run * steps_a_lap).round().to_int_clamped(0, Int.max_value())
+
+  <input
+    type="range"
+    aria-valuetext="Lap {playback.lap}"
+    min="0"
+    max={F64(editor.scenario.laps) * steps_a_lap}
+    value={@step}
+    on.input={playback.scrub_to(F64(value) / steps_a_lap)}
+    ...
+  />
 }
 
 pub view Playhead() {

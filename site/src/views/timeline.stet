@@ -17,7 +17,9 @@ pub view Timeline() {
       <div class="timeline-row">
         <span class="hint">"Lap"</span>
         <Scrubber/>
-        <span class="hint finish-heading">"At the flag"</span>
+        <span class="hint finish-heading">
+          <span class="wide-only">"At the flag"</span><span class="narrow-only">"Flag"</span>
+        </span>
       </div>
       <CautionRow/>
       <div class="cars">
