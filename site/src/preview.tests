@@ -16,8 +16,8 @@ test "pointing at a stint previews the split, without making it" {
   expect tab.texts(css(".cut")) == ["Pit on lap 10: rejoins P9, finishes P9"]
   expect tab.texts(css(".headline")) == ["Okafor stops on lap 10 from P1 for S1 and rejoins P9"]
   expect tab.texts(css(".rejoin dd")) == [
-    "Walsh by 12.8 s, on M1 · 0.5 s slower · can't be passed",
-    "Duarte by 2.6 s, on M2 · 2.0 s slower · can't pass",
+    "Walsh by 12.8 s, on M1 · 0.50 s slower · can't be passed",
+    "Duarte by 2.6 s, on M2 · 2.00 s slower · can't pass",
     "Never held up.",
   ]
   expect stops_of(tab, :okafor).is_empty()
@@ -40,7 +40,7 @@ test "the preview tells of a car that's too hard to pass" {
   var narrow_circuit = slow_tail().after(:add_stop(:okafor, 8, :s1))
   narrow_circuit.conditions.passing_margin = 2100
   expect open_race(narrow_circuit).texts(css(".rejoin dd")) == [
-    "Duarte by 1.4 s, on M2 · 2.0 s slower · can't be passed",
+    "Duarte by 1.4 s, on M2 · 2.00 s slower · can't be passed",
     "Nobody. It's last.",
     "Held up for 12 laps, losing 23.0 s, behind Duarte.",
   ]

@@ -41,3 +41,4 @@ dd { margin: 0 }
   .road { zoom: 1.35; margin-block: 14px }
   dl { row-gap: 6px; font-size: 15px }
 }
+.rejoin > .hint { margin-top: 4px }

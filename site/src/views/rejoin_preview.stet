@@ -31,6 +31,9 @@ pub view RejoinPreview(outlook: Rejoin) {
         </dd>
       }
     </dl>
+    <p class="hint">
+      "To pass, a car has to be {words.seconds(preview.scenario.conditions.passing_margin)} a lap faster."
+    </p>
   </section>
 }
 
@@ -93,8 +96,8 @@ view Rival(label: Str, rival: Neighbor?, nobody: Str) {
 }
 
 fn describe_pace(other: Neighbor) -> Text {
-  if other.advantage.abs() < 50 { return "same pace" }
-  "{words.seconds(other.advantage)} {if other.advantage > 0 { "slower" } else { "faster" }}"
+  if other.advantage.abs() < 10 { return "same pace" }
+  "{words.hundredths(other.advantage)} s {if other.advantage > 0 { "slower" } else { "faster" }}"
 }
 
 table fight(is_ahead: Bool, can_pass: Bool) -> Str {

@@ -7,6 +7,11 @@ pub fn tenths(time: Int) -> Text {
   "{rounded / 10}.{rounded % 10}"
 }
 
+// This one is rounded down, so that a pace that's just short of the margin never seems to reach it.
+pub fn hundredths(time: Int) -> Text {
+  "{time.abs() / 1000}.{(time.abs() % 1000 / 10).zero_pad(2)}"
+}
+
 pub fn seconds(time: Int) -> Text { "{tenths(time)} s" }
 
 // The same with a sign, unless it rounds to nothing.
@@ -38,3 +43,4 @@ pub fn clash(clash: Clash) -> Text {
 expect [0, 49, 50, 949, 950, 61_234].map(tenths) == ["0.0", "0.0", "0.1", "0.9", "1.0", "61.2"]
 expect [-1250, -49, 0, 400].map(signed) == ["−1.3", "0.0", "0.0", "+0.4"]
 expect lap_range(3, 3) == "lap 3" and lap_range(3, 9) == "laps 3–9"
+expect [1199, 1200, -50].map(hundredths) == ["1.19", "1.20", "0.05"]
