@@ -1,7 +1,8 @@
 import test_tabs { css }
-import ./helpers { open_race, point_at_lap, stops_of }
+import ./helpers { click_lap, open_race, point_at_lap, stops_of }
 import ./rules/examples { procession }
 import ./rules/scenario { Scenario }
+import ./rules/tires { TireSet }
 
 with test_tabs
 
@@ -54,4 +55,26 @@ test "only the second of two teammates who stop together waits" {
   tab.click("Lindqvist's stop on lap 5")
   expect tab.is_visible("Waits 2.6 s until Okafor has left.")
   expect tab.texts(css(".rejoin dd"))[0] == "Okafor by 3.0 s, on H1 · same pace · can't be passed"
+}
+
+test "a new stop answers the keys, and stays in the preview though the pointer hasn't moved" {
+  tab = open_race(procession(20))
+  click_lap(tab, :okafor, 7.6)
+  tab.press("right")
+  expect stops_of(tab, :okafor) == ["9"]
+  expect tab.has_text(css(".headline"), "stops on lap 9") and tab.count(css(".cut")) == 0
+}
+
+test "a split that no set is free for isn't previewed, and a click says why" {
+  var crowded = procession(20)
+  for at, set in [TireSet.s1, :s2, :s3, :m3, :h1, :h2] {
+    crowded.apply(:add_stop(:lindqvist, 10 + at, set))
+  }
+
+  tab = open_race(crowded)
+  point_at_lap(tab, :okafor, 5.0)
+  expect tab.count(css(".cut")) == 0
+  click_lap(tab, :okafor, 5.0)
+  expect tab.is_visible("No tire set is free for Okafor after lap 5.")
+  expect stops_of(tab, :okafor).is_empty()
 }

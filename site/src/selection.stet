@@ -2,6 +2,7 @@
 import widgets/toasts
 import ./editor
 import ./playback
+import ./preview
 import ./rules/field { Car }
 import ./rules/split
 
@@ -20,6 +21,7 @@ pub fn select_car(car: Car) { @car = car }
 pub fn select_stop(car: Car, lap: Int) {
   @car = car
   @wanted_stop = editor.scenario.stops(car).count(stop => stop < lap)
+  preview.point_at(none)
   playback.follow_selection()
 }
 

@@ -36,7 +36,7 @@ pub view CarRow(car: Car) {
           }
         }
         on.pointerleave={preview.point_at(none)}
-        on.click={selection.stop_on(car, axis.stop_lap(event))}
+        on.click={split(car, axis.stop_lap(event))}
       >
         for at, stint in editor.scenario.stints(car) key at { <StintBar car={car} stint={stint}/> }
         for lap in held_laps(car) {
@@ -62,6 +62,12 @@ pub view CarRow(car: Car) {
     </div>
     <Finish car={car}/>
   </div>
+}
+
+// The new stop gets the focus, so that the keys can move it straight away.
+fn split(car: Car, lap: Int) {
+  selection.stop_on(car, lap)
+  Window.focus("stop-{car.name}-{lap}")
 }
 
 // Marking every car would clutter the timeline.
@@ -97,6 +103,7 @@ fn shade(wear: Int) -> Int { min(wear / 45, 55) }
 
 view StopHandle(car: Car, lap: Int) {
   <button
+    id="stop-{car.name}-{lap}"
     class="plain stop"
     class.selected={selection.car == car and selection.stop == lap}
     aria-label="{car.driver}'s stop on lap {lap}"
