@@ -14,6 +14,7 @@ pub const horizon = 5000
 pub data Neighbor {
   key car: Car,
   lead: Int,
+  is_ahead: Bool,
   laps_ahead: Int,
   set: TireSet,
   tire_age: Int,
@@ -82,15 +83,19 @@ fn neighbor(
 ) -> Neighbor {
   (ours, theirs) = (race.lap(car, lap + 1), race.lap(other, their_lap + 1))
   lead = ours.starts - theirs.starts
+
+  // The simulation breaks a dead heat by the order of `Car.all`.
+  is_ahead = lead > 0 or (lead == 0 and Int(other) < Int(car))
   rules = Traffic(scenario.conditions.passing_margin, scenario.is_caution(lap + 1))
   Neighbor {
     car: other,
     lead,
+    is_ahead,
     laps_ahead: their_lap - lap,
     set: scenario.set_on(other, their_lap + 1),
     tire_age: scenario.tire_age(other, their_lap + 1),
     advantage: theirs.pace - ours.pace,
-    can_pass: if lead >= 0 {
+    can_pass: if is_ahead {
       rules.can_pass(ours.pace, theirs.pace)
     } else {
       rules.can_pass(theirs.pace, ours.pace)

@@ -22,6 +22,7 @@ test "a car rejoins between those that are less and more than a stop behind" {
   expect found.ahead == Neighbor {
     car: :walsh,
     lead: 12_800,
+    is_ahead: true,
     laps_ahead: 0,
     set: :m1,
     tire_age: 10,
@@ -61,4 +62,12 @@ test "a lapped car rejoins among the leaders" {
   expect found.behind is none
   expect found.nearby.map(it => (it.car, it.lead, it.laps_ahead))
     == [(Car.haddad, 4800, 1), (Car.walsh, 4400, 1)]
+}
+
+test "a car that's level at the pit exit is judged from the side that it's on" {
+  // Okafor is out at 821 s, just as Duarte comes by after ten laps of 81.74 s.
+  scenario = procession(20).after(:deficit(:duarte, 1740)).after(:add_stop(:okafor, 10, :s1))
+  found = rejoin(scenario, :okafor, 10).behind
+  expect found.map(it => (it.car, it.lead, it.is_ahead, it.can_pass))
+    == (Car.duarte, 0, false, false)
 }

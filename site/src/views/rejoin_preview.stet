@@ -86,7 +86,7 @@ view Rival(label: Str, rival: Neighbor?, nobody: Str) {
       " by {words.seconds(other.lead)}, on "
       <SetMark set={other.set}/>
       " · {describe_pace(other)} · "
-      <span class={if other.can_pass == (other.lead >= 0) { "good" } else { "bad" }}>
+      <span class={if other.can_pass == other.is_ahead { "good" } else { "bad" }}>
         {describe_fight(other)}
       </span>
     } else {
@@ -107,10 +107,10 @@ table fight(is_ahead: Bool, can_pass: Bool) -> Str {
   false | false => "can't pass"
 }
 
-fn describe_fight(other: Neighbor) -> Text { fight(other.lead >= 0, other.can_pass) }
+fn describe_fight(other: Neighbor) -> Text { fight(other.is_ahead, other.can_pass) }
 
 fn describe_neighbor(other: Neighbor) -> Text {
-  side = if other.lead >= 0 { "ahead" } else { "behind" }
+  side = if other.is_ahead { "ahead" } else { "behind" }
   tires = "{other.set.label}, {words.age(other.tire_age)}"
   laps = other.laps_ahead.abs().with_noun("lap", "laps")
   lapped = if other.laps_ahead == 0 {
