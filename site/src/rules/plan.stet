@@ -50,8 +50,14 @@ pub fn Plan.stops_on(self, seat: Seat, lap: Int) -> Bool {
 }
 
 pub fn Plan.stops(self, seat: Seat) -> List<Int> {
-  stints = @stints(seat)
-  stints[..stints.size - 1].map(stint => stint.last)
+  claim every lap: Int { result.has(lap) == @stops_on(seat, lap) }
+
+  var stops = List<Int>()
+  for lap in 1..@laps() {
+    if @stops_on(seat, lap) { stops.push(lap) }
+  }
+
+  stops
 }
 
 // The whole stint that a lap is in.
@@ -110,6 +116,16 @@ pub proof fn wear_is_kept(plan: Plan, set: TireSet, lap: Int) {
   claim plan.laps_before(set, 1) == 0
   claim plan.laps_before(set, lap + 1)
     == plan.laps_before(set, lap) + (if is_in_use { 1 } else { 0 })
+}
+
+pub proof fn wear_only_grows(plan: Plan, set: TireSet, earlier: Int, later: Int) {
+  require 1 <= earlier <= later <= plan.laps() + 1
+  claim plan.laps_before(set, earlier) <= plan.laps_before(set, later)
+
+  if earlier < later {
+    wear_is_kept(plan, set, later - 1)
+    wear_only_grows(plan, set, earlier, later - 1)
+  }
 }
 
 // What stands in the way of giving a car this stint, if anything does.

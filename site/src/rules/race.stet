@@ -28,6 +28,7 @@ pub fn Race.time(self, car: Car, lap: Int) -> Int {
 // The running order after a lap and its stops.
 pub fn Race.order(self, lap: Int) -> List<Car> {
   claim is_permutation(result, Car.all)
+  claim every at in 1..result.size { @time(result[at - 1], lap) <= @time(result[at], lap) }
 
   Car.all.sorted_by(car => @time(car, lap))
 }

@@ -107,6 +107,24 @@ pub fn Scenario.clear_lap(self, car: Car, lap: Int) -> Int {
   best_lap + @deficit(car) + @rubber(car.team, set).lap_cost(raced_laps)
 }
 
+// Handing a set over, or resting it, never makes it younger or faster.
+pub proof fn no_set_gets_fresher(
+  scenario: Scenario,
+  one: Car,
+  earlier: Int,
+  other: Car,
+  later: Int,
+) {
+  require one.team == other.team and 1 <= earlier < later <= scenario.laps
+  require scenario.set_on(one, earlier) == scenario.set_on(other, later)
+  claim scenario.tire_age(other, later) > scenario.tire_age(one, earlier)
+  claim scenario.clear_lap(other, later) - scenario.deficit(other)
+    >= scenario.clear_lap(one, earlier) - scenario.deficit(one)
+
+  plan.wear_is_kept(scenario.plan(one.team), scenario.set_on(one, earlier), earlier)
+  plan.wear_only_grows(scenario.plan(one.team), scenario.set_on(one, earlier), earlier + 1, later)
+}
+
 pub fn Scenario.is_caution(self, lap: Int) -> Bool {
   @caution is some(caution) and caution.first <= lap <= caution.last
 }

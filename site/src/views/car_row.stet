@@ -67,7 +67,7 @@ pub view CarRow(car: Car) {
 // The new stop gets the focus, so that the keys can move it straight away.
 fn split(car: Car, lap: Int) {
   selection.stop_on(car, lap)
-  Window.focus("stop-{car.name}-{lap}")
+  if editor.scenario.stops(car).has(lap) { Window.focus("stop-{car.name}-{lap}") }
 }
 
 // Marking every car would clutter the timeline.
