@@ -21,6 +21,7 @@ test "pointing at a stint previews the split, without making it" {
     "Duarte by 2.6 s, on M2 · 2.00 s slower · can't pass",
     "Never held up.",
   ]
+  expect tab.texts(css(".rejoin span.bad")) == ["can't be passed"]
   expect stops_of(tab, :okafor).is_empty()
 
   tab.hover(css("h1"))
@@ -47,12 +48,21 @@ test "the preview tells of a car that's too hard to pass" {
   ]
 }
 
+test "of two cars that hold it up, the preview names the one that costs more" {
+  // Duarte costs 3 s before stopping on lap 10, and then Walsh costs 9.6 s from lap 14.
+  var narrow_circuit = slow_tail().after(:deficit(:walsh, 1500)).after(:add_stop(:okafor, 8, :s1))
+  narrow_circuit.conditions.passing_margin = 3000
+  tab = open_race(narrow_circuit.after(:add_stop(:duarte, 10, :s1)))
+  expect tab.is_visible("Held up for 9 laps, losing 12.6 s, mostly behind Walsh.")
+}
+
 test "only the second of two teammates who stop together waits" {
   tab = open_race(
     procession(20).after(:add_stop(:okafor, 5, :h1)).after(:add_stop(:lindqvist, 5, :h2))
   )
   expect not tab.has_text(css(".rejoin"), "Waits")
   tab.click("Lindqvist's stop on lap 5")
+  expect tab.texts(css(".headline")) == ["Lindqvist stops on lap 5 from P2 for H2 and rejoins P10"]
   expect tab.is_visible("Waits 2.6 s until Okafor has left.")
   expect tab.texts(css(".rejoin dd"))[0] == "Okafor by 3.0 s, on H1 · same pace · can't be passed"
 }

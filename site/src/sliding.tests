@@ -96,4 +96,7 @@ test "a caution can be added, stretched and removed" {
     and (band.width - lane.width * 0.3).abs() < 1.0
   tab.click("Remove the caution")
   expect tab.is_visible("Green flag from start to finish")
+  tab.click("Undo")
+  tab.press_in("Caution on laps 9–14", "delete")
+  expect tab.is_visible("Green flag from start to finish")
 }

@@ -21,6 +21,7 @@ test "nearby laps are compared with the plan, and pressing one moves the stop" {
   expect tab.texts(css(".option .time"))
     == ["+3.2", "+2.1", "+1.2", "+0.5", "0.0", "−0.3", "−0.4", "−0.3", "0.0"]
   expect tab.texts(css(".advice")) == ["Best is 2 laps later: P10, 0.4 s faster."]
+  expect tab.texts(css(".best > b:first-child")) == ["10"]
   bars = tab.bounding_boxes(css(".option .bar"))
   tallest = tab.bounding_boxes(css("button .bars"))[0].height / 2.0
   expect (bars[0].height - tallest).abs() < 0.5

@@ -15,6 +15,14 @@ test "a trace drops at a stop, and climbs back under caution" {
   expect tab.texts(css(".scale span")) == ["Leader", "+10 s", "+20 s", "+30 s", "+40 s"]
 }
 
+test "a car's name is at the end of its trace" {
+  // Duarte ends 33.6 s behind, on a scale of 40 s.
+  tab = open_race(procession(10).after(:deficit(:duarte, 3000)))
+  tab.click("Gaps")
+  (plot, name) = (tab.bounding_box(css(".plot")), tab.bounding_box(css(".names li", text: "DUA")))
+  expect (name.y + name.height / 2.0 - plot.y - plot.height * 0.84).abs() < 1.5
+}
+
 test "the split under the pointer is traced beside the plan" {
   tab = open_race(procession(20))
   tab.click("Gaps")

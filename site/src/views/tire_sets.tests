@@ -33,6 +33,9 @@ test "the table shows who has each set, and how old it ends up" {
   )
   tab.click("Tire sets")
   expect tab.texts(css("#usage-m1 span")) == ["OKA 1–6", "LIN 13–20"]
+  (lane, bar) = (tab.bounding_box(css("#usage-m1")), tab.bounding_boxes(css("#usage-m1 span"))[1])
+  expect (bar.x - lane.x - lane.width * 0.6).abs() < 1.0
+    and (bar.width - lane.width * 0.4).abs() < 1.0
   expect tab.texts(css(".sets .age"))
     == ["0 laps", "0 laps", "0 laps", "14 laps", "12 laps", "0 laps", "14 laps", "0 laps"]
 }
