@@ -13,6 +13,9 @@
   --ink: #0b0f14;
   --held: radial-gradient(circle, var(--ink) 1.4px, transparent 1.9px) center / 50% 4px;
   font-variant-numeric: tabular-nums;
+
+  /* A scroll bar that came and went would move the timeline under the pointer. */
+  scrollbar-gutter: stable;
 }
 
 /* Anything that belongs to a team or a compound takes its color from one of these. */

@@ -31,7 +31,7 @@
 
 .clear { position: absolute; top: 46px; width: 100%; font-size: 12px; text-align: center }
 
-dl { display: grid; grid-template-columns: auto 1fr; gap: 2px 10px; margin: 0; font-size: 13px }
+dl { display: grid; grid-template-columns: auto 1fr; align-items: baseline; gap: 2px 10px; margin: 0; font-size: 13px }
 dt { color: var(--muted-foreground); font-weight: 400 }
 dd { margin: 0 }
 
@@ -41,4 +41,5 @@ dd { margin: 0 }
   .road { zoom: 1.35; margin-block: 14px }
   dl { row-gap: 6px; font-size: 15px }
 }
-.rejoin > .hint { margin-top: 4px }
+header { display: flex; justify-content: space-between; align-items: baseline }
+header .hint { line-height: 1 }

@@ -6,9 +6,14 @@ import ./words
 
 pub view RejoinPreview(outlook: Rejoin) {
   <section class="rejoin" aria-label="Rejoin">
-    <h3>
-      if preview.is_split { "If you split here" } else { "Traffic at the pit exit" }
-    </h3>
+    <header>
+      <h3>
+        if preview.is_split { "If you split here" } else { "Traffic at the pit exit" }
+      </h3>
+      <p class="hint">
+        "Passing takes {words.seconds(preview.scenario.conditions.passing_margin)} a lap"
+      </p>
+    </header>
     <p class="headline">
       <CarMark car={outlook.car}/>
       " stops on lap {outlook.lap} from P{outlook.position_before} for "
@@ -31,9 +36,6 @@ pub view RejoinPreview(outlook: Rejoin) {
         </dd>
       }
     </dl>
-    <p class="hint">
-      "To pass, a car has to be {words.seconds(preview.scenario.conditions.passing_margin)} a lap faster."
-    </p>
   </section>
 }
 

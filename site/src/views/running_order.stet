@@ -77,6 +77,9 @@ pub view RunningOrder() {
 }
 
 view Tires(car: Car, lap: Int) {
+  // At the flag, the last lap is behind them too.
+  live age = editor.scenario.tire_age(car, lap) + (if playback.is_finished { 1 } else { 0 })
+
   <SetMark set={editor.scenario.set_on(car, lap)}/>
-  <span class="hint">" {words.age(editor.scenario.tire_age(car, lap))}"</span>
+  <span class="hint">" {words.age(@age)}"</span>
 }

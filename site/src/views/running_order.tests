@@ -22,6 +22,6 @@ test "the order follows the playhead, through a stop and on to the result" {
   expect rows(tab)[9] == "10 Okafor H1 new +20.6"
 
   tab.type("Scrub through the race", "400")
-  expect rows(tab)[0] == "1 Lindqvist M2 19 laps old Winner"
-  expect rows(tab)[9] == "10 Okafor H1 14 laps old +20.6"
+  expect rows(tab)[0] == "1 Lindqvist M2 20 laps old Winner"
+  expect rows(tab)[9] == "10 Okafor H1 15 laps old +20.6"
 }
