@@ -123,6 +123,7 @@ pub proof fn wear_only_grows(plan: Plan, set: TireSet, earlier: Int, later: Int)
   claim plan.laps_before(set, earlier) <= plan.laps_before(set, later)
 
   if earlier < later {
+    // The last of these laps takes no wear away, and by induction nor do the ones before it.
     wear_is_kept(plan, set, later - 1)
     wear_only_grows(plan, set, earlier, later - 1)
   }
