@@ -1,7 +1,10 @@
 // Scenarios for the tests of several modules.
 import random
 import ./field { Car, Team }
-import ./scenario { Caution, Conditions, Scenario }
+import ./scenario {
+  Caution, Conditions, Scenario, min_laps, max_laps, max_passing_margin, min_lane_loss,
+  max_lane_loss, min_stop_time, max_stop_time, max_deficit,
+}
 import ./tires { Rubber, TireSet }
 
 // Ten equal cars on tires that cost nothing, so that they lap in 80 s, 0.4 s apart, in the order of
@@ -17,26 +20,24 @@ pub fn procession(laps: scenario.RaceLaps) -> Scenario {
   scenario
 }
 
-// Any scenario that someone could make, in a short race so that stops often meet.
-pub fn random_scenario(seed: u32) -> Scenario {
-  var rng = random.new(seed), scenario = Scenario(16)
-  conditions = Conditions {
-    passing_margin: rng.below(4) * 500,
-    lane_loss: 10_000 + rng.below(25_001),
-    stop_time: 2000 + rng.below(10_001),
-  }
+// A `crowded` race is short and on stock tires, so that stops often meet. A `level` one has so few
+// different figures that cars are often in a dead heat. A `varied` one has any figures at all.
+pub type Style = crowded | level | varied
 
-  scenario.apply(:conditions(conditions))
-  first = 1 + rng.below(16)
-  if rng.below(2) == 0 {
-    scenario.apply(:caution(Caution { first, last: first + rng.below(4) }))
+// A scenario that someone could make.
+pub fn random_scenario(seed: u32, style: Style) -> Scenario {
+  var rng = random.new(seed)
+  var scenario = match style {
+    :crowded => crowded_setup(edit rng)
+    :level => level_setup(edit rng)
+    :varied => varied_setup(edit rng)
   }
 
   for car in Car.all {
-    scenario.apply(:deficit(car, rng.below(4) * 500))
     scenario.apply(:grid_slot(car, rng.below(10)))
+    scenario.apply(:change_set(car, 1, TireSet.all[rng.below(8)])) catch _ {}
     for _ in 0..[1, 3, 30][rng.below(3)] {
-      (lap, set) = (1 + rng.below(15), TireSet.all[rng.below(8)])
+      (lap, set) = (1 + rng.below(scenario.laps - 1), TireSet.all[rng.below(8)])
       if not scenario.stops(car).has(lap) {
         scenario.apply(:add_stop(car, lap, set)) catch _ {}
       }
@@ -44,4 +45,73 @@ pub fn random_scenario(seed: u32) -> Scenario {
   }
 
   scenario
+}
+
+fn crowded_setup(edit rng: random.Rng) -> Scenario {
+  var scenario = Scenario(16)
+  scenario.conditions = Conditions {
+    passing_margin: rng.below(4) * 500,
+    lane_loss: 10_000 + rng.below(25_001),
+    stop_time: 2000 + rng.below(10_001),
+  }
+
+  scenario.apply(:caution(random_caution(edit rng, 16, 4)))
+  for car in Car.all { scenario.apply(:deficit(car, rng.below(4) * 500)) }
+  scenario
+}
+
+// Every time is a multiple of the 0.4 s between cars on the grid.
+fn level_setup(edit rng: random.Rng) -> Scenario {
+  var scenario = procession(10)
+  scenario.conditions = Conditions {
+    passing_margin: rng.below(3) * 400,
+    lane_loss: 11_200,
+    stop_time: 2000,
+  }
+
+  scenario.apply(:caution(random_caution(edit rng, 10, 2)))
+  for car in Car.all { scenario.apply(:deficit(car, rng.below(4) * 400)) }
+  scenario
+}
+
+fn varied_setup(edit rng: random.Rng) -> Scenario {
+  laps = figure(edit rng, min_laps, max_laps)
+  var scenario = Scenario(laps)
+  scenario.conditions = Conditions {
+    passing_margin: figure(edit rng, 0, max_passing_margin),
+    lane_loss: figure(edit rng, min_lane_loss, max_lane_loss),
+    stop_time: figure(edit rng, min_stop_time, max_stop_time),
+  }
+
+  scenario.apply(:caution(random_caution(edit rng, laps, laps)))
+  for car in Car.all {
+    scenario.apply(:deficit(car, figure(edit rng, 0, max_deficit)))
+  }
+
+  for team in Team.all {
+    for set in TireSet.all {
+      scenario.apply(:rubber(team, set, Rubber {
+        pace: figure(edit rng, 0, tires.max_pace),
+        wear_rate: figure(edit rng, 0, tires.max_wear_rate),
+        used_laps: figure(edit rng, 0, tires.max_used_laps),
+      }))
+    }
+  }
+
+  scenario
+}
+
+fn random_caution(edit rng: random.Rng, laps: Int, longest: Int) -> Caution? {
+  if rng.below(2) == 0 { return none }
+  first = 1 + rng.below(laps)
+  Caution { first, last: first + rng.below(longest) }
+}
+
+// A third of these are one of the limits.
+fn figure(edit rng: random.Rng, low: Int, high: Int) -> Int {
+  match rng.below(6) {
+    0 => low
+    1 => high
+    else => low + rng.below(high - low + 1)
+  }
 }

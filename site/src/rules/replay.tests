@@ -1,4 +1,4 @@
-import ./examples { procession, random_scenario }
+import ./examples { procession, random_scenario, Style }
 import ./scenario { Scenario }
 import ./simulation
 
@@ -25,9 +25,10 @@ test "the second teammate stands behind the box until the first has left" {
 }
 
 test "no car ever goes backward, and the gaps grow down the order" (seed: u32) {
-  replay = Replay(simulation.run(random_scenario(seed)))
+  scenario = random_scenario(seed, each(Style.all))
+  replay = Replay(simulation.run(scenario))
   var reached = List.filled(Car.all.size, -1.0)
-  for step in 0..=160 {
+  for step in 0..=scenario.laps * 10 {
     time = replay.time_after(F64(step) / 10.0)
     expect (replay.laps_at(time) - F64(step) / 10.0).abs() < 1e-9
     places = replay.places(time)

@@ -1,4 +1,4 @@
-import ./examples { procession, random_scenario }
+import ./examples { procession, random_scenario, Style }
 import ./scenario { Caution, Conditions }
 import ./tires
 
@@ -67,17 +67,18 @@ test "a caution bunches up the field" {
 // The rest check the brief's rules on whole races, from nothing but the recorded times.
 
 test "every car runs every lap, one after another" (seed: u32) {
-  race = run(random_scenario(seed))
+  scenario = random_scenario(seed, each(Style.all))
+  race = run(scenario)
   for laps in race.cars {
-    expect laps.size == 16
+    expect laps.size == scenario.laps
     for at in 1..laps.size { expect laps[at].starts == laps[at - 1].done() }
   }
 }
 
 test "a place changes on the circuit only with the speed to pass" (seed: u32) {
-  scenario = random_scenario(seed)
+  scenario = random_scenario(seed, each(Style.all))
   race = run(scenario)
-  for number in 1..=16 {
+  for number in 1..=scenario.laps {
     order = race.order(number - 1)
     for place, car in order {
       for ahead in order[..place] {
@@ -105,7 +106,7 @@ fn spells(scenario: Scenario, race: Race, car: Car) -> List<Spell> {
 }
 
 test "at no moment is a set on two cars" (seed: u32) {
-  scenario = random_scenario(seed)
+  scenario = random_scenario(seed, each(Style.all))
   race = run(scenario)
   for team in Team.all {
     for mine in spells(scenario, race, team.car(:first)) {
@@ -119,7 +120,7 @@ test "at no moment is a set on two cars" (seed: u32) {
 test "a box serves one car at a time, and the first to come unless it needs the other's set" (
   seed: u32,
 ) {
-  scenario = random_scenario(seed)
+  scenario = random_scenario(seed, each(Style.all))
   race = run(scenario)
   for car in Car.all {
     teammate = car.teammate()

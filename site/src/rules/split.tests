@@ -1,4 +1,4 @@
-import ./examples { random_scenario }
+import ./examples { random_scenario, Style }
 
 test "a short last stint gets softs, and a long one hards" {
   expect at(Scenario(60), :okafor, 50) == Change.add_stop(:okafor, 50, :s1)
@@ -16,7 +16,7 @@ test "there's no split at the start, at the flag or at a stop" {
 }
 
 test "a split that's offered adds just that stop" (seed: u32, car: Car) {
-  scenario = random_scenario(seed)
+  scenario = random_scenario(seed, each(Style.all))
   for lap in 1..scenario.laps {
     change = at(scenario, car, lap) else continue
     expect scenario.after(change).stops(car) == (scenario.stops(car) + [lap]).sorted()
