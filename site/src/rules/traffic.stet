@@ -29,6 +29,37 @@ pub type Traffic {
   }
   // Nobody gains time from traffic or from a caution.
   claim every run in @runs { run.ends - run.starts >= run.pace }
+  // A lap takes just as long as the flag allows, unless the car is held up. Then `held_by` names a
+  // car ahead that it can't pass, and it ends the lap right behind that one.
+  claim every at, run in @runs {
+    spec unhindered = run.starts + allowed_time(run.pace, @is_caution, at == 0)
+    if run.held_by is some(blocker) {
+      run.ends > unhindered and any ahead in 0..at {
+        @runs[ahead].car == blocker
+          and run.ends == @runs[ahead].ends + following_gap
+          and (@is_caution or @runs[ahead].pace - run.pace < @passing_margin)
+      }
+    } else {
+      run.ends == unhindered
+    }
+  }
+
+// How long a lap takes if no other car is in the way.
+pub spec fn allowed_time(pace: Int, is_caution: Bool, is_leader: Bool) -> Int {
+  if not is_caution { pace } else if is_leader { max(pace, 110_000) } else { max(pace, 92_000) }
+}
+
+// A caution bunches up the field. On each of its laps, a car that can do the catch-up pace either
+// reaches the car ahead or gains at least 18 s on the leader.
+pub proof fn a_caution_bunches_the_field(traffic: Traffic, at: Int) {
+  require traffic.is_caution and 1 <= at < traffic.runs.size
+  require traffic.runs[at].pace <= 92_000
+
+  spec leader = traffic.runs[0]
+  spec run = traffic.runs[at]
+  claim run.ends == traffic.runs[at - 1].ends + 400
+    or run.ends - leader.ends <= run.starts - leader.starts - 18_000
+}
 
 pub fn Traffic.new(passing_margin: Int, is_caution: Bool) -> Traffic {
   Traffic { passing_margin, is_caution }
@@ -41,6 +72,7 @@ pub fn Traffic.can_pass(self, pace: Int, their_pace: Int) -> Bool {
 // Runs a car's lap, behind those that have begun it already.
 pub fn Traffic.run(edit self, car: Car, starts: Int, pace: Int) -> Run {
   claim @runs == old @runs + [result]
+  claim @passing_margin == old @passing_margin and @is_caution == old @is_caution
   claim result.car == car and result.starts == starts and result.pace == pace
 
   // Under the green flag, a car only loses time to one that it isn't fast enough to pass.
