@@ -153,6 +153,16 @@ pub spec fn Plan.has_room_for(self, seat: Seat, stint: Stint) -> Bool {
     and (stint.last == @laps() or @set_on(seat, stint.last + 1) != stint.set)
 }
 
+// The plan is `before` with this stint given to a car. The car's other laps, and all of its
+// teammate's, are on the sets that they were.
+pub spec fn Plan.is_refit_of(self, before: Plan, seat: Seat, stint: Stint) -> Bool {
+  @laps() == before.laps() and every lap in 1..=@laps() {
+    @set_on(seat.other(), lap) == before.set_on(seat.other(), lap)
+      and @set_on(seat, lap)
+        == if stint.first <= lap <= stint.last { stint.set } else { before.set_on(seat, lap) }
+  }
+}
+
 // Gives a car a stint, in place of whatever it had on those laps.
 pub fn Plan.fit(edit self, seat: Seat, stint: Stint) {
   require 1 <= stint.first <= stint.last <= @laps()

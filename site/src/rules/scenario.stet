@@ -143,6 +143,17 @@ pub type Change =
 
 // Fails with a `plan.Clash` if the tires aren't free.
 pub fn Scenario.apply(edit self, change: Change) {
+  claim succeeds == (old self).allows(change)
+  claim if fails { identical(self, old self) } else { @follows_from(old self, change) }
+
+  // An edit to one car's stints never touches another car's, even its teammate's. Only a change of
+  // distance reaches every car, and that keeps the laps that are still in the race.
+  claim every car: Car {
+    every lap in 1..=min(@laps, old @laps) {
+      change.is_to_stints_of(car) or @set_on(car, lap) == (old self).set_on(car, lap)
+    }
+  }
+
   match change {
     :add_stop(car, lap, set) => stops.add(edit @plans[Int(car.team)], car.seat, lap, set)
     // allow(slow-guard): checking the move only reads the two stints beside the stop.
@@ -160,6 +171,9 @@ pub fn Scenario.apply(edit self, change: Change) {
 
 // The scenario as it would be after a change.
 pub fn Scenario.after(self, change: Change) -> Scenario {
+  claim succeeds == @allows(change)
+  claim if succeeds { result.follows_from(self, change) }
+
   var changed = self
   changed.apply(change)
   changed
@@ -173,6 +187,110 @@ fn Scenario.resize(edit self, laps: RaceLaps) {
 
 // Slots count from 0, which is pole position.
 fn Scenario.move_on_grid(edit self, car: Car, slot: Int) {
+  claim @follows_from(old self, :grid_slot(car, slot))
+
   from = @grid.find(car) else panic("every car is on the grid")
+  spec before = @grid
+  spec others = @grid[..from] + @grid[from + 1..]
   @grid.insert(slot, @grid.remove(from))
+  prove before == before[..from] + [car] + before[from + 1..]
+  prove others.filter(it => it != car) == before.filter(it => it != car)
+  prove @grid == others[..slot] + [car] + others[slot..]
+  prove others == others[..slot] + others[slot..]
+  prove others.filter(it => it != car) == @grid.filter(it => it != car)
+}
+
+// The rest say what each change means, for the claims.
+
+spec fn Change.is_to_stints_of(self, car: Car) -> Bool {
+  match self {
+    :add_stop(it, _, _) | :move_stop(it, _, _) | :remove_stop(it, _) | :change_set(it, _, _) =>
+      it == car
+    else => false
+  }
+}
+
+// The stint that a change would give to a car, if it's a change of that kind.
+pub spec fn Scenario.stint_for(self, change: Change) -> (Car, Stint)? {
+  match change {
+    :add_stop(car, lap, set) => (car, stops.added(@plan(car.team), car.seat, lap, set))
+    :move_stop(car, from, to) => (car, stops.lengthened(@plan(car.team), car.seat, from, to))
+    :remove_stop(car, lap) => (car, stops.joined(@plan(car.team), car.seat, lap))
+    :change_set(car, lap, set) => (car, stops.on_other_set(@plan(car.team), car.seat, lap, set))
+    else => none
+  }
+}
+
+// The only reason to refuse a change is that its team has no room for its stint.
+pub spec fn Scenario.allows(self, change: Change) -> Bool {
+  if @stint_for(change) is some((car, stint)) {
+    @plan(car.team).has_room_for(car.seat, stint)
+  } else {
+    true
+  }
+}
+
+// The scenario has this change, and is otherwise just as it was before.
+pub spec fn Scenario.follows_from(self, before: Scenario, change: Change) -> Bool {
+  @laps == (if change is :laps(laps) { laps } else { before.laps })
+    and @conditions
+      == (if change is :conditions(conditions) { conditions } else { before.conditions })
+    and @has_sets_from(before, change)
+    and @has_figures_from(before, change)
+    and @has_caution_from(before, change)
+    and @has_grid_from(before, change)
+}
+
+spec fn Scenario.has_sets_from(self, before: Scenario, change: Change) -> Bool {
+  every car: Car {
+    every lap in 1..=@laps {
+      @set_on(car, lap)
+        == if before.stint_for(change) is some((edited, stint))
+            and edited == car
+            and stint.first <= lap <= stint.last {
+              stint.set
+            } else {
+              before.set_on(car, min(lap, before.laps))
+            }
+    }
+  }
+}
+
+spec fn Scenario.has_figures_from(self, before: Scenario, change: Change) -> Bool {
+  (every car: Car {
+    @deficit(car)
+      == if change is :deficit(edited, deficit) and edited == car {
+        deficit
+      } else {
+        before.deficit(car)
+      }
+  })
+    and every team: Team {
+      every set: TireSet {
+        @rubber(team, set)
+          == if change is :rubber(edited_team, edited_set, rubber)
+              and edited_team == team
+              and edited_set == set {
+                rubber
+              } else {
+                before.rubber(team, set)
+              }
+      }
+    }
+}
+
+// A caution that would run past the flag is brought forward, and cut only if it's longer than the
+// race.
+spec fn Scenario.has_caution_from(self, before: Scenario, change: Change) -> Bool {
+  wanted = (if change is :caution(caution) { caution } else { before.caution })
+    else return @caution is none
+  @caution is some(kept)
+    and kept.last == min(wanted.last, @laps)
+    and kept.first == max(kept.last - (wanted.last - wanted.first), 1)
+}
+
+// The other cars keep their order.
+spec fn Scenario.has_grid_from(self, before: Scenario, change: Change) -> Bool {
+  :grid_slot(car, slot) = change else return @grid == before.grid
+  @grid.get(slot) == car and @grid.filter(it => it != car) == before.grid.filter(it => it != car)
 }

@@ -6,6 +6,9 @@ import ./tires { TireSet }
 // Splits the stint that `lap` is in, with a stop at the end of that lap for `set`.
 pub fn add(edit plan: Plan, seat: Seat, lap: Int, set: TireSet) {
   require 1 <= lap < plan.laps() and not plan.stops_on(seat, lap)
+  spec stint = added(old plan, seat, lap, set)
+  claim succeeds == (old plan).has_room_for(seat, stint)
+  claim if fails { identical(plan, old plan) } else { plan.is_refit_of(old plan, seat, stint) }
   claim plan.laps() == old plan.laps()
   claim if succeeds {
     plan.set_on(seat, lap + 1) == set and every other in 1..plan.laps() {
@@ -31,6 +34,9 @@ pub fn reach(plan: Plan, seat: Seat, stop: Int) -> (Int, Int) {
 pub fn move(edit plan: Plan, seat: Seat, from: Int, to: Int) {
   require plan.stops_on(seat, from)
   require reach(plan, seat, from).0 <= to <= reach(plan, seat, from).1
+  spec stint = lengthened(old plan, seat, from, to)
+  claim succeeds == (old plan).has_room_for(seat, stint)
+  claim if fails { identical(plan, old plan) } else { plan.is_refit_of(old plan, seat, stint) }
   claim plan.laps() == old plan.laps()
   claim if succeeds {
     every lap in 1..plan.laps() {
@@ -49,6 +55,9 @@ pub fn move(edit plan: Plan, seat: Seat, from: Int, to: Int) {
 // so long, and otherwise on the later one's.
 pub fn remove(edit plan: Plan, seat: Seat, stop: Int) {
   require plan.stops_on(seat, stop)
+  spec stint = joined(old plan, seat, stop)
+  claim succeeds == (old plan).has_room_for(seat, stint)
+  claim if fails { identical(plan, old plan) } else { plan.is_refit_of(old plan, seat, stint) }
   claim plan.laps() == old plan.laps()
   claim if succeeds {
     every lap in 1..plan.laps() {
@@ -65,6 +74,9 @@ pub fn remove(edit plan: Plan, seat: Seat, stop: Int) {
 // Changes the set of the stint that `lap` is in.
 pub fn change_set(edit plan: Plan, seat: Seat, lap: Int, set: TireSet) {
   require 1 <= lap <= plan.laps()
+  spec stint = on_other_set(old plan, seat, lap, set)
+  claim succeeds == (old plan).has_room_for(seat, stint)
+  claim if fails { identical(plan, old plan) } else { plan.is_refit_of(old plan, seat, stint) }
   claim plan.laps() == old plan.laps()
   claim if succeeds { plan.set_on(seat, lap) == set }
   claim every other in 1..plan.laps() {
@@ -72,4 +84,42 @@ pub fn change_set(edit plan: Plan, seat: Seat, lap: Int, set: TireSet) {
   }
 
   plan.fit(seat, Stint { ..plan.stint_at(seat, lap), set })
+}
+
+// The rest are for the claims. Each is the stint that a change asks for. The change is accepted
+// exactly when there's room for that stint, and then no other lap's set changes.
+
+pub spec fn added(plan: Plan, seat: Seat, lap: Int, set: TireSet) -> Stint {
+  require 1 <= lap < plan.laps()
+
+  Stint { first: lap + 1, last: plan.stint_at(seat, lap + 1).last, set }
+}
+
+pub spec fn lengthened(plan: Plan, seat: Seat, from: Int, to: Int) -> Stint {
+  require plan.stops_on(seat, from)
+
+  if to >= from {
+    Stint { first: plan.stint_at(seat, from).first, last: to, set: plan.set_on(seat, from) }
+  } else {
+    Stint {
+      first: to + 1,
+      last: plan.stint_at(seat, from + 1).last,
+      set: plan.set_on(seat, from + 1),
+    }
+  }
+}
+
+pub spec fn joined(plan: Plan, seat: Seat, stop: Int) -> Stint {
+  require plan.stops_on(seat, stop)
+
+  (first, last) = (plan.stint_at(seat, stop).first, plan.stint_at(seat, stop + 1).last)
+  on_earlier_set = Stint { first, last, set: plan.set_on(seat, stop) }
+  if plan.has_room_for(seat, on_earlier_set) { return on_earlier_set }
+  Stint { first, last, set: plan.set_on(seat, stop + 1) }
+}
+
+pub spec fn on_other_set(plan: Plan, seat: Seat, lap: Int, set: TireSet) -> Stint {
+  require 1 <= lap <= plan.laps()
+
+  Stint { first: plan.stint_at(seat, lap).first, last: plan.stint_at(seat, lap).last, set }
 }
