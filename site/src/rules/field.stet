@@ -40,6 +40,11 @@ pub fn Team.car(self, seat: Seat) -> Car {
   Car.all.first_where(car => car.team == self and car.seat == seat) else panic("a seat is empty")
 }
 
-pub fn Car.teammate(self) -> Car { @team.car(@seat.other()) }
+pub fn Car.teammate(self) -> Car {
+  claim never panics
+  claim result.team == @team and result.seat == @seat.other()
+
+  @team.car(@seat.other())
+}
 
 expect Car.all.all(car => car.teammate() != car and car.teammate().teammate() == car)

@@ -41,6 +41,9 @@ pub fn Plan.new(laps: Size, first: TireSet, second: TireSet) -> Plan {
 pub fn Plan.laps(self) -> Size { @first.size }
 
 pub fn Plan.set_on(self, seat: Seat, lap: Int) -> TireSet {
+  require 1 <= lap <= @laps()
+  claim never panics
+
   if seat == :first { @first[lap - 1] } else { @second[lap - 1] }
 }
 

@@ -91,17 +91,46 @@ pub fn Scenario.stints(self, car: Car) -> List<Stint> {
 pub fn Scenario.stops(self, car: Car) -> List<Int> { @plan(car.team).stops(car.seat) }
 
 pub fn Scenario.set_on(self, car: Car, lap: Int) -> TireSet {
+  require 1 <= lap <= @laps
+  claim never panics
+
   @plan(car.team).set_on(car.seat, lap)
 }
 
 // How old a car's tires are as it begins a lap.
 pub fn Scenario.tire_age(self, car: Car, lap: Int) -> Int {
+  require 1 <= lap <= @laps
+  claim never panics
+
+  // That's the set's laps before the race, and every earlier lap that either of the team's cars did
+  // on it.
+  spec fitted = @set_on(car, lap)
+  claim result
+    == @rubber(car.team, fitted).used_laps
+      + @laps_run_on(car, fitted, lap - 1)
+      + @laps_run_on(car.teammate(), fitted, lap - 1)
+
   set = @set_on(car, lap)
   @rubber(car.team, set).age(@plan(car.team).laps_before(set, lap))
 }
 
+// How many of its first `laps` laps a car runs on a set.
+pub spec fn Scenario.laps_run_on(self, car: Car, set: TireSet, laps: Int) -> Int {
+  require 0 <= laps <= @laps
+
+  if laps == 0 { return 0 }
+  @laps_run_on(car, set, laps - 1) + (if @set_on(car, laps) == set { 1 } else { 0 })
+}
+
 // How long a lap would take a car if it had the circuit to itself.
 pub fn Scenario.clear_lap(self, car: Car, lap: Int) -> Int {
+  require 1 <= lap <= @laps
+  claim never panics
+
+  // A lap pays for the set's age, and for no other wear.
+  spec rubber = @rubber(car.team, @set_on(car, lap))
+  claim result == 80_000 + @deficit(car) + rubber.pace + rubber.wear_rate * @tire_age(car, lap)
+
   set = @set_on(car, lap)
   raced_laps = @plan(car.team).laps_before(set, lap)
   best_lap + @deficit(car) + @rubber(car.team, set).lap_cost(raced_laps)
