@@ -69,6 +69,7 @@ pub fn Garage.wave_by(edit self, seat: Seat) {
   require @lap(seat) < @plan.laps() and not @plan.stops_on(seat, @lap(seat))
   claim @lap(seat) == old @lap(seat) + 1 and @set_on(seat) == old @set_on(seat)
   claim @visits == old @visits
+  claim identical(@plan, old @plan) and @lap(seat.other()) == old @lap(seat.other())
 
   if seat == :first { @first_lap += 1 } else { @second_lap += 1 }
 }
@@ -77,6 +78,8 @@ pub fn Garage.wave_by(edit self, seat: Seat) {
 pub fn Garage.serve(edit self, seat: Seat, arrives: Int, duration: Int) -> Visit {
   require @can_go_on(seat) and duration > 0
   claim @visits == old @visits + [result] and @lap(seat) == old @lap(seat) + 1
+  claim identical(@plan, old @plan) and @lap(seat.other()) == old @lap(seat.other())
+  claim result.seat == seat and result.lap == old @lap(seat)
   claim result.arrives == arrives and result.leaves == result.starts + duration
 
   // Nobody waits for longer than it takes the car before to leave.

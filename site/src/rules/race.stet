@@ -14,11 +14,19 @@ pub data Lap { starts: Int, ends: Int, pace: Int, held_by: Car?, stop: Stop? = n
 pub fn Lap.done(self) -> Int { @stop?.rejoins else @ends }
 
 // There's a list of laps for each of `Car.all`.
-pub data Race { cars: List<List<Lap>> }
+pub data Race { cars: List<List<Lap>> } where cars.size == Car.all.size
 
 pub fn Race.laps(self) -> Size { @cars[0].size }
 
-pub fn Race.lap(self, car: Car, lap: Int) -> Lap { @cars[Int(car)][lap - 1] }
+// How many laps a car has begun. That's all of them, once the simulation is over.
+pub fn Race.laps_run(self, car: Car) -> Size { @cars[Int(car)].size }
+
+pub fn Race.lap(self, car: Car, lap: Int) -> Lap {
+  require 1 <= lap <= @laps_run(car)
+  claim never panics
+
+  @cars[Int(car)][lap - 1]
+}
 
 // When a car is done with a lap and its stop. Lap 0 is the start.
 pub fn Race.time(self, car: Car, lap: Int) -> Int {

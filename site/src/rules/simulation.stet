@@ -4,30 +4,53 @@
 import ./field { Car, Team }
 import ./garage { Garage }
 import ./race { Lap, Race, Stop }
+import ./regulations
 import ./scenario { Scenario }
 import ./traffic { Traffic, following_gap }
 
-type Simulation {
-  scenario: Scenario,
-  garages: List<Garage>,
-  traffic: List<Traffic>,
-  cars: List<List<Lap>>,
-}
+part proofs/simulation
+
+type Simulation { scenario: Scenario, garages: List<Garage>, traffic: List<Traffic>, race: Race }
+  claim @agrees_with_garages()
+  claim @traffic.size == @scenario.laps
+  claim regulations.starts_from_the_grid(@scenario, @race)
+  claim regulations.has_no_gaps(@race)
+  claim regulations.pays_for_wear(@scenario, @race)
+  claim regulations.pays_for_stops(@scenario, @race)
 
 // What a car does next, and when.
 data Event { time: Int, car: Car, is_stop: Bool }
 
 pub fn run(scenario: Scenario) -> Race {
+  claim regulations.is_complete(scenario, result)
+  claim regulations.starts_from_the_grid(scenario, result)
+  claim regulations.has_no_gaps(result)
+  claim regulations.pays_for_wear(scenario, result)
+  claim regulations.pays_for_stops(scenario, result)
+
   margin = scenario.conditions.passing_margin
   var simulation = Simulation {
     scenario,
     garages: Team.all.map(team => Garage(scenario.plan(team))),
     traffic: List.filled_by(scenario.laps, at => Traffic(margin, scenario.is_caution(at + 1))),
-    cars: Car.all.map(_ => List<Lap>()),
+    race: Race { cars: Car.all.map(_ => List<Lap>()) },
   }
 
-  for slot, car in scenario.grid { simulation.run_lap(car, slot * following_gap) }
+  proof pigeonhole(Car.all, car => car, scenario.grid)
+  for slot, car in scenario.grid {
+    invariant identical(simulation.scenario, scenario)
+    invariant every at, it in scenario.grid {
+      simulation.race.laps_run(it) == if at < slot { 1 } else { 0 }
+    }
+
+    invariant every it: Car { simulation.garage_lap(it) == 1 }
+
+    simulation.run_lap(car, slot * following_gap)
+  }
+
   while simulation.next_event() is some(event) {
+    invariant identical(simulation.scenario, scenario) and simulation.has_started()
+
     if event.is_stop {
       simulation.make_stop(event.car, event.time)
     } else {
@@ -35,17 +58,28 @@ pub fn run(scenario: Scenario) -> Race {
     }
   }
 
-  Race { cars: simulation.cars }
+  prove every car: Car { simulation.race.laps_run(car) == scenario.laps } by {
+    nobody_is_stranded(simulation, car)
+  }
+
+  simulation.race
 }
 
 fn Simulation.next_event(self) -> Event? {
+  proved require @has_started()
+  claim if result is some(event) {
+    @event_for(event.car) == event
+  } else {
+    every car: Car { @event_for(car) is none }
+  }
+
   Car.all.filter_map(car => @event_for(car)).min_by(event => event.time)
 }
 
 // There's none for a car that's on its last lap, or is waiting for a set that its teammate has.
 fn Simulation.event_for(self, car: Car) -> Event? {
-  number = @cars[Int(car)].size
-  lap = @cars[Int(car)][number - 1]
+  number = @race.laps_run(car)
+  lap = @race.lap(car, number)
   garage = @garages[Int(car.team)]
   if number == @scenario.laps { return none }
   if lap.stop is not none or not garage.plan.stops_on(car.seat, number) {
@@ -53,21 +87,24 @@ fn Simulation.event_for(self, car: Car) -> Event? {
   }
 
   if not garage.can_go_on(car.seat) { return none }
-  Event { time: lap.ends + @lane_loss(number) / 2, car, is_stop: true }
+  Event { time: lap.ends + lane_loss(@scenario, number) / 2, car, is_stop: true }
 }
 
 // A stop costs less under caution, since the cars that stay out are slow too.
-fn Simulation.lane_loss(self, lap: Int) -> Int {
-  loss = @scenario.conditions.lane_loss
-  if @scenario.is_caution(lap) { loss / 2 } else { loss }
+fn lane_loss(scenario: Scenario, lap: Int) -> Int {
+  loss = scenario.conditions.lane_loss
+  if scenario.is_caution(lap) { loss / 2 } else { loss }
 }
 
 fn Simulation.make_stop(edit self, car: Car, arrives: Int) {
+  proved require @has_started() and @event_for(car) == Event { time: arrives, car, is_stop: true }
+  claim identical(@scenario, old @scenario) and @has_started()
+
   // allow(slow-guard): checking that the set is ready only reads the laps between the two cars.
   visit = @garages[Int(car.team)].serve(car.seat, arrives, @scenario.conditions.stop_time)
-  lane_loss = @lane_loss(visit.lap)
-  rejoins = visit.leaves + (lane_loss - lane_loss / 2)
-  @cars[Int(car)][visit.lap - 1].stop = Stop {
+  lane = lane_loss(@scenario, visit.lap)
+  rejoins = visit.leaves + (lane - lane / 2)
+  @race.cars[Int(car)][visit.lap - 1].stop = Stop {
     arrives,
     starts: visit.starts,
     leaves: visit.leaves,
@@ -76,13 +113,19 @@ fn Simulation.make_stop(edit self, car: Car, arrives: Int) {
 }
 
 fn Simulation.begin_lap(edit self, car: Car, starts: Int) {
+  proved require @has_started() and @event_for(car) == Event { time: starts, car, is_stop: false }
+  claim @is_a_lap_on(old self, car)
+
   edit garage = @garages[Int(car.team)]
-  if garage.lap(car.seat) == @cars[Int(car)].size { garage.wave_by(car.seat) }
+  if garage.lap(car.seat) == @race.laps_run(car) { garage.wave_by(car.seat) }
   @run_lap(car, starts)
 }
 
 fn Simulation.run_lap(edit self, car: Car, starts: Int) {
+  proved require @is_due(car, starts)
+  claim @is_a_lap_on(old self, car) and identical(@garages, old @garages)
+
   number = @garages[Int(car.team)].lap(car.seat)
   run = @traffic[number - 1].run(car, starts, @scenario.clear_lap(car, number))
-  @cars[Int(car)].push(Lap { starts, ends: run.ends, pace: run.pace, held_by: run.held_by })
+  @race.cars[Int(car)].push(Lap { starts, ends: run.ends, pace: run.pace, held_by: run.held_by })
 }
