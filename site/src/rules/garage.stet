@@ -83,7 +83,7 @@ pub fn Garage.serve(edit self, seat: Seat, arrives: Int, duration: Int) -> Visit
   claim result.arrives == arrives and result.leaves == result.starts + duration
 
   // Nobody waits for longer than it takes the car before to leave.
-  claim result.starts == arrives or result.starts == (old @visits).last()?.leaves
+  claim result.starts == max(arrives, (old @visits).last()?.leaves else arrives)
 
   starts = max(arrives, @visits.last()?.leaves else arrives)
   visit = Visit { seat, lap: @lap(seat), arrives, starts, leaves: starts + duration }

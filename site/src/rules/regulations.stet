@@ -2,7 +2,8 @@
 // `simulation.run` say that every race obeys them. Each rule covers the laps that have been run, so
 // it can also be asked of a race that's under way.
 import ./field { Car }
-import ./race { Race }
+import ./plan { Stint }
+import ./race { Race, Stop }
 import ./scenario { Scenario }
 
 // Every car runs the whole distance, and stops on just the laps that its plan says.
@@ -61,5 +62,95 @@ pub spec fn lane_time(scenario: Scenario, lap: Int) -> Int {
     scenario.conditions.lane_loss / 2
   } else {
     scenario.conditions.lane_loss
+  }
+}
+
+// Whether one car does something before another. In a dead heat, the one higher on the timeline
+// does.
+pub spec fn is_sooner(time: Int, car: Car, their_time: Int, other: Car) -> Bool {
+  time < their_time or (time == their_time and Int(car) < Int(other))
+}
+
+// The stop that a car has made at the end of a lap, if it has.
+pub spec fn stop_at(race: Race, car: Car, lap: Int) -> Stop? {
+  if 1 <= lap <= race.laps_run(car) { race.lap(car, lap).stop } else { none }
+}
+
+// Of any two stops by teammates, the car that arrives first has left before work starts on the
+// other. The one exception is a car that has come for a set which its teammate has yet to finish
+// with. It's then the teammate that has left first.
+pub spec fn takes_turns_in_the_box(scenario: Scenario, race: Race) -> Bool {
+  every car: Car {
+    spec teammate = car.teammate()
+    every lap in 1..=race.laps_run(car) {
+      every their_lap in 1..=race.laps_run(teammate) {
+        if race.lap(car, lap).stop is some(mine)
+            and race.lap(teammate, their_lap).stop is some(theirs)
+            and is_sooner(mine.arrives, car, theirs.arrives, teammate) {
+          if needs_their_set(scenario, car, lap, their_lap) {
+            theirs.leaves <= mine.starts
+          } else {
+            mine.leaves <= theirs.starts
+          }
+        }
+      }
+    }
+  }
+}
+
+// The set that a car takes after `lap` is one that its teammate runs on `their_lap` or later, and
+// hands over. That's never so unless the car is at least a lap ahead.
+pub spec fn needs_their_set(scenario: Scenario, car: Car, lap: Int, their_lap: Int) -> Bool {
+  1 <= their_lap < lap < scenario.laps and any it in their_lap..lap {
+    scenario.set_on(car.teammate(), it) == scenario.set_on(car, lap + 1)
+  }
+}
+
+// Work starts on a car as it arrives, or else the moment that its teammate leaves.
+pub spec fn waits_no_longer_than_it_must(race: Race) -> Bool {
+  every car: Car {
+    every lap in 1..=race.laps_run(car) {
+      if race.lap(car, lap).stop is some(mine) {
+        mine.starts == mine.arrives or any their_lap in 1..=race.laps_run(car.teammate()) {
+          race.lap(car.teammate(), their_lap).stop?.leaves == mine.starts
+        }
+      }
+    }
+  }
+}
+
+// A stint's set is on the car from when work starts to fit it, until the car has left the box on
+// another.
+pub spec fn has_set_at(race: Race, car: Car, stint: Stint, time: Int) -> Bool {
+  (if stop_at(race, car, stint.first - 1) is some(fitted) { fitted.starts <= time })
+    and (if stop_at(race, car, stint.last) is some(removed) { time < removed.leaves })
+}
+
+// At no moment is a set on two cars.
+pub spec fn never_shares_a_set(scenario: Scenario, race: Race) -> Bool {
+  every car: Car {
+    every mine in scenario.stints(car) {
+      every theirs in scenario.stints(car.teammate()) {
+        every time: Int {
+          mine.set != theirs.set
+            or not has_set_at(race, car, mine, time)
+            or not has_set_at(race, car.teammate(), theirs, time)
+        }
+      }
+    }
+  }
+}
+
+// When teammates stop on the same lap, there's no exception: the second waits until the first has
+// left.
+pub spec fn stacks_teammates(race: Race) -> Bool {
+  every car: Car {
+    every lap in 1..=race.laps_run(car) {
+      if stop_at(race, car, lap) is some(first)
+          and stop_at(race, car.teammate(), lap) is some(second)
+          and first.arrives < second.arrives {
+        second.starts >= first.leaves
+      }
+    }
   }
 }

@@ -84,6 +84,7 @@ pub fn Scenario.deficit(self, car: Car) -> Deficit { @deficits[Int(car)] }
 
 pub fn Scenario.stints(self, car: Car) -> List<Stint> {
   claim result.sum(stint => stint.laps()) == @laps
+  claim every stint in result { @plan(car.team).is_stint(car.seat, stint) }
 
   @plan(car.team).stints(car.seat)
 }
@@ -130,6 +131,7 @@ pub fn Scenario.clear_lap(self, car: Car, lap: Int) -> Int {
   // A lap pays for the set's age, and for no other wear.
   spec rubber = @rubber(car.team, @set_on(car, lap))
   claim result == 80_000 + @deficit(car) + rubber.pace + rubber.wear_rate * @tire_age(car, lap)
+  claim result >= best_lap
 
   set = @set_on(car, lap)
   raced_laps = @plan(car.team).laps_before(set, lap)

@@ -3,8 +3,9 @@
 // their rules hold throughout.
 import ./field { Car, Team }
 import ./garage { Garage }
+import ./plan { Stint }
 import ./race { Lap, Race, Stop }
-import ./regulations
+import ./regulations { is_sooner }
 import ./scenario { Scenario }
 import ./traffic { Traffic, following_gap }
 
@@ -17,6 +18,12 @@ type Simulation { scenario: Scenario, garages: List<Garage>, traffic: List<Traff
   claim regulations.has_no_gaps(@race)
   claim regulations.pays_for_wear(@scenario, @race)
   claim regulations.pays_for_stops(@scenario, @race)
+  claim @knows_its_last_stops()
+  claim @has_laps_in_order()
+  claim @has_served_in_turn()
+  claim @has_waited_for_sets()
+  claim regulations.takes_turns_in_the_box(@scenario, @race)
+  claim regulations.waits_no_longer_than_it_must(@race)
 
 // What a car does next, and when.
 data Event { time: Int, car: Car, is_stop: Bool }
@@ -27,6 +34,10 @@ pub fn run(scenario: Scenario) -> Race {
   claim regulations.has_no_gaps(result)
   claim regulations.pays_for_wear(scenario, result)
   claim regulations.pays_for_stops(scenario, result)
+  claim regulations.takes_turns_in_the_box(scenario, result)
+  claim regulations.waits_no_longer_than_it_must(result)
+  claim regulations.stacks_teammates(result)
+  claim regulations.never_shares_a_set(scenario, result)
 
   margin = scenario.conditions.passing_margin
   var simulation = Simulation {
@@ -62,18 +73,19 @@ pub fn run(scenario: Scenario) -> Race {
     nobody_is_stranded(simulation, car)
   }
 
+  proof keeps_sets_apart(scenario, simulation.race)
   simulation.race
 }
 
 fn Simulation.next_event(self) -> Event? {
   proved require @has_started()
   claim if result is some(event) {
-    @event_for(event.car) == event
+    @is_next(event)
   } else {
     every car: Car { @event_for(car) is none }
   }
 
-  Car.all.filter_map(car => @event_for(car)).min_by(event => event.time)
+  Car.all.filter_map(car => @event_for(car)).min_by(event => (event.time, Int(event.car)))
 }
 
 // There's none for a car that's on its last lap, or is waiting for a set that its teammate has.
@@ -97,7 +109,7 @@ fn lane_loss(scenario: Scenario, lap: Int) -> Int {
 }
 
 fn Simulation.make_stop(edit self, car: Car, arrives: Int) {
-  proved require @has_started() and @event_for(car) == Event { time: arrives, car, is_stop: true }
+  proved require @is_next(Event { time: arrives, car, is_stop: true })
   claim identical(@scenario, old @scenario) and @has_started()
 
   // allow(slow-guard): checking that the set is ready only reads the laps between the two cars.
@@ -113,7 +125,7 @@ fn Simulation.make_stop(edit self, car: Car, arrives: Int) {
 }
 
 fn Simulation.begin_lap(edit self, car: Car, starts: Int) {
-  proved require @has_started() and @event_for(car) == Event { time: starts, car, is_stop: false }
+  proved require @is_next(Event { time: starts, car, is_stop: false })
   claim @is_a_lap_on(old self, car)
 
   edit garage = @garages[Int(car.team)]
