@@ -53,7 +53,7 @@ pub fn Garage.can_go_on(self, seat: Seat) -> Bool {
   true
 }
 
-spec fn Garage.is_ready(self, seat: Seat) -> Bool {
+pub spec fn Garage.is_ready(self, seat: Seat) -> Bool {
   @lap(seat) < @plan.laps()
     and is_done_with(
       @plan,

@@ -5,6 +5,7 @@ import ./field { Car }
 import ./plan { Stint }
 import ./race { Race, Stop }
 import ./scenario { Scenario }
+import ./traffic
 
 // Every car runs the whole distance, and stops on just the laps that its plan says.
 pub spec fn is_complete(scenario: Scenario, race: Race) -> Bool {
@@ -150,6 +151,80 @@ pub spec fn stacks_teammates(race: Race) -> Bool {
           and stop_at(race, car.teammate(), lap) is some(second)
           and first.arrives < second.arrives {
         second.starts >= first.leaves
+      }
+    }
+  }
+}
+
+// Whether `ahead` begins a lap before `car` does.
+pub spec fn is_ahead_on(race: Race, lap: Int, ahead: Car, car: Car) -> Bool {
+  1 <= lap <= min(race.laps_run(ahead), race.laps_run(car))
+    and is_sooner(race.lap(ahead, lap).starts, ahead, race.lap(car, lap).starts, car)
+}
+
+// The flag is green, and `car` is faster than `ahead` on this lap by the chosen advantage.
+pub spec fn may_pass(scenario: Scenario, lap: Int, car: Car, ahead: Car) -> Bool {
+  1 <= lap <= scenario.laps
+    and not scenario.is_caution(lap)
+    and scenario.clear_lap(ahead, lap) - scenario.clear_lap(car, lap)
+      >= scenario.conditions.passing_margin
+}
+
+// A car ends a lap at least 0.4 s behind every car that began it ahead, unless it may pass that
+// one.
+pub spec fn passes_only_with_the_advantage(scenario: Scenario, race: Race) -> Bool {
+  every car: Car {
+    every ahead: Car {
+      every lap in 1..=race.laps_run(car) {
+        if is_ahead_on(race, lap, ahead, car) and not may_pass(scenario, lap, car, ahead) {
+          race.lap(car, lap).ends >= race.lap(ahead, lap).ends + 400
+        }
+      }
+    }
+  }
+}
+
+pub spec fn leads_on(race: Race, lap: Int, car: Car) -> Bool {
+  every other: Car { not is_ahead_on(race, lap, other, car) }
+}
+
+pub spec fn loses_time_only_to_traffic(scenario: Scenario, race: Race) -> Bool {
+  every car: Car {
+    every lap in 1..=race.laps_run(car) { is_timed_fairly(scenario, race, car, lap) }
+  }
+}
+
+// A lap takes just as long as the flag allows, unless the car is held up. Then `held_by` names a
+// car ahead that it may not pass, and it ends the lap 0.4 s behind that one.
+pub spec fn is_timed_fairly(scenario: Scenario, race: Race, car: Car, number: Int) -> Bool {
+  require 1 <= number <= race.laps_run(car)
+
+  lap = race.lap(car, number)
+  unhindered = lap.starts
+    + traffic.allowed_time(lap.pace, scenario.is_caution(number), leads_on(race, number, car))
+  ahead = lap.held_by else return lap.ends == unhindered
+  is_ahead_on(race, number, ahead, car)
+    and not may_pass(scenario, number, car, ahead)
+    and lap.ends == race.lap(ahead, number).ends + 400
+    and lap.ends > unhindered
+}
+
+// On each lap under caution, a car that can lap in 92 s either ends up in the queue, 0.4 s behind
+// a car that was ahead, or gains at least 18 s on the leader.
+pub spec fn bunches_under_caution(scenario: Scenario, race: Race) -> Bool {
+  every car: Car {
+    every leader: Car {
+      every number in 1..=race.laps_run(car) {
+        if scenario.is_caution(number)
+            and leads_on(race, number, leader)
+            and is_ahead_on(race, number, leader, car)
+            and race.lap(car, number).pace <= 92_000 {
+          spec lap = race.lap(car, number)
+          spec theirs = race.lap(leader, number)
+          lap.ends - theirs.ends <= lap.starts - theirs.starts - 18_000 or any ahead: Car {
+            is_ahead_on(race, number, ahead, car) and lap.ends == race.lap(ahead, number).ends + 400
+          }
+        }
       }
     }
   }

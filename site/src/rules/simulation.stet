@@ -7,13 +7,14 @@ import ./plan { Stint }
 import ./race { Lap, Race, Stop }
 import ./regulations { is_sooner }
 import ./scenario { Scenario }
-import ./traffic { Traffic, following_gap }
+import ./traffic { Run, Traffic, following_gap }
 
 part proofs/simulation
 
 type Simulation { scenario: Scenario, garages: List<Garage>, traffic: List<Traffic>, race: Race }
   claim @agrees_with_garages()
-  claim @traffic.size == @scenario.laps
+  claim @agrees_with_traffic()
+  claim @keeps_time()
   claim regulations.starts_from_the_grid(@scenario, @race)
   claim regulations.has_no_gaps(@race)
   claim regulations.pays_for_wear(@scenario, @race)
@@ -38,6 +39,9 @@ pub fn run(scenario: Scenario) -> Race {
   claim regulations.waits_no_longer_than_it_must(result)
   claim regulations.stacks_teammates(result)
   claim regulations.never_shares_a_set(scenario, result)
+  claim regulations.passes_only_with_the_advantage(scenario, result)
+  claim regulations.loses_time_only_to_traffic(scenario, result)
+  claim regulations.bunches_under_caution(scenario, result)
 
   margin = scenario.conditions.passing_margin
   var simulation = Simulation {
@@ -74,6 +78,9 @@ pub fn run(scenario: Scenario) -> Race {
   }
 
   proof keeps_sets_apart(scenario, simulation.race)
+  proof keeps_the_passing_rule(simulation)
+  proof times_laps_by_the_flag(simulation)
+  proof bunches_the_field(scenario, simulation.race)
   simulation.race
 }
 
@@ -82,7 +89,7 @@ fn Simulation.next_event(self) -> Event? {
   claim if result is some(event) {
     @is_next(event)
   } else {
-    every car: Car { @event_for(car) is none }
+    every car: Car { not @can_move(car) }
   }
 
   Car.all.filter_map(car => @event_for(car)).min_by(event => (event.time, Int(event.car)))
@@ -90,6 +97,13 @@ fn Simulation.next_event(self) -> Event? {
 
 // There's none for a car that's on its last lap, or is waiting for a set that its teammate has.
 fn Simulation.event_for(self, car: Car) -> Event? {
+  proved require @has_started()
+  claim if result is some(event) {
+    event.car == car and @is_due_for(event)
+  } else {
+    not @can_move(car)
+  }
+
   number = @race.laps_run(car)
   lap = @race.lap(car, number)
   garage = @garages[Int(car.team)]
@@ -111,6 +125,8 @@ fn lane_loss(scenario: Scenario, lap: Int) -> Int {
 fn Simulation.make_stop(edit self, car: Car, arrives: Int) {
   proved require @is_next(Event { time: arrives, car, is_stop: true })
   claim identical(@scenario, old @scenario) and @has_started()
+
+  proof is_served_in_turn(self, car)
 
   // allow(slow-guard): checking that the set is ready only reads the laps between the two cars.
   visit = @garages[Int(car.team)].serve(car.seat, arrives, @scenario.conditions.stop_time)
@@ -135,6 +151,7 @@ fn Simulation.begin_lap(edit self, car: Car, starts: Int) {
 
 fn Simulation.run_lap(edit self, car: Car, starts: Int) {
   proved require @is_due(car, starts)
+  proved require @is_before(starts, car) and @is_first_in_line(starts, car)
   claim @is_a_lap_on(old self, car) and identical(@garages, old @garages)
 
   number = @garages[Int(car.team)].lap(car.seat)
