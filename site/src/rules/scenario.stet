@@ -131,7 +131,7 @@ pub fn Scenario.clear_lap(self, car: Car, lap: Int) -> Int {
   // A lap pays for the set's age, and for no other wear.
   spec rubber = @rubber(car.team, @set_on(car, lap))
   claim result == 80_000 + @deficit(car) + rubber.pace + rubber.wear_rate * @tire_age(car, lap)
-  claim result >= best_lap
+  claim best_lap <= result <= 250_000
 
   set = @set_on(car, lap)
   raced_laps = @plan(car.team).laps_before(set, lap)

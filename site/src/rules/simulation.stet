@@ -15,6 +15,7 @@ type Simulation { scenario: Scenario, garages: List<Garage>, traffic: List<Traff
   claim @agrees_with_garages()
   claim @agrees_with_traffic()
   claim @keeps_time()
+  claim @has_small_times()
   claim regulations.starts_from_the_grid(@scenario, @race)
   claim regulations.has_no_gaps(@race)
   claim regulations.pays_for_wear(@scenario, @race)
@@ -30,6 +31,8 @@ type Simulation { scenario: Scenario, garages: List<Garage>, traffic: List<Traff
 data Event { time: Int, car: Car, is_stop: Bool }
 
 pub fn run(scenario: Scenario) -> Race {
+  claim never panics
+  claim terminates
   claim regulations.is_complete(scenario, result)
   claim regulations.starts_from_the_grid(scenario, result)
   claim regulations.has_no_gaps(result)
@@ -65,7 +68,9 @@ pub fn run(scenario: Scenario) -> Race {
 
   while simulation.next_event() is some(event) {
     invariant identical(simulation.scenario, scenario) and simulation.has_started()
+    decreases 2 * 10 * 78 - simulation.progress()
 
+    proof is_bounded(simulation)
     if event.is_stop {
       simulation.make_stop(event.car, event.time)
     } else {
@@ -98,12 +103,14 @@ fn Simulation.next_event(self) -> Event? {
 // There's none for a car that's on its last lap, or is waiting for a set that its teammate has.
 fn Simulation.event_for(self, car: Car) -> Event? {
   proved require @has_started()
+  claim never panics
   claim if result is some(event) {
     event.car == car and @is_due_for(event)
   } else {
     not @can_move(car)
   }
 
+  proof is_bounded(self)
   number = @race.laps_run(car)
   lap = @race.lap(car, number)
   garage = @garages[Int(car.team)]
@@ -124,9 +131,13 @@ fn lane_loss(scenario: Scenario, lap: Int) -> Int {
 
 fn Simulation.make_stop(edit self, car: Car, arrives: Int) {
   proved require @is_next(Event { time: arrives, car, is_stop: true })
+  claim never panics
   claim identical(@scenario, old @scenario) and @has_started()
+  claim @progress() > old @progress()
 
   proof is_served_in_turn(self, car)
+  proof is_bounded(self)
+  proof has_a_small_last_visit(self, car.team)
 
   // allow(slow-guard): checking that the set is ready only reads the laps between the two cars.
   visit = @garages[Int(car.team)].serve(car.seat, arrives, @scenario.conditions.stop_time)
@@ -143,6 +154,7 @@ fn Simulation.make_stop(edit self, car: Car, arrives: Int) {
 fn Simulation.begin_lap(edit self, car: Car, starts: Int) {
   proved require @is_next(Event { time: starts, car, is_stop: false })
   claim @is_a_lap_on(old self, car)
+  claim @progress() > old @progress()
 
   edit garage = @garages[Int(car.team)]
   if garage.lap(car.seat) == @race.laps_run(car) { garage.wave_by(car.seat) }
@@ -152,9 +164,15 @@ fn Simulation.begin_lap(edit self, car: Car, starts: Int) {
 fn Simulation.run_lap(edit self, car: Car, starts: Int) {
   proved require @is_due(car, starts)
   proved require @is_before(starts, car) and @is_first_in_line(starts, car)
+  claim never panics
   claim @is_a_lap_on(old self, car) and identical(@garages, old @garages)
+  claim @progress() > old @progress()
 
   number = @garages[Int(car.team)].lap(car.seat)
+  proof is_bounded(self)
+  proof has_small_runs(self, number)
+  prove 0 <= starts <= 300_000 * @progress() + 3600
   run = @traffic[number - 1].run(car, starts, @scenario.clear_lap(car, number))
+  prove run.ends <= 300_000 * (old @progress() + 1)
   @race.cars[Int(car)].push(Lap { starts, ends: run.ends, pace: run.pace, held_by: run.held_by })
 }

@@ -71,6 +71,9 @@ pub fn Traffic.can_pass(self, pace: Int, their_pace: Int) -> Bool {
 
 // Runs a car's lap, behind those that have begun it already.
 pub fn Traffic.run(edit self, car: Car, starts: Int, pace: Int) -> Run {
+  proved require 0 <= starts <= 1 << 40 and 0 <= pace <= 1 << 40
+  proved require every run in @runs { 0 <= run.pace <= run.ends <= 1 << 40 }
+  claim never panics
   claim @runs == old @runs + [result]
   claim @passing_margin == old @passing_margin and @is_caution == old @is_caution
   claim result.car == car and result.starts == starts and result.pace == pace

@@ -356,3 +356,60 @@ proof fn is_served_in_turn(simulation: Simulation, car: Car) {
     or simulation.can_move(teammate)
     or regulations.needs_their_set(scenario, teammate, their_lap, lap)
 }
+
+// Each event adds to this, and it can't pass twice the laps of all the cars, so the race ends.
+spec fn Simulation.progress(self) -> Int {
+  @race.cars.sum(laps => laps.size)
+    + @garages.sum(garage => garage.lap(:first) + garage.lap(:second))
+}
+
+// No event takes as long as five minutes, so no time comes anywhere near overflowing.
+spec fn Simulation.has_small_times(self) -> Bool {
+  every car: Car {
+    every number in 1..=@race.laps_run(car) {
+      spec lap = @race.lap(car, number)
+      0 <= lap.starts <= lap.ends <= lap.done() <= 300_000 * @progress()
+    }
+  }
+}
+
+proof fn is_bounded(simulation: Simulation) {
+  claim 0 <= simulation.progress() <= 2 * 10 * 78
+
+  prove every at in 0..10 {
+    simulation.race.laps_run(Car.all[at]) <= 78 and simulation.race.cars[at].size <= 78
+  }
+
+  prove every at in 0..5 {
+    simulation.garages[Int(Team.all[at])].plan.laps() <= 78
+      and simulation.garages[at].plan.laps() <= 78
+  }
+
+  prove simulation.race.cars.sum(laps => laps.size) <= 780
+  prove every garage in simulation.garages { 0 <= garage.lap(:first) + garage.lap(:second) <= 156 }
+}
+
+proof fn has_small_runs(simulation: Simulation, lap: Int) {
+  require 1 <= lap <= simulation.scenario.laps
+  claim every run in simulation.traffic[lap - 1].runs {
+    0 <= run.pace <= run.ends <= 300_000 * simulation.progress()
+  }
+
+  prove every run in simulation.traffic[lap - 1].runs {
+    0 <= run.pace <= run.ends <= 300_000 * simulation.progress()
+  } by {
+    prove simulation.has_recorded(lap, run)
+    prove run.pace == simulation.scenario.clear_lap(run.car, lap)
+  }
+}
+
+proof fn has_a_small_last_visit(simulation: Simulation, team: Team) {
+  claim if simulation.garages[Int(team)].visits.last() is some(visit) {
+    0 <= visit.leaves <= 300_000 * simulation.progress()
+  }
+
+  if simulation.garages[Int(team)].visits.last() is some(visit) {
+    prove team.car(visit.seat).team == team and team.car(visit.seat).seat == visit.seat
+    prove simulation.race.lap(team.car(visit.seat), visit.lap).stop?.leaves == visit.leaves
+  }
+}
