@@ -54,13 +54,18 @@ pub fn at_stop(scenario: Scenario, race: Race, car: Car, lap: Int) -> Rejoin {
     car,
     lap,
     stop,
-    position_before: 1 + others.count(other => race.lap(other, lap).ends < race.lap(car, lap).ends),
+    position_before: 1 + others.count(other => comes_in_ahead(race, lap, other, car)),
     position,
     ahead: order.get(position - 2).map(other => neighbor(scenario, race, car, lap, other, lap)),
     behind: order.get(position).map(other => neighbor(scenario, race, car, lap, other, lap)),
     nearby: on_the_road.filter(it => it.lead.abs() <= horizon).sorted_by(it => -it.lead),
     holdups: holdups(scenario, race, car, lap),
   }
+}
+
+// A dead heat goes by the order of `Car.all`, as it does in the queue for a box.
+fn comes_in_ahead(race: Race, lap: Int, other: Car, car: Car) -> Bool {
+  (race.lap(other, lap).ends, Int(other)) < (race.lap(car, lap).ends, Int(car))
 }
 
 // The lap that a car finishes closest to `time`, among those that it carries on from.

@@ -1,4 +1,4 @@
-import ./examples { procession }
+import ./examples { Style, procession, random_scenario }
 import ./scenario { Caution }
 import ./simulation
 
@@ -70,4 +70,108 @@ test "a car that's level at the pit exit is judged from the side that it's on" {
   found = rejoin(scenario, :okafor, 10).behind
   expect found.map(it => (it.car, it.lead, it.is_ahead, it.can_pass))
     == (Car.duarte, 0, false, false)
+}
+
+test "of two cars that reach the pit lane together, the one that's higher on the timeline is ahead" {
+  // Lindqvist starts 0.4 s behind, and is just that much faster.
+  var scenario = procession(20).after(:deficit(:okafor, 400))
+  scenario.conditions.passing_margin = 400
+  scenario.apply(:add_stop(:okafor, 1, :h1))
+  scenario.apply(:add_stop(:lindqvist, 1, :h2))
+  (first, second) = (rejoin(scenario, :okafor, 1), rejoin(scenario, :lindqvist, 1))
+  expect first.stop.arrives == second.stop.arrives
+  expect (first.position_before, first.stop.wait()) == (1, 0)
+  expect (second.position_before, second.stop.wait()) == (2, 3000)
+}
+
+// The rest check every stop of a race made at random against that race's recorded times.
+
+// The cars by a time of theirs. In a dead heat, the one that's higher on the timeline is ahead.
+fn ranked(time_of: fn(Car) -> Int) -> List<Car> {
+  Car.all.sorted_by(car => (time_of(car), Int(car)))
+}
+
+test "the places before and after a stop, and the cars next to it, are the race's" (seed: u32) {
+  scenario = random_scenario(seed, each(Style.all))
+  race = simulation.run(scenario)
+  for car in Car.all {
+    for lap in scenario.stops(car) {
+      found = at_stop(scenario, race, car, lap)
+      expect ranked(it => race.lap(it, lap).ends)[found.position_before - 1] == car
+      order = ranked(it => race.lap(it, lap + 1).starts)
+      expect order[found.position - 1] == car
+      expect found.ahead?.car == order.get(found.position - 2) and found.ahead?.is_ahead != false
+      expect found.behind?.car == order.get(found.position) and found.behind?.is_ahead != true
+    }
+  }
+}
+
+test "a neighbor has the gap, tires and pace that are shown, and passes only if it's said to be able" (
+  seed: u32,
+) {
+  scenario = random_scenario(seed, each(Style.all))
+  race = simulation.run(scenario)
+  for car in Car.all {
+    for lap in scenario.stops(car) {
+      found = at_stop(scenario, race, car, lap)
+      mine = race.lap(car, lap + 1)
+      for other in [found.ahead, found.behind].filter_map(it => it) {
+        theirs = race.lap(other.car, lap + 1)
+        expect other.lead == found.stop.rejoins - theirs.starts and other.laps_ahead == 0
+        expect other.set == scenario.set_on(other.car, lap + 1)
+        expect other.tire_age == scenario.tire_age(other.car, lap + 1)
+        expect other.advantage
+          == scenario.clear_lap(other.car, lap + 1) - scenario.clear_lap(car, lap + 1)
+
+        (leader, chaser) = if other.is_ahead { (theirs, mine) } else { (mine, theirs) }
+        is_fast_enough = leader.pace - chaser.pace >= scenario.conditions.passing_margin
+        expect other.can_pass == (is_fast_enough and not scenario.is_caution(lap + 1))
+        expect other.can_pass or chaser.ends > leader.ends
+      }
+    }
+  }
+}
+
+test "the road has every car that begins a lap within five seconds, and no other" (seed: u32) {
+  scenario = random_scenario(seed, each(Style.all))
+  race = simulation.run(scenario)
+  for car in Car.all {
+    for lap in scenario.stops(car) {
+      var expected = List<(Int, Car, Int, TireSet)>()
+      for other in Car.all.filter(it => it != car) {
+        for number in 2..=scenario.laps {
+          lead = race.lap(car, lap + 1).starts - race.lap(other, number).starts
+          if lead.abs() <= 5000 {
+            expected.push((lead, other, number - (lap + 1), scenario.set_on(other, number)))
+          }
+        }
+      }
+
+      expect at_stop(scenario, race, car, lap).nearby
+          .map(it => (it.lead, it.car, it.laps_ahead, it.set))
+        == expected.sorted_by(it => -it.0)
+    }
+  }
+}
+
+test "the holdups are all the time that the new stint loses under green, worst first" (seed: u32) {
+  scenario = random_scenario(seed, each(Style.all))
+  race = simulation.run(scenario)
+  for car in Car.all {
+    for stint in scenario.stints(car)[1..] {
+      numbers = List.filled_by(stint.laps(), at => stint.first + at)
+      slowed = numbers
+        .filter(it => not scenario.is_caution(it))
+        .map(it => race.lap(car, it))
+        .filter(lap => lap.ends - lap.starts > lap.pace)
+      found = at_stop(scenario, race, car, stint.first - 1).holdups
+      expect found.sum(it => it.laps) == slowed.size
+      expect found.map(it => it.loss) == found.map(it => it.loss).sorted().reversed()
+      for holdup in found {
+        behind_it = slowed.filter(lap => lap.held_by == holdup.car)
+        expect holdup.laps == behind_it.size
+          and holdup.loss == behind_it.sum(lap => lap.ends - lap.starts - lap.pace)
+      }
+    }
+  }
 }
