@@ -27,6 +27,12 @@ pub fn alternatives(scenario: Scenario, car: Car, stop: Int) -> List<Alternative
 }
 
 fn try_lap(scenario: Scenario, car: Car, stop: Int, lap: Int) -> Verdict {
+  // A lap is called possible just when moving the stop there would be accepted.
+  spec reach = stops.reach(scenario.plan(car.team), car.seat, stop)
+  claim (result == :out_of_reach) == not (reach.0 <= lap <= reach.1)
+  claim result == :out_of_reach
+    or (result is :possible(_)) == scenario.allows(:move_stop(car, stop, lap))
+
   (earliest, latest) = stops.reach(scenario.plan(car.team), car.seat, stop)
   if lap < earliest or lap > latest { return :out_of_reach }
   moved = scenario.after(:move_stop(car, stop, lap)) catch clash { return :blocked(clash) }
@@ -40,10 +46,19 @@ fn try_lap(scenario: Scenario, car: Car, stop: Int, lap: Int) -> Verdict {
 
 // The best finish wins, then the shortest race, and then the smallest change of plan.
 pub fn best(alternatives: [Alternative]) -> Alternative? {
-  ranked = alternatives.filter_map(it => it.outcome().map(outcome => {
-    (outcome.finishes, outcome.race_time, it.shift.abs(), it.shift)
-  }))
+  claim if result is some(chosen) {
+    alternatives.has(chosen) and chosen.outcome() is some(its) and every other in alternatives {
+      if other.outcome() is some(theirs) {
+        (its.finishes, its.race_time, chosen.shift.abs())
+          <= (theirs.finishes, theirs.race_time, other.shift.abs())
+      }
+    }
+  } else {
+    every other in alternatives { other.outcome() is none }
+  }
 
-  shift = (try ranked.min()).3
-  alternatives.first_where(it => it.shift == shift)
+  ranked = alternatives.filter_map(it => it.outcome().map(outcome => (it, outcome)))
+  (try ranked.min_by(
+    ((it, outcome)) => (outcome.finishes, outcome.race_time, it.shift.abs(), it.shift)
+  )).0
 }

@@ -21,6 +21,16 @@ pub fn of(scenario: Scenario) -> Forecast {
 }
 
 fn with_wear(take scenario: Scenario, percent: Size) -> Scenario {
+  // Every set's wear is scaled, and nothing else is changed.
+  claim result.has_only_other_tires(old scenario)
+  claim every team: Team {
+    every set: TireSet {
+      spec was = (old scenario).rubber(team, set)
+      result.rubber(team, set)
+        == Rubber { ..was, wear_rate: min(was.wear_rate * percent / 100, tires.max_wear_rate) }
+    }
+  }
+
   for team in Team.all {
     for set in TireSet.all {
       rubber = scenario.rubber(team, set)

@@ -38,14 +38,24 @@ pub fn Race.order(self, lap: Int) -> List<Car> {
   claim is_permutation(result, Car.all)
   claim every at in 1..result.size { @time(result[at - 1], lap) <= @time(result[at], lap) }
 
+  // In a dead heat, the car that's higher on the timeline is ahead.
+  claim every at in 1..result.size {
+    @time(result[at - 1], lap) < @time(result[at], lap) or Int(result[at - 1]) < Int(result[at])
+  }
+
   Car.all.sorted_by(car => @time(car, lap))
 }
 
 pub fn Race.position(self, car: Car, lap: Int) -> Int {
+  claim 1 <= result <= Car.all.size and @order(lap)[result - 1] == car
+
   (@order(lap).find(car) else panic("every car is in the order")) + 1
 }
 
 pub fn Race.leader_time(self, lap: Int) -> Int {
+  claim (every car: Car { result <= @time(car, lap) })
+    and any car: Car { result == @time(car, lap) }
+
   Car.all.map(car => @time(car, lap)).min() else panic("there are no cars")
 }
 

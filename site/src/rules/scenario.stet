@@ -325,3 +325,15 @@ spec fn Scenario.has_grid_from(self, before: Scenario, change: Change) -> Bool {
   :grid_slot(car, slot) = change else return @grid == before.grid
   @grid.get(slot) == car and @grid.filter(it => it != car) == before.grid.filter(it => it != car)
 }
+
+// The two are the same race, apart from the figures of the tire sets.
+pub spec fn Scenario.has_only_other_tires(self, other: Scenario) -> Bool {
+  @laps == other.laps
+    and @caution == other.caution
+    and @grid == other.grid
+    and @conditions == other.conditions
+    and every car: Car {
+      @deficit(car) == other.deficit(car)
+        and every lap in 1..=@laps { @set_on(car, lap) == other.set_on(car, lap) }
+    }
+}

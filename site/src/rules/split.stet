@@ -8,6 +8,15 @@ import ./tires { TireSet }
 // A stop at the end of `lap`, for whichever free set would cost the team least time. It's none if
 // the car can't stop there, or no set is free.
 pub fn at(scenario: Scenario, car: Car, lap: Int) -> Change? {
+  // What's offered is a stop on that lap, and won't be refused. One is offered whenever any set
+  // would do.
+  spec can_stop = 1 <= lap < scenario.laps and not scenario.plan(car.team).stops_on(car.seat, lap)
+  claim if result is some(change) {
+    can_stop and scenario.allows(change) and any set: TireSet { change == :add_stop(car, lap, set) }
+  } else {
+    not can_stop or every set: TireSet { not scenario.allows(:add_stop(car, lap, set)) }
+  }
+
   plan = scenario.plan(car.team)
   if lap < 1 or lap >= scenario.laps or plan.stops_on(car.seat, lap) { return none }
   choices = TireSet.all.map(set => stops.after_split(plan, car.seat, lap, set))
