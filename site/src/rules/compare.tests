@@ -1,4 +1,5 @@
-import ./examples { procession }
+import ./examples { Style, procession, random_scenario }
+import ./race { Race }
 import ./tires { Rubber }
 
 // Duarte runs alone at the back, on two sets that each wear by 0.1 s a lap.
@@ -36,4 +37,51 @@ test "a better finish beats a quicker race, and a tie keeps the plan" {
   })
 
   expect best(found)?.lap == 9
+}
+
+// Moves a stop one lap at a time, as the arrow keys do.
+fn nudged(scenario: Scenario, car: Car, stop: Int, to: Int) -> Scenario {
+  var moved = scenario, lap = stop
+  while lap != to {
+    next = if to > lap { lap + 1 } else { lap - 1 }
+    moved.apply(:move_stop(car, lap, next))
+    lap = next
+  }
+
+  moved
+}
+
+// The cars that are done with a lap before this one, or level with it and higher on the timeline.
+fn count_ahead(race: Race, car: Car, lap: Int) -> Int {
+  Car.all.count(it => (race.lap(it, lap).done(), Int(it)) < (race.lap(car, lap).done(), Int(car)))
+}
+
+test "each nearby lap's figures are what happens once the stop is moved there" (
+  seed: u32,
+  car: Car,
+  choice: u8,
+) {
+  scenario = random_scenario(seed, each(Style.all))
+  laps = scenario.stops(car)
+  if laps.is_empty() { return }
+  at = Int(choice) % laps.size
+  (previous, stop, next) = (laps.get(at - 1) else 0, laps[at], laps.get(at + 1) else scenario.laps)
+  found = alternatives(scenario, car, stop)
+  expect found.map(it => (it.shift, it.lap))
+    == List.filled_by(9, step => (step - 4, stop + step - 4))
+  for option in found {
+    expect (option.verdict != :out_of_reach) == (previous < option.lap < next)
+    match option.verdict {
+      :out_of_reach => {}
+      :blocked(_) => expect nudged(scenario, car, stop, option.lap) fails Clash.on_teammate(_, _)
+      :possible(outcome) => {
+        race = simulation.run(nudged(scenario, car, stop, option.lap))
+        expect outcome == Outcome {
+          rejoins: 1 + count_ahead(race, car, option.lap),
+          finishes: 1 + count_ahead(race, car, scenario.laps),
+          race_time: race.lap(car, scenario.laps).ends,
+        }
+      }
+    }
+  }
 }

@@ -1,3 +1,5 @@
+import ./examples { Style, random_scenario }
+
 test "a stop slides no further than the next stop, or the teammate's need for its set" {
   var scenario = Scenario(20).after(:add_stop(:okafor, 5, :h1)).after(:add_stop(:okafor, 15, :s1))
   expect slide(scenario, :stop(:okafor, 5), 30) == Slide { change: :move_stop(:okafor, 5, 14) }
@@ -19,3 +21,27 @@ expect [-30, 1, 30].map(laps => caution_after(:caution_end, laps)) == [(8, 8), (
 
 expect slide(Scenario(20), :caution, 1) is none
 expect slide(Scenario(20), :stop(:okafor, 5), 1) is none
+
+test "a stop slides as far as it can toward where it's pulled, and no further" (
+  seed: u32,
+  car: Car,
+  pull: i8,
+) {
+  scenario = random_scenario(seed, each(Style.all))
+  laps = scenario.stops(car)
+  step = if pull < 0 { -1 } else { 1 }
+  for from in laps {
+    var to = from, blocked_by: Clash? = none
+    while to != from + pull and 1 <= to + step < scenario.laps and not laps.has(to + step) {
+      _ = scenario.after(:move_stop(car, from, to + step)) catch clash {
+        blocked_by = clash
+        break
+      }
+
+      to += step
+    }
+
+    expect slide(scenario, :stop(car, from), pull)
+      == Slide { change: :move_stop(car, from, to), blocked_by }
+  }
+}

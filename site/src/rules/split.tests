@@ -22,3 +22,24 @@ test "a split that's offered adds just that stop" (seed: u32, car: Car) {
     expect scenario.after(change).stops(car) == (scenario.stops(car) + [lap]).sorted()
   }
 }
+
+// What both of a team's cars would take for the race, on a clear circuit.
+fn team_time(scenario: Scenario, car: Car) -> Int {
+  List
+    .filled_by(
+      scenario.laps,
+      at => scenario.clear_lap(car, at + 1) + scenario.clear_lap(car.teammate(), at + 1),
+    )
+    .sum()
+}
+
+test "no other free set would save the team time" (seed: u32, car: Car) {
+  scenario = random_scenario(seed, each(Style.all))
+  for lap in 1..scenario.laps by 3 {
+    change = at(scenario, car, lap) else continue
+    times = TireSet.all.filter_map(
+      set => team_time(scenario.after(:add_stop(car, lap, set)), car) catch _ { none }
+    )
+    expect team_time(scenario.after(change), car) == times.min()
+  }
+}
