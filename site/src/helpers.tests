@@ -11,10 +11,14 @@ pub fn open_race(scenario: Scenario) -> BrowserTab {
   tab
 }
 
-// Moves the pointer to a place on a car's row, measured in laps of a race that has 20.
-pub fn point_at_lap(tab: BrowserTab, car: Car, laps: F64) {
+pub fn saved_race(tab: BrowserTab) -> Scenario {
+  json.decode<Scenario>(tab.stored(:local, "scenario") else panic("nothing is saved"))
+}
+
+// Moves the pointer to a place on a car's row, measured in laps.
+pub fn point_at_lap(tab: BrowserTab, car: Car, laps: F64, race_laps: Int = 20) {
   lane = css("#row-{car.name} .lane")
-  tab.point_at(lane, tab.bounding_box(lane).width * laps / 20.0, 10.0)
+  tab.point_at(lane, tab.bounding_box(lane).width * laps / F64(race_laps), 10.0)
 }
 
 pub fn click_lap(tab: BrowserTab, car: Car, laps: F64) {

@@ -1,6 +1,6 @@
-import test_tabs { css }
-import ./helpers { click_lap, open_race, point_at_lap, stops_of }
-import ./rules/examples { procession }
+import test_tabs { BrowserTab, css }
+import ./helpers { click_lap, finish_of, open_race, point_at_lap, saved_race, stops_of }
+import ./rules/examples { Style, place_after, procession, random_scenario }
 import ./rules/scenario { Scenario }
 import ./rules/tires { TireSet }
 
@@ -87,4 +87,46 @@ test "a split that no set is free for isn't previewed, and a click says why" {
   click_lap(tab, :okafor, 5.0)
   expect tab.is_visible("No tire set is free for Okafor after lap 5.")
   expect stops_of(tab, :okafor).is_empty()
+}
+
+// Every split that's on offer, apart from those so near a stop that its handle is under the
+// pointer.
+fn open_splits(planned: Scenario) -> List<(Car, Int)> {
+  Car.all.flat_map(car => {
+    List.filled_by(planned.laps, lap => (car, lap)).filter(((_, lap)) => {
+      split.at(planned, car, lap) is not none
+        and planned.stops(car).all(it => (it - lap).abs() * 40 > planned.laps)
+    })
+  })
+}
+
+fn all_of_the_preview(tab: BrowserTab) -> List<Text> {
+  tab.texts(css(".headline, .rejoin dd, .road li, .advice, button.option"))
+}
+
+test "on a random race, the previewed split is what happens once it's clicked" {
+  set_time_limit(120s)
+  seed = each(0..8)
+  planned = random_scenario(u32(seed), each(Style.all))
+  splits = open_splits(planned)
+  (car, lap) = splits[seed * 37 % splits.size]
+  tab = open_race(planned)
+  point_at_lap(tab, car, F64(lap), race_laps: planned.laps)
+  (promise, previewed) = (tab.texts(css(".cut")), all_of_the_preview(tab))
+  expect saved_race(tab) == planned
+
+  tab.pointer_down()
+  tab.pointer_up()
+  tab.hover(css("h1"))
+  made = saved_race(tab)
+  set = made.set_on(car, lap + 1)
+  expect made == planned.after(:add_stop(car, lap, set))
+  expect all_of_the_preview(tab) == previewed
+
+  result = simulation.run(made)
+  (rejoins, finishes) = (place_after(result, car, lap), place_after(result, car, made.laps))
+  expect promise == ["Pit on lap {lap}: rejoins P{rejoins}, finishes P{finishes}"]
+  expect previewed[0].starts_with("{car.driver} stops on lap {lap} from")
+  expect previewed[0].ends_with("for {set.label} and rejoins P{rejoins}")
+  expect finish_of(tab, car).starts_with("P{finishes} ")
 }

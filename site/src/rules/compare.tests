@@ -1,5 +1,4 @@
-import ./examples { Style, procession, random_scenario }
-import ./race { Race }
+import ./examples { Style, place_after, procession, random_scenario }
 import ./tires { Rubber }
 
 // Duarte runs alone at the back, on two sets that each wear by 0.1 s a lap.
@@ -51,11 +50,6 @@ fn nudged(scenario: Scenario, car: Car, stop: Int, to: Int) -> Scenario {
   moved
 }
 
-// The cars that are done with a lap before this one, or level with it and higher on the timeline.
-fn count_ahead(race: Race, car: Car, lap: Int) -> Int {
-  Car.all.count(it => (race.lap(it, lap).done(), Int(it)) < (race.lap(car, lap).done(), Int(car)))
-}
-
 test "each nearby lap's figures are what happens once the stop is moved there" (
   seed: u32,
   car: Car,
@@ -77,8 +71,8 @@ test "each nearby lap's figures are what happens once the stop is moved there" (
       :possible(outcome) => {
         race = simulation.run(nudged(scenario, car, stop, option.lap))
         expect outcome == Outcome {
-          rejoins: 1 + count_ahead(race, car, option.lap),
-          finishes: 1 + count_ahead(race, car, scenario.laps),
+          rejoins: place_after(race, car, option.lap),
+          finishes: place_after(race, car, scenario.laps),
           race_time: race.lap(car, scenario.laps).ends,
         }
       }

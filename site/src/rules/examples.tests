@@ -1,6 +1,7 @@
 // Scenarios for the tests of several modules.
 import random
 import ./field { Car, Team }
+import ./race { Race }
 import ./scenario {
   Caution, Conditions, Scenario, min_laps, max_laps, max_passing_margin, min_lane_loss,
   max_lane_loss, min_stop_time, max_stop_time, max_deficit,
@@ -114,4 +115,13 @@ fn figure(edit rng: random.Rng, low: Int, high: Int) -> Int {
     1 => high
     else => low + rng.below(high - low + 1)
   }
+}
+
+// The order after a lap, from nothing but the recorded times.
+pub fn order_after(race: Race, lap: Int) -> List<Car> {
+  Car.all.sorted_by(car => (race.lap(car, lap).done(), Int(car)))
+}
+
+pub fn place_after(race: Race, car: Car, lap: Int) -> Int {
+  1 + (order_after(race, lap).find(car) else panic("no such car"))
 }

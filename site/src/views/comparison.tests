@@ -1,8 +1,9 @@
 import json
 import test_tabs { css }
-import ../helpers { open_race, stops_of }
-import ../rules/examples { procession }
+import ../helpers { finish_of, open_race, saved_race, stops_of }
+import ../rules/examples { Style, place_after, procession, random_scenario }
 import ../rules/scenario { Scenario }
+import ../rules/simulation
 import ../rules/tires { Rubber }
 
 with test_tabs
@@ -55,4 +56,46 @@ test "a lap that can't be used says why" {
   tab.click("Stop on lap 6: the set is in use")
   expect stops_of(tab, :okafor) == ["3"]
   expect tab.has_text(css(".toast"), "M1 is on the team's other car on lap 7")
+}
+
+test "on a random race, each nearby lap's figures are what happens once it's pressed" {
+  set_time_limit(120s)
+  seed = each(0..4)
+  scenario = random_scenario(u32(seed), each(Style.all))
+  stops = Car.all.flat_map(car => scenario.stops(car).map(lap => (car, lap)))
+
+  // Few stops have a lap nearby that the tires rule out, so half of the runs look for one.
+  hemmed_in = stops.first_where(
+    ((car, stop)) => compare.alternatives(scenario, car, stop).any(it => it.verdict is :blocked(_))
+  )
+  (car, stop) = (if seed % 2 == 0 { hemmed_in } else { none }) else stops[seed * 37 % stops.size]
+  planned = simulation.run(scenario).lap(car, scenario.laps).ends
+  tab = open_race(scenario)
+  tab.focus("{car.driver}'s stop on lap {stop}")
+  for at in 0..9 {
+    (option, lap) = (css(".options button:nth-of-type({at + 1})"), stop + at - 4)
+    (label, shown) = (tab.name_of(option), tab.texts(option))
+    if label.ends_with("no room") {
+      expect tab.is_disabled(option)
+      continue
+    }
+
+    tab.click(option)
+    moved = saved_race(tab)
+    if label.ends_with("the set is in use") {
+      expect moved == scenario
+      continue
+    }
+
+    expect moved == scenario.after(:move_stop(car, stop, lap))
+    race = simulation.run(moved)
+    (rejoins, finishes) = (place_after(race, car, lap), place_after(race, car, moved.laps))
+    loss = race.lap(car, moved.laps).ends - planned
+    expect shown == ["{lap} {words.signed(loss)} P{rejoins} P{finishes}"]
+    expect label
+      == "Stop on lap {lap}: rejoins P{rejoins}, finishes P{finishes}, {words.time_change(loss)}"
+    expect tab.texts(css(".headline > b:last-child")) == ["P{rejoins}"]
+    expect finish_of(tab, car).starts_with("P{finishes} ")
+    if lap != stop { tab.click("Undo") }
+  }
 }
