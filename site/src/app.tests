@@ -1,6 +1,7 @@
 import test_tabs { css, open_tab }
 import ./helpers { click_lap, finish_of, open_race, stints_of, stops_of }
-import ./rules/examples { procession }
+import ./rules/examples { Style, procession, random_scenario }
+import ./rules/field { Car }
 
 with test_tabs
 
@@ -75,6 +76,21 @@ test "every tab fits a phone, where the circuit has its own slider" {
 
   tab.type("Move the field", "60")
   expect tab.texts(css(".circuit .lap")) == ["Lap 4 of 20"]
+}
+
+test "on a random race, each car's bars cover its laps from the start to the flag" {
+  scenario = random_scenario(u32(each(0..2)), each(Style.all))
+  tab = open_race(scenario)
+  for car in Car.all {
+    expect stops_of(tab, car) == scenario.stops(car).map(lap => "{lap}")
+    lane = tab.bounding_box(css("#row-{car.name} .lane"))
+    spans = tab.bounding_boxes(css("#row-{car.name} .stint")).map(bar => {
+      ends = [bar.x, bar.x + bar.width].map(x => (x - lane.x) / lane.width * F64(scenario.laps))
+      (ends[0].round(), ends[1].round())
+    })
+
+    expect spans == scenario.stints(car).map(stint => (F64(stint.first - 1), F64(stint.last)))
+  }
 }
 
 test "the page survives being used at random" {

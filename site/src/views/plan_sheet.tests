@@ -1,7 +1,11 @@
-import test_tabs { css }
+import test_tabs { BrowserTab, css }
 import ../helpers { open_race }
-import ../rules/examples { procession }
-import ../rules/scenario { Caution }
+import ../rules/examples { Style, order_after, place_after, procession, random_scenario }
+import ../rules/field { Team }
+import ../rules/plan { Stint }
+import ../rules/race { Race }
+import ../rules/scenario { Caution, Scenario }
+import ../rules/simulation
 import ../rules/tires { Rubber, TireSet }
 
 with test_tabs
@@ -53,4 +57,116 @@ test "a plan with a stop on every lap is printed whole, without the editor or th
   tab.set_printing(true)
   expect tab.texts(css("#plan-okafor tbody tr")).size == 40
   expect not tab.is_visible("Close") and not tab.is_visible(css(".timeline"))
+}
+
+// The rest write out the sheet for a random race, from its recorded times.
+
+fn stint_row(scenario: Scenario, race: Race, car: Car, stint: Stint) -> Text {
+  var age: Int = scenario.rubber(car.team, stint.set).used_laps
+  for lap in 1..stint.first {
+    age += [car, car.teammate()].count(it => scenario.set_on(it, lap) == stint.set)
+  }
+
+  (order, place) = (order_after(race, stint.last), place_after(race, car, stint.last))
+  gaps = [place - 2, place].map(at => {
+    other = order.get(at) else return "–"
+    "{other.code} {words.seconds(race.lap(other, stint.last).done() - race.lap(car, stint.last).done())}"
+  })
+
+  then = if stint.last == scenario.laps { "Flag" } else { "Pit on {stint.last}" }
+  cells = [
+    "{stint.first}–{stint.last}",
+    stint.set.label,
+    words.age(age),
+    then,
+    "P{place}",
+    gaps[0],
+    gaps[1],
+  ]
+  (cells + notes(scenario, race, car, stint.last)).join(" ")
+}
+
+fn notes(scenario: Scenario, race: Race, car: Car, lap: Int) -> List<Text> {
+  stop = race.lap(car, lap).stop else return []
+  var notes = List<Text>()
+  if scenario.is_caution(lap) { notes.push("Under caution.") }
+  if stop.starts > stop.arrives {
+    notes.push("Waits {words.seconds(stop.starts - stop.arrives)} for {car.teammate().code}.")
+  }
+
+  var losses = Map<Car, Int>()
+  for number in lap + 1..=scenario.laps {
+    run = race.lap(car, number)
+    if run.held_by is some(ahead) and not scenario.is_caution(number) {
+      losses.get_or_insert(ahead, 0) += run.ends - run.starts - run.pace
+    }
+
+    if run.stop is not none { break }
+  }
+
+  if losses.keys().max_by(it => losses[it]) is some(worst) {
+    notes.push("Loses {words.seconds(losses[worst])} behind {worst.code}.")
+  }
+
+  notes
+}
+
+fn result_cell(race: Race, car: Car) -> Text {
+  flag = race.laps()
+  winner = order_after(race, flag)[0]
+  if car == winner { return "P1" }
+  "P{place_after(race, car, flag)} {words.signed(race.lap(car, flag).ends - race.lap(winner, flag).ends)} s"
+}
+
+// The race that comes of entering a number of fifths of each set's wear.
+fn with_fifths_of_wear(take scenario: Scenario, fifths: Size) -> Race {
+  for team in Team.all {
+    for set in TireSet.all {
+      rubber = scenario.rubber(team, set)
+      scenario.apply(:rubber(team, set, Rubber {
+        ..rubber,
+        wear_rate: min(rubber.wear_rate * fifths / 5, 600),
+      }))
+    }
+  }
+
+  simulation.run(scenario)
+}
+
+fn expect_sheet_for(tab: BrowserTab, scenario: Scenario) {
+  race = simulation.run(scenario)
+  tab.click("Print plan")
+  for car in [Car.okafor, :lindqvist] {
+    slot = 1 + (scenario.grid.find(car) else panic("it isn't on the grid"))
+    expect tab.texts(css("#plan-{car.name} h3"))
+      == ["{car.driver} starts P{slot} and finishes P{place_after(race, car, scenario.laps)}"]
+    expect tab.texts(css("#plan-{car.name} tbody tr"))
+      == scenario.stints(car).map(stint => stint_row(scenario, race, car, stint))
+  }
+
+  races = [race, with_fifths_of_wear(scenario, 4), with_fifths_of_wear(scenario, 6)]
+  expect tab.texts(css("#likely-result tbody tr")) == order_after(race, scenario.laps).map(car => {
+    stops = scenario.stops(car).map(lap => "{lap}").join(", ")
+    "{car.driver} {if stops.is_empty() { "None" } else { stops }} {races.map(it => result_cell(it, car)).join(" ")}"
+  })
+
+  tab.click("Close")
+}
+
+test "on a random race, the sheet has the race's gaps, and the new ones once a stop is moved" {
+  set_time_limit(120s)
+  scenario = random_scenario(u32(each(0..6)), each(Style.all))
+  tab = open_race(scenario)
+  expect_sheet_for(tab, scenario)
+
+  var moved = copy scenario
+  for car in [Car.okafor, :lindqvist] {
+    stop = scenario.stops(car).last() else continue
+    tab.press_in("{car.driver}'s stop on lap {stop}", "right")
+    if stop + 1 < scenario.laps {
+      moved.apply(:move_stop(car, stop, stop + 1)) catch _ {}
+    }
+  }
+
+  expect_sheet_for(tab, moved)
 }
