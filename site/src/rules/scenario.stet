@@ -152,6 +152,7 @@ pub proof fn no_set_gets_fresher(
   claim scenario.clear_lap(other, later) - scenario.deficit(other)
     >= scenario.clear_lap(one, earlier) - scenario.deficit(one)
 
+  // The earlier lap adds to the set's age, and the laps after it take nothing away.
   plan.wear_is_kept(scenario.plan(one.team), scenario.set_on(one, earlier), earlier)
   plan.wear_only_grows(scenario.plan(one.team), scenario.set_on(one, earlier), earlier + 1, later)
 }
@@ -224,10 +225,9 @@ fn Scenario.move_on_grid(edit self, car: Car, slot: Int) {
   spec before = @grid
   spec others = @grid[..from] + @grid[from + 1..]
   @grid.insert(slot, @grid.remove(from))
+
+  // Without the car, both grids are `others`.
   prove before == before[..from] + [car] + before[from + 1..]
-  prove others.filter(it => it != car) == before.filter(it => it != car)
-  prove @grid == others[..slot] + [car] + others[slot..]
-  prove others == others[..slot] + others[slot..]
   prove others.filter(it => it != car) == @grid.filter(it => it != car)
 }
 

@@ -1,16 +1,17 @@
 // Runs a scenario's race. Things happen strictly in order of time, so that whoever reaches a pit
 // box first is served first. Only a `Traffic` times a lap, and only a `Garage` changes tires, so
-// their rules hold throughout.
+// their rules hold throughout. regulations.stet says what that means for the finished race.
 import ./field { Car, Team }
 import ./garage { Garage }
 import ./plan { Stint }
 import ./race { Lap, Race, Stop }
 import ./regulations { is_sooner }
-import ./scenario { Scenario }
+import ./scenario { Scenario, max_laps }
 import ./traffic { Run, Traffic, following_gap }
 
-part proofs/simulation
+part proofs/events, proofs/boxes, proofs/passing, proofs/limits
 
+// The claims hold from one event to the next. Those about its own state are defined in proofs/.
 type Simulation { scenario: Scenario, garages: List<Garage>, traffic: List<Traffic>, race: Race }
   claim @agrees_with_garages()
   claim @agrees_with_traffic()
@@ -54,9 +55,9 @@ pub fn run(scenario: Scenario) -> Race {
     race: Race { cars: Car.all.map(_ => List<Lap>()) },
   }
 
+  // Ten slots hold all ten cars, so none is on the grid twice.
   proof pigeonhole(Car.all, car => car, scenario.grid)
   for slot, car in scenario.grid {
-    invariant identical(simulation.scenario, scenario)
     invariant every at, it in scenario.grid {
       simulation.race.laps_run(it) == if at < slot { 1 } else { 0 }
     }
@@ -67,8 +68,7 @@ pub fn run(scenario: Scenario) -> Race {
   }
 
   while simulation.next_event() is some(event) {
-    invariant identical(simulation.scenario, scenario) and simulation.has_started()
-    decreases 2 * 10 * 78 - simulation.progress()
+    decreases most_progress - simulation.progress()
 
     proof is_bounded(simulation)
     if event.is_stop {

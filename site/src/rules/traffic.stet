@@ -71,6 +71,7 @@ pub fn Traffic.can_pass(self, pace: Int, their_pace: Int) -> Bool {
 
 // Runs a car's lap, behind those that have begun it already.
 pub fn Traffic.run(edit self, car: Car, starts: Int, pace: Int) -> Run {
+  // These limits only rule out an overflow. They come to more than thirty years.
   proved require 0 <= starts <= 1 << 40 and 0 <= pace <= 1 << 40
   proved require every run in @runs { 0 <= run.pace <= run.ends <= 1 << 40 }
   claim never panics

@@ -1,0 +1,116 @@
+// Why teammates take turns in their box, and never have the same set on.
+part of simulation
+
+// The garage's last visit is the latest of the stops that its cars have made.
+spec fn Simulation.knows_its_last_stops(self) -> Bool {
+  every car: Car {
+    spec visits = @garages[Int(car.team)].visits
+    (every lap in 1..=@race.laps_run(car) {
+      if @race.lap(car, lap).stop is some(stop) {
+        visits.size > 0 and stop.leaves <= visits[visits.size - 1].leaves
+      }
+    })
+      and if visits.last() is some(visit) and visit.seat == car.seat {
+        1 <= visit.lap <= @race.laps_run(car)
+          and @race.lap(car, visit.lap).stop?.leaves == visit.leaves
+      }
+  }
+}
+
+// A car's earlier stops are over before its latest lap, so it's never kept waiting by its own.
+spec fn Simulation.has_laps_in_order(self) -> Bool {
+  every car: Car {
+    every lap in 1..@race.laps_run(car) {
+      @race.lap(car, lap).done() <= @race.lap(car, @race.laps_run(car)).starts
+    }
+  }
+}
+
+// A car has been served only if its teammate hadn't arrived, or was waiting for a set from it.
+spec fn Simulation.has_served_in_turn(self) -> Bool {
+  every car: Car {
+    spec teammate = car.teammate()
+    spec lap = @race.laps_run(car)
+    every their_lap in 1..=@race.laps_run(teammate) {
+      if @race.lap(teammate, their_lap).stop is some(theirs) and lap < @scenario.laps {
+        lap >= 1
+          and (is_sooner(theirs.arrives, teammate, @next_time(car), car)
+            or (@has_yet_to_stop(car)
+              and regulations.needs_their_set(@scenario, car, lap, their_lap)))
+      }
+    }
+  }
+}
+
+// A car has only been given a set once its teammate was past all of its earlier laps on it.
+spec fn Simulation.has_waited_for_sets(self) -> Bool {
+  every car: Car {
+    every lap in 1..=@race.laps_run(car) {
+      @race.lap(car, lap).stop is none
+        or not regulations.needs_their_set(@scenario, car, lap, @garage_lap(car.teammate()))
+    }
+  }
+}
+
+// A car that's ready doesn't need a set that its teammate has yet to run, and a teammate that isn't
+// ready needs one of this car's.
+proof fn is_served_in_turn(simulation: Simulation, car: Car) {
+  require simulation.has_started() and simulation.can_move(car) and simulation.has_yet_to_stop(car)
+
+  spec scenario = simulation.scenario
+  spec teammate = car.teammate()
+  spec lap = simulation.race.laps_run(car)
+  spec their_lap = simulation.race.laps_run(teammate)
+  claim teammate.teammate() == car and simulation.garage_lap(car) == lap
+  claim not regulations.needs_their_set(scenario, car, lap, simulation.garage_lap(teammate))
+  claim their_lap == scenario.laps
+    or simulation.can_move(teammate)
+    or regulations.needs_their_set(scenario, teammate, their_lap, lap)
+}
+
+// Of two stints on one set, the plan has one end before the other begins. So the stop that takes
+// the set off is served first.
+proof fn hands_the_set_over(scenario: Scenario, race: Race, car: Car, mine: Stint, theirs: Stint) {
+  require regulations.is_complete(scenario, race)
+    and regulations.takes_turns_in_the_box(scenario, race)
+  require scenario.plan(car.team).is_stint(car.seat, mine)
+    and scenario.plan(car.team).is_stint(car.seat.other(), theirs)
+  require mine.set == theirs.set and theirs.last <= mine.last
+  claim regulations.stop_at(race, car, mine.first - 1) is some(fitted)
+    and regulations.stop_at(race, car.teammate(), theirs.last) is some(removed)
+    and removed.leaves <= fitted.starts
+
+  prove theirs.last + 1 < mine.first
+  prove car.teammate().teammate() == car
+  prove not regulations.needs_their_set(scenario, car.teammate(), theirs.last, mine.first - 1)
+  prove race.lap(car, mine.first - 1).stop is not none
+    and race.lap(car.teammate(), theirs.last).stop is not none
+  prove regulations.needs_their_set(scenario, car, mine.first - 1, theirs.last)
+}
+
+proof fn keeps_sets_apart(scenario: Scenario, race: Race) {
+  require regulations.is_complete(scenario, race)
+    and regulations.takes_turns_in_the_box(scenario, race)
+  claim regulations.never_shares_a_set(scenario, race)
+
+  prove every car: Car {
+    every mine in scenario.stints(car) {
+      every theirs in scenario.stints(car.teammate()) {
+        every time: Int {
+          mine.set != theirs.set
+            or not regulations.has_set_at(race, car, mine, time)
+            or not regulations.has_set_at(race, car.teammate(), theirs, time)
+        }
+      }
+    }
+  } by {
+    if mine.set == theirs.set {
+      // The car whose stint is earlier hands the set to the other.
+      if theirs.last <= mine.last {
+        hands_the_set_over(scenario, race, car, mine, theirs)
+      } else {
+        hands_the_set_over(scenario, race, car.teammate(), theirs, mine)
+      }
+    }
+  }
+}
