@@ -11,7 +11,11 @@ pub fn Stop.wait(self) -> Int { @starts - @arrives }
 pub data Lap { starts: Int, ends: Int, pace: Int, held_by: Car?, stop: Stop? = none }
 
 // When the next lap begins, or the car takes the flag.
-pub fn Lap.done(self) -> Int { @stop?.rejoins else @ends }
+pub fn Lap.done(self) -> Int {
+  claim if @stop is some(stop) { result == stop.rejoins } else { result == @ends }
+
+  @stop?.rejoins else @ends
+}
 
 // There's a list of laps for each of `Car.all`.
 pub data Race { cars: List<List<Lap>> } where cars.size == Car.all.size
@@ -30,6 +34,8 @@ pub fn Race.lap(self, car: Car, lap: Int) -> Lap {
 
 // When a car is done with a lap and its stop. Lap 0 is the start.
 pub fn Race.time(self, car: Car, lap: Int) -> Int {
+  claim lap == 0 or result == @lap(car, lap).done()
+
   if lap == 0 { @lap(car, 1).starts } else { @lap(car, lap).done() }
 }
 

@@ -158,6 +158,8 @@ pub proof fn no_set_gets_fresher(
 }
 
 pub fn Scenario.is_caution(self, lap: Int) -> Bool {
+  claim result == (@caution is some(period) and any it in period.first..=period.last { it == lap })
+
   @caution is some(caution) and caution.first <= lap <= caution.last
 }
 

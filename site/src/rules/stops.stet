@@ -28,6 +28,12 @@ pub fn after_split(plan: Plan, seat: Seat, lap: Int, set: TireSet) -> Stint {
 pub fn reach(plan: Plan, seat: Seat, stop: Int) -> (Int, Int) {
   require plan.stops_on(seat, stop)
 
+  // Those are the laps as far as the car's next stop on each side, or the ends of the race.
+  claim 1 <= result.0 <= stop <= result.1 < plan.laps()
+  claim every lap in result.0..=result.1 { lap == stop or not plan.stops_on(seat, lap) }
+  claim result.0 == 1 or plan.stops_on(seat, result.0 - 1)
+  claim result.1 == plan.laps() - 1 or plan.stops_on(seat, result.1 + 1)
+
   (plan.stint_at(seat, stop).first, plan.stint_at(seat, stop + 1).last - 1)
 }
 
