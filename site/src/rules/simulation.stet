@@ -97,7 +97,23 @@ fn Simulation.next_event(self) -> Event? {
     every car: Car { not @can_move(car) }
   }
 
-  Car.all.filter_map(car => @event_for(car)).min_by(event => (event.time, Int(event.car)))
+  // A dead heat goes to the car that comes first in `Car.all`.
+  var next: Event? = none
+  for at, car in Car.all {
+    invariant if next is some(it) { Int(it.car) < at and @is_due_for(it) }
+    invariant every other: Car {
+      if Int(other) < at and @can_move(other) {
+        next is some(it)
+          and (other == it.car or is_sooner(it.time, it.car, @next_time(other), other))
+      }
+    }
+
+    event = @event_for(car) else continue
+    if next is some(soonest) and soonest.time <= event.time { continue }
+    next = event
+  }
+
+  next
 }
 
 // There's none for a car that's on its last lap, or is waiting for a set that its teammate has.
