@@ -22,17 +22,32 @@ Every change can be undone, and `?` lists the keys.
 
 ## The rules
 
-| Rule | Proved | Only tested |
-|-|-|-|
-| Each car's stints add up to exactly the race's laps. | It holds for every scenario, however it was edited. The stints follow one another with no gap. | That the timeline and the sheet draw them all. |
-| A tire set is never on two cars at once. | No plan has a set on both cars on the same lap, or on laps next to each other. A garage never has one set on both cars, even when they're laps apart, and one of them can always go on. | That the race's recorded times agree with its garages. |
-| A reused set keeps its wear. | A set gains one lap of wear for each lap that either car does on it, and none in the garage. It's always older, and never faster, than on any earlier lap. | That the race and the page use those figures. |
-| When teammates stop together, the second waits until the first has left. | Work on a car never starts until it has arrived and the car served before it has left, and then starts at once. | That cars are sent to the box in the order that they arrive, and rejoin only after leaving it. |
-| Passing takes the chosen advantage. | A car ends a lap behind all that were timed on it first, unless the flag is green and it's faster by the margin. Under green, it loses time only to a car that it can't pass. | That cars are timed in their running order, and with their own pace. |
+These are proved of the whole race that the page draws, for every scenario, from its recorded times. Running a race is also proved to end, and never to panic.
 
-It's also proved that a stint is refused exactly when its set isn't free or wouldn't be a change of tires, and that adding, moving or removing a stop, if it's accepted, leaves the car's other stops where they were. A proof says nothing of a call that panics.
+| Rule | What's proved |
+|-|-|
+| Each car's stints add up to exactly the race's laps. | The stints follow one another with no gap, however they were edited. Every car runs every lap, and stops on just the laps that its plan says, at the full cost of the lane and the tire change. |
+| A tire set is never on two cars at once. | No plan has a set on both cars on the same lap, or on laps next to each other. In the race, work never starts on fitting a set until the teammate that had it has left the box without it, even if they're laps apart. |
+| A reused set keeps its wear. | A set's age is exactly its laps before the race, plus its earlier laps on both cars. Each lap's pace pays for that age and no other wear, and no lap is quicker than its pace. |
+| When teammates stop together, the second waits until the first has left. | That has no exception on the same lap. On different laps, the first to arrive is served first, unless it needs a set that its teammate has yet to finish with. Work starts as a car arrives, or else the moment that its teammate leaves. |
+| Passing takes the chosen advantage. | A car ends a lap at least 0.4 s behind every car that began it ahead, unless the flag is green and it's faster than that one by the margin. Under green, it loses time only to a car ahead that it can't pass, and the race names that car. |
+| A caution bunches up the field. | On each of its laps, a car whose pace is 92 s or better either ends 0.4 s behind a car that was ahead, or gains at least 18 s on the leader. A slower car may not catch up. |
 
-The rest is only tested: the bunching under caution, the choice of a set, the rejoin preview, the comparison, the forecast, the circuit, and everything that the page draws or handles. The rules in the table are also checked on whole races made at random. Page tests compare the figures on screen with answers worked out by hand.
+It's also proved that:
+
+- **An edit does just what it says.** One to a car's stints changes only the laps that it names, and no other car's plan. Every other figure stays as it was, except that a shorter race brings the caution forward. An edit is refused only if its set isn't free or wouldn't be a change of tires, and then it changes nothing.
+- **A split that's offered is accepted,** and one is offered whenever the car can stop there and any set would do.
+- **A nearby lap is called possible** just when moving the stop there would be accepted, and no possible lap beats the one that's called best.
+- **The order after a lap** goes by the recorded times, with each car in it once.
+- **The scenarios behind the printed plan's two other runs** differ only in their wear.
+
+The proofs in that list say nothing of a call that panics, as an edit does if it names a stop that isn't there. That the page never asks for one is only tested. A saved race is checked against the rules for plans as it's read, and the example is shown if it breaks one.
+
+The rest is only tested:
+
+- **On races made at random,** of any length and with any figures, some of them full of dead heats: the rejoin preview's places, neighbors and holdups, the figures for each nearby lap, that a split's set is the cheapest, how far a stop slides, and that no car goes backward on the circuit.
+- **On the page, with a few dozen such races:** that the previewed split and each nearby lap's figures are what happens once they're pressed, that the printed plan has the race's gaps before and after a stop is moved, and that the timeline draws every stint.
+- **On races made by hand,** with answers worked out by hand: all else that the page draws or handles, such as dragging, undo, saving and the gap chart.
 
 ## What the brief left open
 
@@ -43,10 +58,10 @@ The rest is only tested: the bunching under caution, the choice of a set, the re
 - There's at most one caution, and it covers the same lap numbers for every car. The leader laps in 110 s, the others in 92 s until they reach the queue, and the pit lane costs half as much.
 - Removing a stop keeps the earlier set if it's free for that long, or else the later one, and is refused if neither is. Shortening the race drops the stops past the flag.
 - The best nearby lap is the one with the best finish, and then the shortest race. Rivals don't react.
-- The printed gaps come with two more runs of the race, in which every set wears 20% less and 20% more.
+- The printed gaps come with two more runs of the race, in which every set wears 20% less and 20% more, rounded down to a millisecond a lap.
 
 ## The code
 
-site/src/rules/ is the model, with no vars or views. Start with plan.stet, garage.stet and traffic.stet, which keep the rules, and simulation.stet, which runs a race through them. The files in site/src/ hold the page's state, and site/src/views/ draws it.
+site/src/rules/ is the model, with no vars or views. Start with plan.stet, garage.stet and traffic.stet, which keep the rules, and simulation.stet, which runs a race through them. regulations.stet states the rules of a whole race for its claims, and rules/proofs/ has their proofs. The proofs/ at the top has those that `stet prove` saved. The files in site/src/ hold the page's state, and site/src/views/ draws it.
 
 The page uses Stet's look, data tables, sortable list and its dragging, undo, dialogs, tabs, toasts, tooltips, shortcuts and icons. It leaves out widgets/range_slider for the caution, since that can't move both ends at once. The comparison is a row of buttons with bars in them, and not a data table, because each of its columns is something to press.
