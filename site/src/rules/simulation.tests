@@ -64,6 +64,22 @@ test "a caution bunches up the field" {
   expect [4, 5, 6, 7].map(lap => race.gap_to_leader(:duarte, lap)) == [45_600, 27_600, 9600, 3600]
 }
 
+test "a car with the advantage passes one in a train, whoever drives them" {
+  (slow, fast) = each((Car.moreau, Car.tanaka), (Car.tanaka, Car.moreau))
+  var scenario = procession(10).after(:grid_slot(slow, 2))
+  scenario.conditions.passing_margin = 1000
+  for car in Car.all { scenario.apply(:deficit(car, 5000)) }
+  for (car, deficit) in [(Car.okafor, 1500), (Car.lindqvist, 700), (slow, 1400), (fast, 0)] {
+    scenario.apply(:deficit(car, deficit))
+  }
+
+  // Lindqvist is stuck behind Okafor, and neither of the others can pass Lindqvist. So they both
+  // end the first lap 0.4 s behind that car.
+  race = run(scenario)
+  expect race.time(slow, 1) == 82_300 and race.time(fast, 1) == 82_300
+  expect (race.finish(fast), race.finish(slow)) == (3, 4)
+}
+
 // The rest check the brief's rules on whole races, from nothing but the recorded times.
 
 test "every car runs every lap, one after another" (seed: u32) {
