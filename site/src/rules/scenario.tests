@@ -1,4 +1,8 @@
+import ./examples { Style, random_scenario }
 import ./plan { Clash }
+import ./race { Lap }
+import ./rejoin
+import ./simulation
 
 test "a lap is slowed by the car, the set's pace and all the laps that the set has done" {
   var scenario = Scenario(20)
@@ -39,4 +43,45 @@ test "a saved scenario is read only if its plans are as long as its race" {
   saved = json.encode(Scenario(20))
   expect json.try_decode<Scenario>(saved) == Scenario(20)
   expect json.try_decode<Scenario>(saved.replace(`"laps":20`, `"laps":21`)) is none
+}
+
+fn opposite(car: Car) -> Car { Car.all.reversed()[Int(car)] }
+
+// The same race with the timeline upside down: each car has its opposite's plan, figures and slot.
+fn upside_down(scenario: Scenario) -> Scenario {
+  plans = scenario.plans.reversed().map(plan => {
+    saved = json.encode(plan)
+    json.decode<Plan>(saved.replace("first", "?").replace("second", "first").replace("?", "second"))
+  })
+
+  Scenario {
+    ..scenario,
+    grid: scenario.grid.map(opposite),
+    plans,
+    deficits: scenario.deficits.reversed(),
+    racks: scenario.racks.reversed(),
+  }
+}
+
+test "no time or place depends on a car's name, or on its row of the timeline" (seed: u32) {
+  scenario = random_scenario(seed, each(Style.all))
+  renamed = upside_down(scenario)
+  (race, other) = (simulation.run(scenario), simulation.run(renamed))
+  for number in 1..=scenario.laps {
+    expect other.order(number) == race.order(number).map(opposite)
+    for car in Car.all {
+      lap = race.lap(car, number)
+      expect other.lap(opposite(car), number) == Lap { ..lap, held_by: lap.held_by.map(opposite) }
+    }
+  }
+
+  for car in Car.all {
+    for lap in scenario.stops(car) {
+      mine = rejoin.at_stop(scenario, race, car, lap)
+      theirs = rejoin.at_stop(renamed, other, opposite(car), lap)
+      expect theirs.position_before == mine.position_before
+      expect theirs.nearby.map(it => (opposite(it.car), it.is_ahead, it.can_pass))
+        == mine.nearby.map(it => (it.car, it.is_ahead, it.can_pass))
+    }
+  }
 }
