@@ -45,7 +45,7 @@ The proofs in that list say nothing of a call that panics, as an edit does if it
 
 The rest is only tested:
 
-- **On races made at random,** of any length and with any figures, some of them full of dead heats: the rejoin preview's places, neighbors and holdups, the figures for each nearby lap, that a split's set is the cheapest, how far a stop slides, and that no car goes backward on the circuit.
+- **On races made at random,** of any length and with any figures, some of them full of dead heats: the rejoin preview's places, neighbors and holdups, the figures for each nearby lap, that a split's set is the cheapest, how far a stop slides, that no result depends on a car's name or row, and that no car goes backward on the circuit.
 - **On the page, with a few dozen such races:** that the previewed split and each nearby lap's figures are what happens once they're pressed, that the printed plan has the race's gaps before and after a stop is moved, and that the timeline draws every stint.
 - **On races made by hand,** with answers worked out by hand: all else that the page draws or handles, such as dragging, undo, saving and the gap chart.
 
@@ -54,7 +54,7 @@ The rest is only tested:
 - A team has eight sets, which its two cars share. A set needs one lap in the garage before it goes to the other car, and a stop has to change the set.
 - A car that's a lap or more ahead can come in for a set that its teammate still has. It then waits, and the teammate is served first. That's the one exception to first come, first served.
 - A lap takes 80 s, plus the car's pace, the set's pace, and the set's wear for each lap of its age. There's no fuel effect and no chance.
-- The advantage is judged lap by lap, against each car ahead. A car without it follows at 0.4 s. Lapped cars give way, and every car runs the full distance. In a dead heat, the car that's higher on the timeline is ahead.
+- The advantage is judged lap by lap, against each car ahead. A car without it follows at 0.4 s. Lapped cars give way, and every car runs the full distance. A car that may pass one car of a train, but not the next, ends the lap level with it. In that or any other dead heat, the car that was faster on the lap is ahead, or else the one that started further up the grid.
 - There's at most one caution, and it covers the same lap numbers for every car. The leader laps in 110 s, the others in 92 s until they reach the queue, and the pit lane costs half as much.
 - Removing a stop keeps the earlier set if it's free for that long, or else the later one, and is refused if neither is. Shortening the race drops the stops past the flag.
 - The best nearby lap is the one with the best finish, and then the shortest race. Rivals don't react.

@@ -117,9 +117,14 @@ fn figure(edit rng: random.Rng, low: Int, high: Int) -> Int {
   }
 }
 
+// What settles a dead heat after a lap: the lesser pace on it, and then the better grid slot.
+pub fn tie_break(race: Race, car: Car, lap: Int) -> (Int, Int) {
+  (race.lap(car, lap).pace, race.lap(car, 1).starts)
+}
+
 // The order after a lap, from nothing but the recorded times.
 pub fn order_after(race: Race, lap: Int) -> List<Car> {
-  Car.all.sorted_by(car => (race.lap(car, lap).done(), Int(car)))
+  Car.all.sorted_by(car => (race.lap(car, lap).done(), tie_break(race, car, lap)))
 }
 
 pub fn place_after(race: Race, car: Car, lap: Int) -> Int {

@@ -17,6 +17,11 @@ pub fn Lap.done(self) -> Int {
   @stop?.rejoins else @ends
 }
 
+// Of two cars, the one with the lesser turn goes first. So a dead heat goes to the one that was
+// faster on the lap just run, and then to the one that left the grid first. Dead heats aren't rare:
+// a car that may pass one car of a train, but not the next, ends the lap level with it.
+pub type Turn = (Int, Int, Int)
+
 // There's a list of laps for each of `Car.all`.
 pub data Race { cars: List<List<Lap>> } where cars.size == Car.all.size
 
@@ -39,17 +44,34 @@ pub fn Race.time(self, car: Car, lap: Int) -> Int {
   if lap == 0 { @lap(car, 1).starts } else { @lap(car, lap).done() }
 }
 
+// A car's turn to do something at `time`, once it has run `lap`.
+pub fn Race.turn(self, car: Car, lap: Int, time: Int) -> Turn {
+  require 0 <= lap <= @laps_run(car)
+  claim never panics
+
+  if lap == 0 { return (time, 0, 0) }
+  (time, @lap(car, lap).pace, @lap(car, 1).starts)
+}
+
+// A car's turn to go on from a lap and its stop.
+pub fn Race.turn_after(self, car: Car, lap: Int) -> Turn { @turn(car, lap, @time(car, lap)) }
+
 // The running order after a lap and its stops.
 pub fn Race.order(self, lap: Int) -> List<Car> {
   claim is_permutation(result, Car.all)
   claim every at in 1..result.size { @time(result[at - 1], lap) <= @time(result[at], lap) }
 
-  // In a dead heat, the car that's higher on the timeline is ahead.
+  // In a dead heat, the faster car is ahead, or else the one that left the grid first.
   claim every at in 1..result.size {
-    @time(result[at - 1], lap) < @time(result[at], lap) or Int(result[at - 1]) < Int(result[at])
+    spec ahead = result[at - 1]
+    spec behind = result[at]
+    if lap >= 1 and @time(ahead, lap) == @time(behind, lap) {
+      (@lap(ahead, lap).pace, @lap(ahead, 1).starts)
+        <= (@lap(behind, lap).pace, @lap(behind, 1).starts)
+    }
   }
 
-  Car.all.sorted_by(car => @time(car, lap))
+  Car.all.sorted_by(car => @turn_after(car, lap))
 }
 
 pub fn Race.position(self, car: Car, lap: Int) -> Int {

@@ -66,10 +66,24 @@ pub spec fn lane_time(scenario: Scenario, lap: Int) -> Int {
   }
 }
 
-// Whether one car does something before another. In a dead heat, the one higher on the timeline
-// does.
-pub spec fn is_sooner(time: Int, car: Car, their_time: Int, other: Car) -> Bool {
-  time < their_time or (time == their_time and Int(car) < Int(other))
+// Of two cars that have run a lap and then do something, the one with the lesser turn does it
+// first. A dead heat goes to the faster on that lap, and then to the one that left the grid first.
+pub spec fn turn(scenario: Scenario, car: Car, lap: Int, time: Int) -> (Int, Int, Int) {
+  (time, pace_on(scenario, car, lap), 400 * grid_slot(scenario, car))
+}
+
+spec fn pace_on(scenario: Scenario, car: Car, lap: Int) -> Int {
+  opaque
+
+  if 1 <= lap <= scenario.laps { scenario.clear_lap(car, lap) } else { 0 }
+}
+
+spec fn grid_slot(scenario: Scenario, car: Car) -> Int {
+  opaque
+
+  claim 0 <= result < scenario.grid.size and scenario.grid[result] == car
+
+  scenario.grid.find(car) else 0
 }
 
 // The stop that a car has made at the end of a lap, if it has.
@@ -87,7 +101,8 @@ pub spec fn takes_turns_in_the_box(scenario: Scenario, race: Race) -> Bool {
       every their_lap in 1..=race.laps_run(teammate) {
         if race.lap(car, lap).stop is some(mine)
             and race.lap(teammate, their_lap).stop is some(theirs)
-            and is_sooner(mine.arrives, car, theirs.arrives, teammate) {
+            and turn(scenario, car, lap, mine.arrives)
+              < turn(scenario, teammate, their_lap, theirs.arrives) {
           if needs_their_set(scenario, car, lap, their_lap) {
             theirs.leaves <= mine.starts
           } else {
@@ -156,10 +171,16 @@ pub spec fn stacks_teammates(race: Race) -> Bool {
   }
 }
 
+pub spec fn turn_to_begin(scenario: Scenario, race: Race, car: Car, lap: Int) -> (Int, Int, Int) {
+  require 1 <= lap <= race.laps_run(car)
+
+  turn(scenario, car, lap - 1, race.lap(car, lap).starts)
+}
+
 // Whether `ahead` begins a lap before `car` does.
-pub spec fn is_ahead_on(race: Race, lap: Int, ahead: Car, car: Car) -> Bool {
+pub spec fn is_ahead_on(scenario: Scenario, race: Race, lap: Int, ahead: Car, car: Car) -> Bool {
   1 <= lap <= min(race.laps_run(ahead), race.laps_run(car))
-    and is_sooner(race.lap(ahead, lap).starts, ahead, race.lap(car, lap).starts, car)
+    and turn_to_begin(scenario, race, ahead, lap) < turn_to_begin(scenario, race, car, lap)
 }
 
 // The flag is green, and `car` is faster than `ahead` on this lap by the chosen advantage.
@@ -176,7 +197,8 @@ pub spec fn passes_only_with_the_advantage(scenario: Scenario, race: Race) -> Bo
   every car: Car {
     every ahead: Car {
       every lap in 1..=race.laps_run(car) {
-        if is_ahead_on(race, lap, ahead, car) and not may_pass(scenario, lap, car, ahead) {
+        if is_ahead_on(scenario, race, lap, ahead, car)
+            and not may_pass(scenario, lap, car, ahead) {
           race.lap(car, lap).ends >= race.lap(ahead, lap).ends + 400
         }
       }
@@ -184,8 +206,8 @@ pub spec fn passes_only_with_the_advantage(scenario: Scenario, race: Race) -> Bo
   }
 }
 
-pub spec fn leads_on(race: Race, lap: Int, car: Car) -> Bool {
-  every other: Car { not is_ahead_on(race, lap, other, car) }
+pub spec fn leads_on(scenario: Scenario, race: Race, lap: Int, car: Car) -> Bool {
+  every other: Car { not is_ahead_on(scenario, race, lap, other, car) }
 }
 
 pub spec fn loses_time_only_to_traffic(scenario: Scenario, race: Race) -> Bool {
@@ -200,10 +222,13 @@ pub spec fn is_timed_fairly(scenario: Scenario, race: Race, car: Car, number: In
   require 1 <= number <= race.laps_run(car)
 
   lap = race.lap(car, number)
-  unhindered = lap.starts
-    + traffic.allowed_time(lap.pace, scenario.is_caution(number), leads_on(race, number, car))
+  unhindered = lap.starts + traffic.allowed_time(
+    lap.pace,
+    scenario.is_caution(number),
+    leads_on(scenario, race, number, car),
+  )
   ahead = lap.held_by else return lap.ends == unhindered
-  is_ahead_on(race, number, ahead, car)
+  is_ahead_on(scenario, race, number, ahead, car)
     and not may_pass(scenario, number, car, ahead)
     and lap.ends == race.lap(ahead, number).ends + 400
     and lap.ends > unhindered
@@ -216,13 +241,14 @@ pub spec fn bunches_under_caution(scenario: Scenario, race: Race) -> Bool {
     every leader: Car {
       every number in 1..=race.laps_run(car) {
         if scenario.is_caution(number)
-            and leads_on(race, number, leader)
-            and is_ahead_on(race, number, leader, car)
+            and leads_on(scenario, race, number, leader)
+            and is_ahead_on(scenario, race, number, leader, car)
             and race.lap(car, number).pace <= 92_000 {
           spec lap = race.lap(car, number)
           spec theirs = race.lap(leader, number)
           lap.ends - theirs.ends <= lap.starts - theirs.starts - 18_000 or any ahead: Car {
-            is_ahead_on(race, number, ahead, car) and lap.ends == race.lap(ahead, number).ends + 400
+            is_ahead_on(scenario, race, number, ahead, car)
+              and lap.ends == race.lap(ahead, number).ends + 400
           }
         }
       }

@@ -46,9 +46,9 @@ pub fn at_stop(scenario: Scenario, race: Race, car: Car, lap: Int) -> Rejoin {
   order = race.order(lap)
   position = race.position(car, lap)
   others = Car.all.filter(other => other != car)
-  on_the_road = others.map(other => {
-    neighbor(scenario, race, car, lap, other, nearest_lap(race, other, stop.rejoins))
-  })
+  on_the_road = others
+    .map(other => neighbor(scenario, race, car, lap, other, nearest_lap(race, other, stop.rejoins)))
+    .sorted_by(it => race.turn_after(it.car, lap + it.laps_ahead))
 
   Rejoin {
     car,
@@ -58,14 +58,13 @@ pub fn at_stop(scenario: Scenario, race: Race, car: Car, lap: Int) -> Rejoin {
     position,
     ahead: order.get(position - 2).map(other => neighbor(scenario, race, car, lap, other, lap)),
     behind: order.get(position).map(other => neighbor(scenario, race, car, lap, other, lap)),
-    nearby: on_the_road.filter(it => it.lead.abs() <= horizon).sorted_by(it => -it.lead),
+    nearby: on_the_road.filter(it => it.lead.abs() <= horizon),
     holdups: holdups(scenario, race, car, lap),
   }
 }
 
-// A dead heat goes by the order of `Car.all`, as it does in the queue for a box.
 fn comes_in_ahead(race: Race, lap: Int, other: Car, car: Car) -> Bool {
-  (race.lap(other, lap).ends, Int(other)) < (race.lap(car, lap).ends, Int(car))
+  race.turn(other, lap, race.lap(other, lap).ends) < race.turn(car, lap, race.lap(car, lap).ends)
 }
 
 // The lap that a car finishes closest to `time`, among those that it carries on from.
@@ -88,9 +87,7 @@ fn neighbor(
 ) -> Neighbor {
   (ours, theirs) = (race.lap(car, lap + 1), race.lap(other, their_lap + 1))
   lead = ours.starts - theirs.starts
-
-  // The simulation breaks a dead heat by the order of `Car.all`.
-  is_ahead = lead > 0 or (lead == 0 and Int(other) < Int(car))
+  is_ahead = race.turn_after(other, their_lap) < race.turn_after(car, lap)
   rules = Traffic(scenario.conditions.passing_margin, scenario.is_caution(lap + 1))
   Neighbor {
     car: other,

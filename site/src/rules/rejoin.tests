@@ -1,4 +1,4 @@
-import ./examples { Style, procession, random_scenario }
+import ./examples { Style, procession, random_scenario, tie_break }
 import ./scenario { Caution }
 import ./simulation
 
@@ -72,13 +72,13 @@ test "a car that's level at the pit exit is judged from the side that it's on" {
     == (Car.duarte, 0, false, false)
 }
 
-test "of two cars that reach the pit lane together, the one that's higher on the timeline is ahead" {
+test "of two cars that reach the pit lane together, the faster is ahead" {
   // Lindqvist starts 0.4 s behind, and is just that much faster.
   var scenario = procession(20).after(:deficit(:okafor, 400))
   scenario.conditions.passing_margin = 400
   scenario.apply(:add_stop(:okafor, 1, :h1))
   scenario.apply(:add_stop(:lindqvist, 1, :h2))
-  (first, second) = (rejoin(scenario, :okafor, 1), rejoin(scenario, :lindqvist, 1))
+  (first, second) = (rejoin(scenario, :lindqvist, 1), rejoin(scenario, :okafor, 1))
   expect first.stop.arrives == second.stop.arrives
   expect (first.position_before, first.stop.wait()) == (1, 0)
   expect (second.position_before, second.stop.wait()) == (2, 3000)
@@ -86,9 +86,9 @@ test "of two cars that reach the pit lane together, the one that's higher on the
 
 // The rest check every stop of a race made at random against that race's recorded times.
 
-// The cars by a time of theirs. In a dead heat, the one that's higher on the timeline is ahead.
-fn ranked(time_of: fn(Car) -> Int) -> List<Car> {
-  Car.all.sorted_by(car => (time_of(car), Int(car)))
+// The cars by a time of theirs after a lap.
+fn ranked(race: Race, lap: Int, time_of: fn(Car) -> Int) -> List<Car> {
+  Car.all.sorted_by(car => (time_of(car), tie_break(race, car, lap)))
 }
 
 test "the places before and after a stop, and the cars next to it, are the race's" (seed: u32) {
@@ -97,8 +97,8 @@ test "the places before and after a stop, and the cars next to it, are the race'
   for car in Car.all {
     for lap in scenario.stops(car) {
       found = at_stop(scenario, race, car, lap)
-      expect ranked(it => race.lap(it, lap).ends)[found.position_before - 1] == car
-      order = ranked(it => race.lap(it, lap + 1).starts)
+      expect ranked(race, lap, it => race.lap(it, lap).ends)[found.position_before - 1] == car
+      order = ranked(race, lap, it => race.lap(it, lap + 1).starts)
       expect order[found.position - 1] == car
       expect found.ahead?.car == order.get(found.position - 2) and found.ahead?.is_ahead != false
       expect found.behind?.car == order.get(found.position) and found.behind?.is_ahead != true
@@ -149,7 +149,7 @@ test "the road has every car that begins a lap within five seconds, and no other
 
       expect at_stop(scenario, race, car, lap).nearby
           .map(it => (it.lead, it.car, it.laps_ahead, it.set))
-        == expected.sorted_by(it => -it.0)
+        == expected.sorted_by(it => (-it.0, tie_break(race, it.1, lap + it.2)))
     }
   }
 }

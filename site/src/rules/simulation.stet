@@ -4,8 +4,8 @@
 import ./field { Car, Team }
 import ./garage { Garage }
 import ./plan { Stint }
-import ./race { Lap, Race, Stop }
-import ./regulations { is_sooner }
+import ./race { Lap, Race, Stop, Turn }
+import ./regulations
 import ./scenario { Scenario, max_laps }
 import ./traffic { Run, Traffic, following_gap }
 
@@ -82,6 +82,7 @@ pub fn run(scenario: Scenario) -> Race {
     nobody_is_stranded(simulation, car)
   }
 
+  proof serves_one_lap_in_order(scenario, simulation.race)
   proof keeps_sets_apart(scenario, simulation.race)
   proof keeps_the_passing_rule(simulation)
   proof times_laps_by_the_flag(simulation)
@@ -97,23 +98,32 @@ fn Simulation.next_event(self) -> Event? {
     every car: Car { not @can_move(car) }
   }
 
-  // A dead heat goes to the car that comes first in `Car.all`.
   var next: Event? = none
   for at, car in Car.all {
     invariant if next is some(it) { Int(it.car) < at and @is_due_for(it) }
     invariant every other: Car {
       if Int(other) < at and @can_move(other) {
-        next is some(it)
-          and (other == it.car or is_sooner(it.time, it.car, @next_time(other), other))
+        next is some(it) and (other == it.car or @next_turn(it.car) < @next_turn(other))
       }
     }
 
     event = @event_for(car) else continue
-    if next is some(soonest) and soonest.time <= event.time { continue }
+    if next is some(soonest) and @turn(soonest.car, soonest.time) < @turn(car, event.time) {
+      continue
+    }
+
     next = event
   }
 
   next
+}
+
+// A car's turn to do its next thing at `time`.
+fn Simulation.turn(self, car: Car, time: Int) -> Turn {
+  proved require @has_started()
+  claim result == regulations.turn(@scenario, car, @race.laps_run(car), time)
+
+  @race.turn(car, @race.laps_run(car), time)
 }
 
 // There's none for a car that's on its last lap, or is waiting for a set that its teammate has.
@@ -165,6 +175,9 @@ fn Simulation.make_stop(edit self, car: Car, arrives: Int) {
     leaves: visit.leaves,
     rejoins,
   }
+
+  prove @next_time(car) > arrives
+    and @next_turn(car.teammate()) == (old self).next_turn(car.teammate())
 }
 
 fn Simulation.begin_lap(edit self, car: Car, starts: Int) {
@@ -187,8 +200,37 @@ fn Simulation.run_lap(edit self, car: Car, starts: Int) {
   number = @garages[Int(car.team)].lap(car.seat)
   proof is_bounded(self)
   proof has_small_runs(self, number)
+  prove every ahead in @traffic[number - 1].runs {
+    regulations.turn(@scenario, ahead.car, number - 1, ahead.starts)
+      < regulations.turn(@scenario, car, number - 1, starts)
+  } by {
+    prove @has_recorded(number, ahead)
+  }
+
   prove 0 <= starts <= 300_000 * @progress() + 3600
   run = @traffic[number - 1].run(car, starts, @scenario.clear_lap(car, number))
   prove run.ends <= 300_000 * (old @progress() + 1)
   @race.cars[Int(car)].push(Lap { starts, ends: run.ends, pace: run.pace, held_by: run.held_by })
+
+  // No lap has begun later than this one, and no car is due to move before it.
+  prove @has_begun_by(starts) and @next_time(car) > starts
+  prove every it: Car {
+    it == car
+      or not @can_move(it)
+      or ((old self).can_move(it)
+        and @next_time(it) == (old self).next_time(it)
+        and @next_time(it) >= starts)
+  }
+
+  // Any stop that the teammate has made came before this lap began.
+  prove every their_lap in 1..=@race.laps_run(car.teammate()) {
+    if @race.lap(car.teammate(), their_lap).stop is some(theirs) { theirs.arrives <= starts }
+  }
+
+  prove every it: Car {
+    it == car
+      or @race.laps_run(it) == 0
+      or (@has_yet_to_stop(it) == (old self).has_yet_to_stop(it)
+        and @next_turn(it) == (old self).next_turn(it))
+  }
 }

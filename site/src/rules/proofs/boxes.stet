@@ -34,7 +34,7 @@ spec fn Simulation.has_served_in_turn(self) -> Bool {
     every their_lap in 1..=@race.laps_run(teammate) {
       if @race.lap(teammate, their_lap).stop is some(theirs) and lap < @scenario.laps {
         lap >= 1
-          and (is_sooner(theirs.arrives, teammate, @next_time(car), car)
+          and (regulations.turn(@scenario, teammate, their_lap, theirs.arrives) < @next_turn(car)
             or (@has_yet_to_stop(car)
               and regulations.needs_their_set(@scenario, car, lap, their_lap)))
       }
@@ -66,6 +66,12 @@ proof fn is_served_in_turn(simulation: Simulation, car: Car) {
   claim their_lap == scenario.laps
     or simulation.can_move(teammate)
     or regulations.needs_their_set(scenario, teammate, their_lap, lap)
+}
+
+// A car never needs a set that its teammate gives up on the same lap.
+proof fn serves_one_lap_in_order(scenario: Scenario, race: Race) {
+  require regulations.takes_turns_in_the_box(scenario, race)
+  claim regulations.stacks_teammates(race)
 }
 
 // Of two stints on one set, the plan has one end before the other begins. So the stop that takes

@@ -45,6 +45,12 @@ spec fn Simulation.next_time(self, car: Car) -> Int {
   }
 }
 
+spec fn Simulation.next_turn(self, car: Car) -> (Int, Int, Int) {
+  require @race.laps_run(car) >= 1
+
+  regulations.turn(@scenario, car, @race.laps_run(car), @next_time(car))
+}
+
 spec fn Simulation.is_due_for(self, event: Event) -> Bool {
   @can_move(event.car)
     and event.time == @next_time(event.car)
@@ -54,7 +60,9 @@ spec fn Simulation.is_due_for(self, event: Event) -> Bool {
 // No other car that can move is due to do so before this one, at this time.
 spec fn Simulation.is_first_in_line(self, time: Int, car: Car) -> Bool {
   every other: Car {
-    other == car or not @can_move(other) or is_sooner(time, car, @next_time(other), other)
+    other == car
+      or not @can_move(other)
+      or regulations.turn(@scenario, car, @race.laps_run(car), time) < @next_turn(other)
   }
 }
 

@@ -15,12 +15,13 @@ spec fn Simulation.agrees_with_traffic(self) -> Bool {
       })
       and every behind in 0..traffic.runs.size {
         every ahead in 0..behind {
-          is_sooner(
-            traffic.runs[ahead].starts,
-            traffic.runs[ahead].car,
-            traffic.runs[behind].starts,
-            traffic.runs[behind].car,
-          )
+          regulations.turn(@scenario, traffic.runs[ahead].car, lap - 1, traffic.runs[ahead].starts)
+            < regulations.turn(
+              @scenario,
+              traffic.runs[behind].car,
+              lap - 1,
+              traffic.runs[behind].starts,
+            )
         }
       }
   }
@@ -39,7 +40,8 @@ spec fn Simulation.has_recorded(self, number: Int, run: Run) -> Bool {
 spec fn Simulation.is_before(self, time: Int, car: Car) -> Bool {
   every other: Car {
     every lap in 1..=@race.laps_run(other) {
-      is_sooner(@race.lap(other, lap).starts, other, time, car)
+      regulations.turn_to_begin(@scenario, @race, other, lap)
+        < regulations.turn(@scenario, car, @race.laps_run(car), time)
     }
   }
 }
@@ -79,12 +81,12 @@ spec fn Simulation.place_of(self, car: Car, lap: Int) -> Int {
 // A lap's traffic has the cars in the order that the recorded times give.
 proof fn times_in_running_order(simulation: Simulation, lap: Int, ahead: Car, car: Car) {
   require 1 <= lap <= min(simulation.race.laps_run(ahead), simulation.race.laps_run(car))
-  claim regulations.is_ahead_on(simulation.race, lap, ahead, car)
+  claim regulations.is_ahead_on(simulation.scenario, simulation.race, lap, ahead, car)
     == (simulation.place_of(ahead, lap) < simulation.place_of(car, lap))
 }
 
 proof fn stays_behind(simulation: Simulation, lap: Int, ahead: Car, car: Car) {
-  require regulations.is_ahead_on(simulation.race, lap, ahead, car)
+  require regulations.is_ahead_on(simulation.scenario, simulation.race, lap, ahead, car)
   require not regulations.may_pass(simulation.scenario, lap, car, ahead)
   claim simulation.race.lap(car, lap).ends >= simulation.race.lap(ahead, lap).ends + 400
 
@@ -98,7 +100,7 @@ proof fn keeps_the_passing_rule(simulation: Simulation) {
   prove every car: Car {
     every ahead: Car {
       every lap in 1..=race.laps_run(car) {
-        if regulations.is_ahead_on(race, lap, ahead, car)
+        if regulations.is_ahead_on(simulation.scenario, race, lap, ahead, car)
             and not regulations.may_pass(simulation.scenario, lap, car, ahead) {
           race.lap(car, lap).ends >= race.lap(ahead, lap).ends + 400
         }
@@ -111,11 +113,12 @@ proof fn keeps_the_passing_rule(simulation: Simulation) {
 
 proof fn times_the_leader_first(simulation: Simulation, lap: Int, car: Car) {
   require 1 <= lap <= simulation.race.laps_run(car)
-  claim regulations.leads_on(simulation.race, lap, car) == (simulation.place_of(car, lap) == 0)
+  claim regulations.leads_on(simulation.scenario, simulation.race, lap, car)
+    == (simulation.place_of(car, lap) == 0)
 
   if simulation.place_of(car, lap) == 0 {
     prove every other: Car {
-      not regulations.is_ahead_on(simulation.race, lap, other, car)
+      not regulations.is_ahead_on(simulation.scenario, simulation.race, lap, other, car)
     } by {
       if lap <= simulation.race.laps_run(other) {
         times_in_running_order(simulation, lap, other, car)
@@ -123,6 +126,7 @@ proof fn times_the_leader_first(simulation: Simulation, lap: Int, car: Car) {
     }
   } else {
     prove regulations.is_ahead_on(
+      simulation.scenario,
       simulation.race,
       lap,
       simulation.traffic[lap - 1].runs[0].car,
