@@ -1,4 +1,6 @@
-import ./examples { random_scenario, Style }
+import ./examples { procession, random_scenario, Style }
+import ./simulation
+import ./tires { Rubber }
 
 test "a short last stint gets softs, and a long one hards" {
   expect at(Scenario(60), :okafor, 50) == Change.add_stop(:okafor, 50, :s1)
@@ -8,6 +10,22 @@ test "a short last stint gets softs, and a long one hards" {
 test "a fresh set is chosen over one that the teammate will need later" {
   scenario = Scenario(40).after(:add_stop(:lindqvist, 30, :s1)).after(:add_stop(:okafor, 20, :h1))
   expect at(scenario, :okafor, 12) == Change.add_stop(:okafor, 12, :s2)
+}
+
+test "a set isn't chosen to save a little wear if the car would have to stand and wait for it" {
+  var scenario = procession(12)
+  for lap, set in [TireSet.s1, :s2, :s1, :s2] {
+    scenario.apply(:add_stop(:lindqvist, lap + 1, set))
+  }
+
+  scenario.apply(:add_stop(:lindqvist, 7, :h1))
+  for set in TireSet.all.filter(it => it != :s2) {
+    scenario.apply(:rubber(:kestrel, set, Rubber { pace: 100, wear_rate: 0 }))
+  }
+
+  // S2 would save 0.4 s, but Lindqvist is a lap down and still has it when Okafor comes in.
+  change = at(scenario, :okafor, 8) else panic("there's no split")
+  expect simulation.run(scenario.after(change)).lap(:okafor, 8).stop?.wait() == 0
 }
 
 test "there's no split at the start, at the flag or at a stop" {
