@@ -41,14 +41,19 @@ test "a split that's offered adds just that stop" (seed: u32, car: Car) {
   }
 }
 
-// What both of a team's cars would take for the race, on a clear circuit.
+// What both of a team's cars would take for the race on a clear circuit, with whatever they wait in
+// the box beyond the one tire change that a queue can cost.
 fn team_time(scenario: Scenario, car: Car) -> Int {
-  List
-    .filled_by(
-      scenario.laps,
-      at => scenario.clear_lap(car, at + 1) + scenario.clear_lap(car.teammate(), at + 1),
-    )
-    .sum()
+  race = simulation.run(scenario)
+  var time = 0
+  for lap in race.cars[Int(car)] + race.cars[Int(car.teammate())] {
+    time += lap.pace
+    if lap.stop is some(stop) {
+      time += max(stop.starts - stop.arrives - scenario.conditions.stop_time, 0)
+    }
+  }
+
+  time
 }
 
 test "no other free set would save the team time" (seed: u32, car: Car) {
