@@ -2,6 +2,7 @@
 import ./field { Car }
 import ./plan { Stint }
 import ./scenario { Change, Scenario }
+import ./simulation
 import ./stops
 import ./tires { TireSet }
 
@@ -21,8 +22,27 @@ pub fn at(scenario: Scenario, car: Car, lap: Int) -> Change? {
   if lap < 1 or lap >= scenario.laps or plan.stops_on(car.seat, lap) { return none }
   choices = TireSet.all.map(set => stops.after_split(plan, car.seat, lap, set))
   free = choices.filter(stint => plan.clash(car.seat, stint) is none)
-  best = try free.min_by(stint => cost(scenario, car, stint))
+  var best = try free.min_by(stint => cost(scenario, car, stint))
+
+  // Waiting is rare, and it takes a run of the race to find, so most splits only try one set.
+  if waiting(scenario, car, best) > 0 {
+    best = try free.min_by(stint => cost(scenario, car, stint) + waiting(scenario, car, stint))
+  }
+
   :add_stop(car, lap, best.set)
+}
+
+// How long the team's cars would stand waiting for each other's tires, as one does if it's a lap or
+// more ahead. The queue for the box explains up to one tire change of a wait.
+fn waiting(scenario: Scenario, car: Car, stint: Stint) -> Int {
+  split = scenario.after(:add_stop(car, stint.first - 1, stint.set)) catch _ {
+    panic("the set is free")
+  }
+
+  race = simulation.run(split)
+  [car, car.teammate()]
+    .flat_map(it => race.cars[Int(it)].filter_map(lap => lap.stop))
+    .sum(stop => max(stop.wait() - scenario.conditions.stop_time, 0))
 }
 
 // The stint's laps are priced as the last that the set runs. That counts the wear that they would
