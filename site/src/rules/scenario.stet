@@ -177,6 +177,7 @@ pub type Change =
 
 // Fails with a `plan.Clash` if the tires aren't free.
 pub fn Scenario.apply(edit self, change: Change) {
+  claim never panics
   claim succeeds == (old self).allows(change)
   claim if fails { identical(self, old self) } else { @follows_from(old self, change) }
 
@@ -205,6 +206,7 @@ pub fn Scenario.apply(edit self, change: Change) {
 
 // The scenario as it would be after a change.
 pub fn Scenario.after(self, change: Change) -> Scenario {
+  claim never panics
   claim succeeds == @allows(change)
   claim if succeeds { result.follows_from(self, change) }
 
