@@ -35,13 +35,13 @@ These are proved of the whole race that the page draws, for every scenario, from
 
 It's also proved that:
 
-- **An edit does just what it says.** One to a car's stints changes only the laps that it names, and no other car's plan. Every other figure stays as it was, except that a shorter race brings the caution forward. An edit is refused only if its set isn't free or wouldn't be a change of tires, and then it changes nothing.
+- **An edit does just what it says.** One to a car's stints changes only the laps that it names, and no other car's plan. Every other figure stays as it was, except that a shorter race brings the caution forward. An edit never panics. It's refused only if its set isn't free or wouldn't be a change of tires, or if the lap, stop or slot that it names isn't there to be had, and then it changes nothing.
 - **A split that's offered is accepted,** and one is offered whenever the car can stop there and any set would do.
 - **A nearby lap is called possible** just when moving the stop there would be accepted, and no possible lap beats the one that's called best.
 - **The order after a lap** goes by the recorded times, with each car in it once.
 - **The scenarios behind the printed plan's two other runs** differ only in their wear.
 
-The proofs in that list say nothing of a call that panics, as an edit does if it names a stop that isn't there. That the page never asks for one is only tested. A saved race is checked against the rules for plans as it's read, and the example is shown if it breaks one.
+Apart from the first, the proofs in that list say nothing of a call that panics. A saved race is checked against the rules for plans as it's read, and the example is shown if it breaks one.
 
 The rest is only tested:
 

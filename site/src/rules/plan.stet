@@ -14,8 +14,8 @@ pub data Stint { first: Int, last: Int, set: TireSet }
 
 pub fn Stint.laps(self) -> Int { @last - @first + 1 }
 
-// Why a set can't be used for a stint.
-pub type Clash = on_teammate(set: TireSet, lap: Int) | no_change(set: TireSet)
+// Why a change is refused. It's `outdated` if it names a lap or a stop that's no longer there.
+pub type Clash = on_teammate(set: TireSet, lap: Int) | no_change(set: TireSet) | outdated
 
 pub type Plan { first: List<TireSet>, second: List<TireSet> }
   claim @first.size == @second.size >= 1

@@ -2,7 +2,7 @@
 // and what Undo brings back. Times are in milliseconds.
 import json { Json }
 import ./field { Car, Team }
-import ./plan { Plan, Stint }
+import ./plan { Clash, Plan, Stint }
 import ./stops
 import ./tires { Rubber, TireSet }
 
@@ -175,7 +175,7 @@ pub type Change =
   | rubber(team: Team, set: TireSet, rubber: Rubber)
   | grid_slot(car: Car, slot: Int)
 
-// Fails with a `plan.Clash` if the tires aren't free.
+// Fails with a `Clash` if the tires aren't free, or if the change was meant for another scenario.
 pub fn Scenario.apply(edit self, change: Change) {
   claim never panics
   claim succeeds == (old self).allows(change)
@@ -189,6 +189,7 @@ pub fn Scenario.apply(edit self, change: Change) {
     }
   }
 
+  if @is_outdated(change) { fail Clash.outdated }
   match change {
     :add_stop(car, lap, set) => stops.add(edit @plans[Int(car.team)], car.seat, lap, set)
     // allow(slow-guard): checking the move only reads the two stints beside the stop.
@@ -201,6 +202,21 @@ pub fn Scenario.apply(edit self, change: Change) {
     :deficit(car, deficit) => @deficits[Int(car)] = deficit
     :rubber(team, set, rubber) => @racks[Int(team)][Int(set)] = rubber
     :grid_slot(car, slot) => @move_on_grid(car, slot)
+  }
+}
+
+fn Scenario.is_outdated(self, change: Change) -> Bool {
+  match change {
+    :add_stop(car, lap, _) => lap < 1 or lap >= @laps or @plan(car.team).stops_on(car.seat, lap)
+    :move_stop(car, from, to) => {
+      if not @plan(car.team).stops_on(car.seat, from) { return true }
+      (earliest, latest) = stops.reach(@plan(car.team), car.seat, from)
+      to < earliest or to > latest
+    }
+    :remove_stop(car, lap) => not @plan(car.team).stops_on(car.seat, lap)
+    :change_set(_, lap, _) => lap < 1 or lap > @laps
+    :grid_slot(_, slot) => slot < 0 or slot >= @grid.size
+    else => false
   }
 }
 
@@ -256,8 +272,23 @@ pub spec fn Scenario.stint_for(self, change: Change) -> (Car, Stint)? {
   }
 }
 
-// The only reason to refuse a change is that its team has no room for its stint.
+// The lap, stop or slot that a change names is there, and it takes no stop onto or past another.
+spec fn Scenario.has_place_for(self, change: Change) -> Bool {
+  match change {
+    :add_stop(car, lap, _) => 1 <= lap < @laps and not @plan(car.team).stops_on(car.seat, lap)
+    :move_stop(car, from, to) => 1 <= to < @laps and every lap in min(from, to)..=max(from, to) {
+      @plan(car.team).stops_on(car.seat, lap) == (lap == from)
+    }
+    :remove_stop(car, lap) => @plan(car.team).stops_on(car.seat, lap)
+    :change_set(_, lap, _) => 1 <= lap <= @laps
+    :grid_slot(_, slot) => 0 <= slot < 10
+    else => true
+  }
+}
+
+// The only other reason to refuse a change is that its team has no room for its stint.
 pub spec fn Scenario.allows(self, change: Change) -> Bool {
+  if not @has_place_for(change) { return false }
   if @stint_for(change) is some((car, stint)) {
     @plan(car.team).has_room_for(car.seat, stint)
   } else {

@@ -37,6 +37,7 @@ pub fn clash(clash: Clash) -> Text {
   match clash {
     :on_teammate(set, lap) => "{set.label} is on the team's other car on lap {lap}, and needs a lap in the garage between cars."
     :no_change(set) => "That would take {set.label} off and put it straight back on."
+    :outdated => "The race has just changed, so that wasn't done."
   }
 }
 
