@@ -17,3 +17,14 @@ test "a stop that's past the saved race's flag is turned down while the distance
   tab.pointer_up()
   expect stints_of(tab, :okafor) == ["M1 78 laps"] and saved_race(tab) == procession(78)
 }
+
+test "an interrupted touch puts a slider back" {
+  tab = open_race(procession(20))
+  tab.click("Race setup")
+  slider = tab.bounding_box("Race distance")
+  tab.finger_down("Race distance", slider.width * 0.16, slider.height / 2.0)
+  tab.finger_move("Race distance", slider.width - 1.0, slider.height / 2.0)
+  expect stints_of(tab, :okafor) == ["M1 78 laps"]
+  tab.cancel_touch()
+  expect stints_of(tab, :okafor) == ["M1 20 laps"] and tab.value("Race distance") == "20"
+}
