@@ -1,7 +1,8 @@
 // What's shown, what's edited and what's saved have to be the same race.
-import test_tabs
+import test_tabs { BrowserTab, css }
 import ./helpers { open_race, saved_race, stints_of }
 import ./rules/examples { procession }
+import ./rules/scenario { Caution }
 
 with test_tabs
 
@@ -27,4 +28,46 @@ test "an interrupted touch puts a slider back" {
   expect stints_of(tab, :okafor) == ["M1 78 laps"]
   tab.cancel_touch()
   expect stints_of(tab, :okafor) == ["M1 20 laps"] and tab.value("Race distance") == "20"
+}
+
+fn race_shown(tab: BrowserTab) -> List<Text> { tab.texts(css(".car, .band, .setting b")) }
+
+test "however a drag ends, the race that's left on the page is the one that's saved" {
+  set_time_limit(5m)
+  tab = open_race(procession(20)
+    .after(:add_stop(:okafor, 5, :h1))
+    .after(:caution(Caution { first: 4, last: 7 })))
+  tab.click("Race setup")
+  before = race_shown(tab)
+  target = each(
+    "Okafor's stop on lap 5",
+    "Caution on laps 4–7",
+    "End of the caution",
+    "Advantage to pass",
+    "Pit lane loss",
+    "Tire change",
+    "Race distance",
+  )
+
+  box = tab.bounding_box(target)
+  tab.finger_down(target, box.width / 2.0, box.height / 2.0)
+  tab.finger_move(
+    css("main"),
+    box.x + box.width + 100.0,
+    box.y + box.height / 2.0 - tab.bounding_box(css("main")).y,
+  )
+  expect race_shown(tab) != before
+  match each("lifted", "interrupted", "escaped") {
+    "interrupted" => tab.cancel_touch()
+    "escaped" => {
+      tab.press("escape")
+      tab.finger_up()
+    }
+    else => tab.finger_up()
+  }
+
+  left = race_shown(tab)
+  tab.reload()
+  tab.click("Race setup")
+  expect left == race_shown(tab)
 }
