@@ -33,7 +33,7 @@ test "an interrupted touch puts a slider back" {
 fn race_shown(tab: BrowserTab) -> List<Text> { tab.texts(css(".car, .band, .setting b")) }
 
 test "however a drag ends, the race that's left on the page is the one that's saved" {
-  set_time_limit(5m)
+  set_time_limit(120s)
   tab = open_race(procession(20)
     .after(:add_stop(:okafor, 5, :h1))
     .after(:caution(Caution { first: 4, last: 7 })))

@@ -59,6 +59,7 @@ view Slider(setting: Setting) {
       value={@current}
       on.input={editor.preview(setting.change_to(value))}
       on.change={editor.apply(setting.change_to(value))}
+      on.pointercancel={editor.preview(none)}
     />
     <p class="hint">{setting.hint}</p>
   </div>
