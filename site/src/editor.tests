@@ -1,6 +1,7 @@
 // What's shown, what's edited and what's saved have to be the same race.
-import test_tabs { BrowserTab, css }
-import ./helpers { open_race, saved_race, stints_of }
+import json
+import test_tabs { BrowserTab, css, open_blank_tab }
+import ./helpers { open_race, saved_race, stints_of, stops_of }
 import ./rules/examples { procession }
 import ./rules/scenario { Caution }
 
@@ -70,4 +71,24 @@ test "however a drag ends, the race that's left on the page is the one that's sa
   tab.reload()
   tab.click("Race setup")
   expect left == race_shown(tab)
+}
+
+// A page test can't kill its browser, so this checks where the race is kept.
+test "an earlier version's race is opened, and its edits are kept where they outlast a crash" {
+  tab = open_blank_tab()
+  tab.store(:local, "scenario", json.encode(procession(20)))
+  tab.visit("/")
+  tab.click("Split laps 1–20")
+  expect tab.stored(:unsent, "scenario")
+    == json.encode(procession(20).after(:add_stop(:okafor, 10, :s1)))
+  tab.reload()
+  expect stops_of(tab, :okafor) == ["10"]
+}
+
+test "edits add up on the page though the browser has no room to save them" {
+  tab = open_race(procession(20))
+  tab.set_storage_full(true)
+  for laps in ["1–20", "11–20", "16–20"] { tab.click("Split laps {laps}") }
+  tab.click("Undo")
+  expect stops_of(tab, :okafor) == ["10", "15"]
 }
