@@ -1,4 +1,4 @@
-import test_tabs { css, open_tab }
+import test_tabs { TabStorageArea, css, open_tab }
 import ./helpers { click_lap, finish_of, open_race, stints_of, stops_of }
 import ./rules/examples { Style, procession, random_scenario }
 import ./rules/field { Car }
@@ -60,7 +60,7 @@ test "another tab's change shows here, and Undo can't erase it" {
 
 test "a damaged save gives the example race" {
   tab = open_tab("/")
-  tab.store(:local, "scenario", `{"laps":3}`)
+  tab.store(each(TabStorageArea.unsent, :local), "scenario", `{"laps":3}`)
   tab.reload()
   expect stops_of(tab, :okafor) == ["9", "26"]
 }

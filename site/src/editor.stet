@@ -1,4 +1,5 @@
 // The scenario that's being edited, and the race that it gives. It's saved at every change.
+import json
 import storage
 import extra/undo
 import widgets/toasts
@@ -13,8 +14,13 @@ var history = undo.History<Scenario>.new(max_steps: 200)
 // A change that's shown while it's being dragged, and hasn't been made yet.
 var draft: Change? = none
 
-// Undo is cleared when another tab saves, or it would erase that tab's work.
-live saved = storage.slot("scenario", example.scenario(), on.outside_change: {
+// Earlier versions saved the race in `:local`.
+var first_race =
+  json.try_decode<Scenario>(Storage.get(:local, "scenario") else "") else example.scenario()
+
+// This area outlasts a crash of the browser. Undo is cleared when another tab saves, or it would
+// erase that tab's work.
+live saved = storage.slot("scenario", @first_race, area: :unsent, on.outside_change: {
   @history.clear()
   @draft = none
 })

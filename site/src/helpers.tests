@@ -4,6 +4,7 @@ import test_tabs { BrowserTab, css, open_blank_tab }
 import ./rules/field { Car }
 import ./rules/scenario { Scenario }
 
+// Only an open page can reach `:unsent`, so the race is left where earlier versions saved it.
 pub fn open_race(scenario: Scenario) -> BrowserTab {
   tab = open_blank_tab()
   tab.store(:local, "scenario", json.encode(scenario))
@@ -12,7 +13,8 @@ pub fn open_race(scenario: Scenario) -> BrowserTab {
 }
 
 pub fn saved_race(tab: BrowserTab) -> Scenario {
-  json.decode<Scenario>(tab.stored(:local, "scenario") else panic("nothing is saved"))
+  saved = tab.stored(:unsent, "scenario") else tab.stored(:local, "scenario")
+  json.decode<Scenario>(saved else panic("nothing is saved"))
 }
 
 // Moves the pointer to a place on a car's row, measured in laps.

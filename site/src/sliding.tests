@@ -47,7 +47,7 @@ test "an interrupted touch puts it back too" {
 test "a drag ends harmlessly if another tab takes its stop away" {
   tab = open_race(one_stop())
   pull(tab, "Okafor's stop on lap 5", 3.0)
-  tab.store(:local, "scenario", json.encode(procession(20)))
+  tab.store(:unsent, "scenario", json.encode(procession(20)))
   point_at_lap(tab, :okafor, 11.0)
   tab.pointer_up()
   expect stints_of(tab, :okafor) == ["M1 20 laps"]

@@ -45,7 +45,7 @@ test "each lap has its own positions on rejoining and at the flag" {
     == ["P10", "P10", "P10", "P10", "P10", "P9", "P9", "P9", "P9"]
 
   scenario.conditions.passing_margin = 800
-  tab.store(:local, "scenario", json.encode(scenario.after(:add_stop(:okafor, 8, :h1))))
+  tab.store(:unsent, "scenario", json.encode(scenario.after(:add_stop(:okafor, 8, :h1))))
   expect tab.texts(css(".option .rejoins"))[4] == "P10"
     and tab.texts(css(".option .finishes"))[4] == "P8"
 }
