@@ -75,6 +75,16 @@ test "a new stop answers the keys, and stays in the preview though the pointer h
   expect tab.has_text(css(".headline"), "stops on lap 9") and tab.count(css(".cut")) == 0
 }
 
+test "a click at the very edge of a lap makes the stop that was previewed" {
+  tab = open_race(procession(20))
+  tab.resize(1281, 800, pixel_ratio: 2.0)
+  point_at_lap(tab, :okafor, 3.505)
+  expect tab.has_text(css(".cut"), "Pit on lap 4:")
+  tab.pointer_down()
+  tab.pointer_up()
+  expect stops_of(tab, :okafor) == ["4"]
+}
+
 test "a split that no set is free for isn't previewed, and a click says why" {
   var crowded = procession(20)
   for at, set in [TireSet.s1, :s2, :s3, :m3, :h1, :h2] {
