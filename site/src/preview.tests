@@ -85,6 +85,34 @@ test "a click at the very edge of a lap makes the stop that was previewed" {
   expect stops_of(tab, :okafor) == ["4"]
 }
 
+test "wherever the pointer is, a click makes the stop that's previewed there" {
+  set_time_limit(120s)
+  laps = each(10, 44, 78)
+  tab = open_race(procession(laps))
+  tab.resize(1281, 800, pixel_ratio: 2.0)
+  lane = css("#row-moreau .lane")
+  width = tab.bounding_box(lane).width
+
+  // These are every quarter of a pixel, on both sides of the edge between two laps.
+  for quarter in -5..=5 {
+    tab.point_at(lane, width * 6.5 / F64(laps) + F64(quarter) / 4.0, 10.0)
+    previewed = tab.texts(css(".headline"))
+    tab.pointer_down()
+    tab.pointer_up()
+    expect stops_of(tab, :moreau).size == 1 and tab.texts(css(".headline")) == previewed
+    tab.click("Undo")
+  }
+}
+
+test "a tap splits where the finger is, though the mouse is resting on another lap" {
+  tab = open_race(procession(20))
+  lane = css("#row-moreau .lane")
+  point_at_lap(tab, :moreau, 4.0)
+  tab.finger_down(lane, tab.bounding_box(lane).width * 0.75, 10.0)
+  tab.finger_up()
+  expect stops_of(tab, :moreau) == ["15"]
+}
+
 test "a split that no set is free for isn't previewed, and a click says why" {
   var crowded = procession(20)
   for at, set in [TireSet.s1, :s2, :s3, :m3, :h1, :h2] {
