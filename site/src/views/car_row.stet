@@ -36,7 +36,7 @@ pub view CarRow(car: Car) {
           }
         }
         on.pointerleave={preview.point_at(none)}
-        on.click={split(car, axis.stop_lap(event))}
+        on.click={split(car, clicked_lap(car, event))}
       >
         for at, stint in editor.scenario.stints(car) key at { <StintBar car={car} stint={stint}/> }
         for lap in held_laps(car) {
@@ -62,6 +62,12 @@ pub view CarRow(car: Car) {
     </div>
     <Finish car={car}/>
   </div>
+}
+
+// A click's place is rounded to a whole pixel, which may be in the lap before the previewed one.
+fn clicked_lap(car: Car, event: PointerEvent) -> Int {
+  if not event.touch and preview.is_split and preview.stop is some((previewed, lap)) and previewed == car { return lap }
+  axis.stop_lap(event)
 }
 
 // The new stop gets the focus, so that the keys can move it straight away.
