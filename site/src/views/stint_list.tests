@@ -37,3 +37,11 @@ test "a stint of one lap can't be split" {
   expect stops_of(tab, :okafor) == ["1", "2"]
   expect tab.is_disabled("Split lap 1")
 }
+
+test "our second car's tires can be reached with the keyboard alone" {
+  tab = open_race(both_stop().after(:add_stop(:duarte, 5, :h1)))
+  tab.press_in("Lindqvist", "enter")
+  while tab.count(css(".stint-list :focus")) == 0 { tab.press("tab") }
+  expect tab.texts(css(".stint-list .car-mark")) == ["Lindqvist"]
+  expect tab.is_focused("Tires for laps 1–12")
+}
