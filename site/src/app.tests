@@ -93,6 +93,21 @@ test "on a random race, each car's bars cover its laps from the start to the fla
   }
 }
 
+test "Tab goes from the top of the page to the bottom without changing what's selected" {
+  set_time_limit(120s)
+  tab = open_tab("/")
+  tab.press_in("Lindqvist's stop on lap 9", "enter")
+  tab.click(each("Pit stop", "Gaps", "Tire sets", "Race setup"))
+  selected = css(`.selected, [aria-pressed="true"], [aria-selected="true"], .circuit .lap`)
+  before = tab.texts(selected)
+  expect tab.texts(css("#row-lindqvist .stop.selected")) == ["9"]
+  tab.focus("How it works")
+  while not tab.is_focused("100×") {
+    tab.press("tab")
+    expect tab.texts(selected) == before
+  }
+}
+
 test "the page survives being used at random" {
   set_time_limit(120s)
   tab = open_tab("/")
