@@ -11,7 +11,7 @@ A pit wall's timeline for two team cars and eight rivals. Split a tire stint to 
 The page opens on a plan that finishes seventh, and could win.
 
 - **Point at a stint** to preview a stop there, and **click** to make it. The free tire set that costs the team least in pace, wear and waiting is chosen, and the Pit stop tab lets you pick another.
-- **Drag a stop,** or use the arrow keys on it. Delete removes it.
+- **Drag a stop,** or use the arrow keys on it. Enter selects it, and Delete removes it.
 - **Earlier or later** reruns the race with that stop up to four laps either way. Press a lap to take it.
 - **Drag the caution,** or either of its ends, and watch the field bunch up.
 - **Scrub the ruler,** or press Play, to move the field round the circuit.

@@ -5,6 +5,7 @@ import extra/sortable/dragging
 import ./editor
 import ./playback
 import ./rules/handles { Handle }
+import ./selection
 
 // Where the pointer went down, in pixels from the left of the window.
 var grabbed_at = 0.0
@@ -58,12 +59,15 @@ task cancel_on_escape {
 }
 
 pub fn press_key(handle: Handle, event: KeyEvent) {
-  if @is_pressed { return }
+  if @is_pressed or event.key is not ("ArrowLeft" | "ArrowRight" | "Delete" | "Backspace") {
+    return
+  }
+
+  if handle is :stop(car, lap) { selection.select_stop(car, lap) }
   match event.key {
     "ArrowLeft" => move(handle, -1)
     "ArrowRight" => move(handle, 1)
-    "Delete" | "Backspace" => remove(handle)
-    else => return
+    else => remove(handle)
   }
 
   event.prevent_default()

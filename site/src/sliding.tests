@@ -73,6 +73,12 @@ test "the keys move and remove a stop" {
   expect stints_of(tab, :okafor) == ["M1 20 laps"]
 }
 
+test "a stop that's moved by a key becomes the one in the preview" {
+  tab = open_race(one_stop().after(:add_stop(:reyes, 4, :h1)).after(:add_stop(:reyes, 12, :h2)))
+  tab.press_in("Reyes's stop on lap 4", "left")
+  expect tab.has_text(css(".headline"), "Reyes stops on lap 3 ")
+}
+
 test "a caution dragged past a stop bunches up the car that made it" {
   tab = open_race(one_stop().after(:caution(Caution { first: 1, last: 2 })))
   expect finish_of(tab, :okafor) == "P10 +20.6"

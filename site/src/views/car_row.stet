@@ -66,7 +66,13 @@ pub view CarRow(car: Car) {
 
 // A click's place is rounded to a whole pixel, which may be in the lap before the previewed one.
 fn clicked_lap(car: Car, event: PointerEvent) -> Int {
-  if not event.touch and preview.is_split and preview.stop is some((previewed, lap)) and previewed == car { return lap }
+  if not event.touch
+      and preview.is_split
+      and preview.stop is some((previewed, lap))
+      and previewed == car {
+    return lap
+  }
+
   axis.stop_lap(event)
 }
 
@@ -114,7 +120,7 @@ view StopHandle(car: Car, lap: Int) {
     class.selected={selection.car == car and selection.stop == lap}
     aria-label="{car.driver}'s stop on lap {lap}"
     style.left="{axis.percent(lap)}%"
-    on.focus={selection.select_stop(car, lap)}
+    on.click={selection.select_stop(car, lap)}
     on.pointerdown={
       selection.select_stop(car, lap)
       sliding.grab(:stop(car, lap), event)

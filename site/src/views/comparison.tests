@@ -71,7 +71,7 @@ test "on a random race, each nearby lap's figures are what happens once it's pre
   (car, stop) = (if seed % 2 == 0 { hemmed_in } else { none }) else stops[seed * 37 % stops.size]
   planned = simulation.run(scenario).lap(car, scenario.laps).ends
   tab = open_race(scenario)
-  tab.focus("{car.driver}'s stop on lap {stop}")
+  tab.press_in("{car.driver}'s stop on lap {stop}", "enter")
   for at in 0..9 {
     (option, lap) = (css(".options button:nth-of-type({at + 1})"), stop + at - 4)
     (label, shown) = (tab.name_of(option), tab.texts(option))

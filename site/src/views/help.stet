@@ -25,7 +25,7 @@ pub view Help(on.close) {
         </li>
         <li>"They share one box too, so the second to arrive waits for the first."</li>
         <li>
-          "On a stop or the caution, the arrow keys move it and Delete removes it. Escape cancels a drag."
+          "On a stop or the caution, the arrow keys move it and Delete removes it. Enter selects a stop, and Escape cancels a drag."
         </li>
       </ul>
       <shortcuts.Sheet commands={commands.all}/>
