@@ -1,5 +1,5 @@
 import test_tabs { BrowserTab, css }
-import ../helpers { finish_of, open_race, stints_of }
+import ../helpers { finish_of, open_race, saved_race, stints_of }
 import ../rules/examples { procession }
 
 with test_tabs
@@ -51,4 +51,13 @@ test "an entry that's out of range or blank changes nothing" {
   enter(tab, "M1's pace", "")
   tab.click("Gaps")
   expect tab.is_disabled("Undo")
+}
+
+test "an entry that's still in its field is kept when a rival's stop is pressed" {
+  tab = open_race(procession(20).after(:add_stop(:reyes, 9, :h1)))
+  tab.click("Tire sets")
+  tab.type("M1's pace", "0.7")
+  tab.click("Reyes's stop on lap 9")
+  expect tab.has_text(css(".teams"), "Reyes and Novak share these")
+  expect saved_race(tab).rubber(:kestrel, :m1).pace == 700
 }
