@@ -1,6 +1,7 @@
 import test_tabs { BrowserTab, css }
 import ../helpers { finish_of, open_race, saved_race, stints_of }
 import ../rules/examples { procession }
+import ../rules/field { Team }
 
 with test_tabs
 
@@ -60,4 +61,24 @@ test "an entry that's still in its field is kept when a rival's stop is pressed"
   tab.click("Reyes's stop on lap 9")
   expect tab.has_text(css(".teams"), "Reyes and Novak share these")
   expect saved_race(tab).rubber(:kestrel, :m1).pace == 700
+}
+
+test "an entry is kept for its own team, whatever is pressed or dragged next" {
+  set_time_limit(120s)
+  tab = open_race(procession(20).after(:add_stop(:reyes, 4, :h1)))
+  tab.click("Tire sets")
+  tab.type("M1's pace", "0.7")
+  (stop, lane) = ("Reyes's stop on lap 4", css("#row-reyes .lane"))
+  match each("click", "tap", "drag", "swipe") {
+    "click" => tab.click(each(stop, lane, "Reyes", "Vantage", "Gaps", "Print plan"))
+    "tap" => tab.tap(each(stop, lane, "Reyes", "Vantage", "Gaps", "Print plan"))
+    "drag" => tab.drag(stop, lane)
+    else => {
+      tab.finger_down(stop, 10.0, 10.0)
+      tab.finger_move(lane, tab.bounding_box(lane).width / 2.0, 10.0)
+      tab.finger_up()
+    }
+  }
+
+  expect [Team.kestrel, :vantage].map(team => saved_race(tab).rubber(team, :m1).pace) == [700, 0]
 }
