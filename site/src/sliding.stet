@@ -28,7 +28,12 @@ pub fn grab(handle: Handle, event: PointerEvent) {
 // The move that lifts a handle may be the drag's only one.
 fn lift(handle: Handle) {
   @held = handle
+  select(handle)
   follow()
+}
+
+fn select(handle: Handle) {
+  if handle is :stop(car, lap) { selection.select_stop(car, lap) }
 }
 
 fn follow() {
@@ -63,7 +68,7 @@ pub fn press_key(handle: Handle, event: KeyEvent) {
     return
   }
 
-  if handle is :stop(car, lap) { selection.select_stop(car, lap) }
+  select(handle)
   match event.key {
     "ArrowLeft" => move(handle, -1)
     "ArrowRight" => move(handle, 1)

@@ -73,9 +73,14 @@ test "the keys move and remove a stop" {
   expect stints_of(tab, :okafor) == ["M1 20 laps"]
 }
 
-test "a stop that's moved by a key becomes the one in the preview" {
+test "a stop that's dragged or moved by a key becomes the one in the preview" {
   tab = open_race(one_stop().after(:add_stop(:reyes, 4, :h1)).after(:add_stop(:reyes, 12, :h2)))
-  tab.press_in("Reyes's stop on lap 4", "left")
+  if each(true, false) {
+    pull(tab, "Reyes's stop on lap 4", -1.0)
+  } else {
+    tab.press_in("Reyes's stop on lap 4", "left")
+  }
+
   expect tab.has_text(css(".headline"), "Reyes stops on lap 3 ")
 }
 

@@ -122,7 +122,9 @@ view StopHandle(car: Car, lap: Int) {
     style.left="{axis.percent(lap)}%"
     on.click={selection.select_stop(car, lap)}
     on.pointerdown={
-      selection.select_stop(car, lap)
+      // Selecting the stop may take a field away, so that waits for the click or the drag. By then
+      // the field has lost the focus, and handed in its entry.
+      Window.focus("stop-{car.name}-{lap}")
       sliding.grab(:stop(car, lap), event)
     }
     on.keydown={sliding.press_key(:stop(car, lap), event)}
