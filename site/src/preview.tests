@@ -1,4 +1,4 @@
-import test_tabs { BrowserTab, css }
+import test_tabs { BrowserTab, css, role, wait }
 import ./helpers { click_lap, finish_of, open_race, point_at_lap, saved_race, stops_of }
 import ./rules/examples { Style, place_after, procession, random_scenario }
 import ./rules/scenario { Scenario }
@@ -36,6 +36,13 @@ test "the road has each nearby car, as far from the exit as its gap" {
   expect tab.name_of(css(".road li")) == "Duarte: 1.4 s ahead, on M2, 8 laps old"
   (road, car) = (tab.bounding_box(css(".road")), tab.bounding_box(css(".road li")))
   expect ((car.x + car.width / 2.0 - road.x) / road.width - (0.5 + 0.47 * 1.4 / 5.0)).abs() < 0.005
+}
+
+test "the keyboard can bring up a nearby car's gap and tires" {
+  tab = open_race(slow_tail().after(:add_stop(:okafor, 8, :s1)))
+  tab.press_in("Split laps 9–20", "tab")
+  wait(1s)
+  expect tab.texts(role(:tooltip)) == ["Duarte: 1.4 s ahead, on M2, 8 laps old"]
 }
 
 test "the preview tells of a car that's too hard to pass" {
