@@ -108,6 +108,15 @@ test "Tab goes from the top of the page to the bottom without changing what's se
   }
 }
 
+test "whatever has a tooltip can take the focus" {
+  tab = open_tab("/")
+  tab.click(each("Pit stop", "Gaps", "Tire sets", "Race setup"))
+  expect tab.count(css("[data-tip]")) > 0
+
+  // The tips on a set's stints only repeat the timeline.
+  expect tab.count(css(`[data-tip]:not(button, [tabindex="0"], .usage span)`)) == 0
+}
+
 test "the page survives being used at random" {
   set_time_limit(120s)
   tab = open_tab("/")
