@@ -53,6 +53,7 @@ view Road(outlook: Rejoin) {
       for at, other in outlook.nearby {
         <li
           data-team={other.car.team.name}
+          tabindex="0"
           data-tip={describe_neighbor(other)}
           aria-label={describe_neighbor(other)}
           class.other-lap={other.laps_ahead != 0}
