@@ -1,10 +1,21 @@
 # Race Stint Editor
 
-A pit wall's timeline for two team cars and eight rivals. Split a tire stint to add a pit stop, and see the traffic that the car would rejoin. It runs in the browser, with no server, and saves your race there. It's written in Stet, whose pages are experimental, and it has only been tried in Chromium.
+A pit wall's timeline for two team cars and eight rivals. Split a tire stint to add a pit stop, and see the traffic that the car would rejoin. It runs in the browser, with no server, and saves your race there, where it outlasts a crash. It's written in Stet, whose pages are experimental, and it has only been tried in Chromium.
 
     stet run --watch    # serves it at http://127.0.0.1:8080, and needs Node 22.15 or later
     stet test           # many of the page tests need Chromium
     stet prove
+
+## Questions for the owner
+
+The brief doesn't settle these. Each says what the page does today, and what it could do instead.
+
+1. **Should a caution be a stretch of time?** It covers the same lap numbers for every car. So a car that's a lap down drives past the safety car, and may pay the full 21 s for a stop that it makes while the circuit shows Caution. The alternative is one that starts and ends for everyone as the leader crosses the line.
+2. **Should a plan be refused if a car would wait for tires?** A car that's a lap or more ahead can come in for a set that its teammate still has. It stands in the pits, for minutes at worst, and the teammate is served first though it came second. The preview and the printed plan give the wait.
+3. **Should a very slow car be passed under caution?** One whose own pace is over 92 s closes up more slowly, and one over 110 s not at all. The cars behind it have to stay there, so the field doesn't bunch.
+4. **May a set go straight from one car to the other?** It needs a lap in the garage, so teammates who stop together can't hand one over.
+5. **Should Start over, or shortening the race, ask first?** Both drop stops at once. Undo brings them back, but not after a reload or a change in another tab.
+6. **Should removing a stop be able to remove two?** With M1, H1 and M1 again, removing the first stop starts the car on H1, since staying on M1 would leave the second stop nothing to change.
 
 ## Using it
 
@@ -18,7 +29,7 @@ The page opens on a plan that finishes seventh, and could win.
 - **Tire sets** has each set's pace, wear and age. **Race setup** has the advantage needed to pass, the pit losses, the distance and the grid.
 - **Print plan** gives one sheet with our stints, the gaps after each, and the likely result.
 
-Every change can be undone, and `?` lists the keys.
+The last 200 changes can be undone, until the page is reloaded or another tab makes one. `?` lists the keys.
 
 ## The rules
 
@@ -45,9 +56,9 @@ Apart from the first, the proofs in that list say nothing of a call that panics.
 
 The rest is only tested:
 
-- **On races made at random,** of any length and with any figures, some of them full of dead heats: the rejoin preview's places, neighbors and holdups, the figures for each nearby lap, that a split's set is the cheapest, how far a stop slides, that no result depends on a car's name or row, and that no car goes backward on the circuit.
+- **On races made at random,** of any length and with any figures, some of them full of dead heats: the rejoin preview's places, neighbors and holdups, the figures for each nearby lap, that a split's set costs least, leaving traffic aside, how far a stop slides, that no result depends on a car's name or row, and that no car goes backward on the circuit.
 - **On the page, with a few dozen such races:** that the previewed split and each nearby lap's figures are what happens once they're pressed, that the printed plan has the race's gaps before and after a stop is moved, and that the timeline draws every stint.
-- **On races made by hand,** with answers worked out by hand: all else that the page draws or handles, such as dragging, undo, saving and the gap chart.
+- **On races made by hand,** with answers worked out by hand: all else that the page draws or handles, such as dragging, the keyboard, undo, saving and the gap chart. That a save outlasts a killed browser has only been tried by hand.
 
 ## What the brief left open
 
@@ -56,9 +67,9 @@ The rest is only tested:
 - A lap takes 80 s, plus the car's pace, the set's pace, and the set's wear for each lap of its age. There's no fuel effect and no chance.
 - The advantage is judged lap by lap, against each car ahead. A car without it follows at 0.4 s. Lapped cars give way, and every car runs the full distance. A car that may pass one car of a train, but not the next, ends the lap level with it. In that or any other dead heat, the car that was faster on the lap is ahead, or else the one that started further up the grid.
 - There's at most one caution, and it covers the same lap numbers for every car. The leader laps in 110 s, the others in 92 s until they reach the queue, and the pit lane costs half as much.
-- Removing a stop keeps the earlier set if it's free for that long, or else the later one, and is refused if neither is. Shortening the race drops the stops past the flag.
+- Removing a stop keeps the earlier set if it's free for that long and differs from the next stint's, or else the later one, and is refused if neither will do. Shortening the race drops the stops past the flag.
 - The best nearby lap is the one with the best finish, and then the shortest race. Rivals don't react.
-- The printed gaps come with two more runs of the race, in which every set wears 20% less and 20% more, rounded down to a millisecond a lap.
+- The printed gaps come with two more runs of the race, in which every set wears 20% less and 20% more, rounded down to a millisecond a lap. Wear stops at 0.6 s a lap, so the page takes no more than 0.5 s.
 
 ## The code
 
