@@ -34,7 +34,6 @@ test "there's no split at the start, at the flag or at a stop" {
 }
 
 test "a split that's offered adds just that stop" (seed: u32, car: Car) {
-  set_time_limit(120s)
   scenario = random_scenario(seed, each(Style.all))
   for lap in 1..scenario.laps {
     change = at(scenario, car, lap) else continue
@@ -58,7 +57,6 @@ fn team_time(scenario: Scenario, car: Car) -> Int {
 }
 
 test "no other free set would save the team time" (seed: u32, car: Car) {
-  set_time_limit(120s)
   scenario = random_scenario(seed, each(Style.all))
   for lap in 1..scenario.laps by 3 {
     change = at(scenario, car, lap) else continue
