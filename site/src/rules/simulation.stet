@@ -176,8 +176,13 @@ fn Simulation.make_stop(edit self, car: Car, arrives: Int) {
     rejoins,
   }
 
-  prove @next_time(car) > arrives
-    and @next_turn(car.teammate()) == (old self).next_turn(car.teammate())
+  // This car's next turn is now later, and no other car's has moved.
+  prove @next_time(car) > arrives and (old self).next_time(car) == arrives
+  prove every it: Car {
+    it == car
+      or (@next_turn(it) == (old self).next_turn(it)
+        and @has_yet_to_stop(it) == (old self).has_yet_to_stop(it))
+  }
 }
 
 fn Simulation.begin_lap(edit self, car: Car, starts: Int) {
