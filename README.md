@@ -6,17 +6,6 @@ A pit wall's timeline for two team cars and eight rivals. Split a tire stint to 
     stet test           # many of the page tests need Chromium
     stet prove
 
-## Questions for the owner
-
-The brief doesn't settle these. Each says what the page does today, and what it could do instead.
-
-1. **Should a caution be a stretch of time?** It covers the same lap numbers for every car. So a car that's a lap down drives past the safety car, and may pay the full 21 s for a stop that it makes while the circuit shows Caution. The alternative is one that starts and ends for everyone as the leader crosses the line.
-2. **Should a plan be refused if a car would wait for tires?** A car that's a lap or more ahead can come in for a set that its teammate still has. It stands in the pits, for minutes at worst, and the teammate is served first though it came second. The preview and the printed plan give the wait.
-3. **Should a very slow car be passed under caution?** One whose own pace is over 92 s closes up more slowly, and one over 110 s not at all. The cars behind it have to stay there, so the field doesn't bunch.
-4. **May a set go straight from one car to the other?** It needs a lap in the garage, so teammates who stop together can't hand one over.
-5. **Should Start over, or shortening the race, ask first?** Both drop stops at once. Undo brings them back, but not after a reload or a change in another tab.
-6. **Should removing a stop be able to remove two?** With M1, H1 and M1 again, removing the first stop starts the car on H1, since staying on M1 would leave the second stop nothing to change.
-
 ## Using it
 
 The page opens on a plan that finishes seventh, and could win.
@@ -62,14 +51,34 @@ The rest is only tested:
 
 ## What the brief left open
 
-- A team has eight sets, which its two cars share. A set needs one lap in the garage before it goes to the other car, and a stop has to change the set.
-- A car that's a lap or more ahead can come in for a set that its teammate still has. It then waits, and the teammate is served first. That's the one exception to first come, first served.
+- A team has eight sets, which its two cars share. A set needs one lap in the garage before it goes to the other car, so teammates who stop together can't hand one over. A stop has to change the set.
+- A car that's a lap or more ahead can come in for a set that its teammate still has. The plan is accepted, the car waits for as long as it takes, and the teammate is served first. That's the one exception to first come, first served. The preview and the printed plan give the wait.
 - A lap takes 80 s, plus the car's pace, the set's pace, and the set's wear for each lap of its age. There's no fuel effect and no chance.
 - The advantage is judged lap by lap, against each car ahead. A car without it follows at 0.4 s. Lapped cars give way, and every car runs the full distance. A car that may pass one car of a train, but not the next, ends the lap level with it. In that or any other dead heat, the car that was faster on the lap is ahead, or else the one that started further up the grid.
-- There's at most one caution, and it covers the same lap numbers for every car. The leader laps in 110 s, the others in 92 s until they reach the queue, and the pit lane costs half as much.
-- Removing a stop keeps the earlier set if it's free for that long and differs from the next stint's, or else the later one, and is refused if neither will do. Shortening the race drops the stops past the flag.
+- There's at most one caution, and it covers the same lap numbers for every car. So a car that's a lap down drives past the safety car, and may pay in full for a stop while the circuit shows Caution. The leader laps in 110 s, the others in 92 s until they reach the queue, and the pit lane costs half as much.
+- Under caution not even a very slow car is passed. One whose own pace is over 92 s closes up more slowly, one over 110 s not at all, and the cars behind it stay there.
+- Removing a stop keeps the earlier set if it's free for that long and differs from the next stint's, or else the later one, and is refused if neither will do. It never removes two: with M1, H1 and M1 again, removing the first stop starts the car on H1.
+- Shortening the race drops the stops past the flag. Neither that nor Start over asks first. Undo brings the stops back, but not after a reload or a change in another tab.
 - The best nearby lap is the one with the best finish, and then the shortest race. Rivals don't react.
 - The printed gaps come with two more runs of the race, in which every set wears 20% less and 20% more, rounded down to a millisecond a lap. Wear stops at 0.6 s a lap, so the page takes no more than 0.5 s.
+
+## A race that's under way
+
+**Laps run** is from 0 to one less than the distance. Call it N: laps 1 to N are over, with any stop at the end of lap N. Old saves and Start over give 0.
+
+- Each lap that's run keeps ten gaps, counting any stop on it. Raising N fills the new laps' gaps from the forecast, unrounded, even if they're over 999 s. Lowering N forgets the later laps' gaps.
+- Lap N's gaps can be typed over, from 0 to 999 s and to a thousandth. Typing one changes no other, and the smallest leads.
+- Equal gaps are a dead heat, which goes to the car that was faster on that lap, and then to the better grid slot. That's by the paces that were forecast when the lap was run, so a later edit can't reorder it.
+- The forecast begins lap N+1 at lap N's gaps, on tires that keep their age. Pace, tire figures, race conditions and the caution affect only the laps after N.
+- **A stop that's been made holds nobody up.** The forecast begins with every box free, and every set that came off by lap N in the garage, however far apart the teammates are. Within 80 s that's exact. Beyond it, raising N can drop a wait that had been forecast.
+- Once N is above 0, the grid, every stop up to lap N, and the set of every stint that has begun are fixed, including the set on lap N+1. An edit that would change them, or shorten the race to N laps or fewer, is refused with a notice. Removing the next stop keeps the set that's on the car, or is refused.
+- Gaps don't say where a car was before it ended lap N. The circuit brings it up to the line at 80 s a lap, on its set for lap N+1, and the pit exit's preview leaves it out while it's a whole lap short of there.
+
+These must always hold:
+
+- Laps that are run keep their stints and gaps through every edit, except lowering Laps run, typing lap N's gaps, Undo, Redo and Start over.
+- Raising Laps run changes no position or gap that's forecast at the planned wear, provided that each team's cars are within 80 s at the new lap.
+- Every rule of the race holds from the entered gaps onward.
 
 ## The code
 
