@@ -28,10 +28,10 @@ pub data Race { cars: List<List<Lap>> } where cars.size == Car.all.size
 pub fn Race.laps(self) -> Size { @cars[0].size }
 
 // How many laps a car has begun. That's all of them, once the simulation is over.
-pub fn Race.laps_run(self, car: Car) -> Size { @cars[Int(car)].size }
+pub fn Race.laps_begun(self, car: Car) -> Size { @cars[Int(car)].size }
 
 pub fn Race.lap(self, car: Car, lap: Int) -> Lap {
-  require 1 <= lap <= @laps_run(car)
+  require 1 <= lap <= @laps_begun(car)
   claim never panics
 
   @cars[Int(car)][lap - 1]
@@ -46,7 +46,7 @@ pub fn Race.time(self, car: Car, lap: Int) -> Int {
 
 // A car's turn to do something at `time`, once it has run `lap`.
 pub fn Race.turn(self, car: Car, lap: Int, time: Int) -> Turn {
-  require 0 <= lap <= @laps_run(car)
+  require 0 <= lap <= @laps_begun(car)
   claim never panics
 
   if lap == 0 { return (time, 0, 0) }

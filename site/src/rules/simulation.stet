@@ -59,7 +59,7 @@ pub fn run(scenario: Scenario) -> Race {
   proof pigeonhole(Car.all, car => car, scenario.grid)
   for slot, car in scenario.grid {
     invariant every at, it in scenario.grid {
-      simulation.race.laps_run(it) == if at < slot { 1 } else { 0 }
+      simulation.race.laps_begun(it) == if at < slot { 1 } else { 0 }
     }
 
     invariant every it: Car { simulation.garage_lap(it) == 1 }
@@ -78,7 +78,7 @@ pub fn run(scenario: Scenario) -> Race {
     }
   }
 
-  prove every car: Car { simulation.race.laps_run(car) == scenario.laps } by {
+  prove every car: Car { simulation.race.laps_begun(car) == scenario.laps } by {
     nobody_is_stranded(simulation, car)
   }
 
@@ -121,9 +121,9 @@ fn Simulation.next_event(self) -> Event? {
 // A car's turn to do its next thing at `time`.
 fn Simulation.turn(self, car: Car, time: Int) -> Turn {
   proved require @has_started()
-  claim result == regulations.turn(@scenario, car, @race.laps_run(car), time)
+  claim result == regulations.turn(@scenario, car, @race.laps_begun(car), time)
 
-  @race.turn(car, @race.laps_run(car), time)
+  @race.turn(car, @race.laps_begun(car), time)
 }
 
 // There's none for a car that's on its last lap, or is waiting for a set that its teammate has.
@@ -137,7 +137,7 @@ fn Simulation.event_for(self, car: Car) -> Event? {
   }
 
   proof is_bounded(self)
-  number = @race.laps_run(car)
+  number = @race.laps_begun(car)
   lap = @race.lap(car, number)
   garage = @garages[Int(car.team)]
   if number == @scenario.laps { return none }
@@ -191,7 +191,7 @@ fn Simulation.begin_lap(edit self, car: Car, starts: Int) {
   claim @progress() > old @progress()
 
   edit garage = @garages[Int(car.team)]
-  if garage.lap(car.seat) == @race.laps_run(car) { garage.wave_by(car.seat) }
+  if garage.lap(car.seat) == @race.laps_begun(car) { garage.wave_by(car.seat) }
   @run_lap(car, starts)
 }
 
@@ -228,13 +228,13 @@ fn Simulation.run_lap(edit self, car: Car, starts: Int) {
   }
 
   // Any stop that the teammate has made came before this lap began.
-  prove every their_lap in 1..=@race.laps_run(car.teammate()) {
+  prove every their_lap in 1..=@race.laps_begun(car.teammate()) {
     if @race.lap(car.teammate(), their_lap).stop is some(theirs) { theirs.arrives <= starts }
   }
 
   prove every it: Car {
     it == car
-      or @race.laps_run(it) == 0
+      or @race.laps_begun(it) == 0
       or (@has_yet_to_stop(it) == (old self).has_yet_to_stop(it)
         and @next_turn(it) == (old self).next_turn(it))
   }

@@ -5,13 +5,13 @@ part of simulation
 spec fn Simulation.knows_its_last_stops(self) -> Bool {
   every car: Car {
     spec visits = @garages[Int(car.team)].visits
-    (every lap in 1..=@race.laps_run(car) {
+    (every lap in 1..=@race.laps_begun(car) {
       if @race.lap(car, lap).stop is some(stop) {
         visits.size > 0 and stop.leaves <= visits[visits.size - 1].leaves
       }
     })
       and if visits.last() is some(visit) and visit.seat == car.seat {
-        1 <= visit.lap <= @race.laps_run(car)
+        1 <= visit.lap <= @race.laps_begun(car)
           and @race.lap(car, visit.lap).stop?.leaves == visit.leaves
       }
   }
@@ -20,8 +20,8 @@ spec fn Simulation.knows_its_last_stops(self) -> Bool {
 // A car's earlier stops are over before its latest lap, so it's never kept waiting by its own.
 spec fn Simulation.has_laps_in_order(self) -> Bool {
   every car: Car {
-    every lap in 1..@race.laps_run(car) {
-      @race.lap(car, lap).done() <= @race.lap(car, @race.laps_run(car)).starts
+    every lap in 1..@race.laps_begun(car) {
+      @race.lap(car, lap).done() <= @race.lap(car, @race.laps_begun(car)).starts
     }
   }
 }
@@ -30,8 +30,8 @@ spec fn Simulation.has_laps_in_order(self) -> Bool {
 spec fn Simulation.has_served_in_turn(self) -> Bool {
   every car: Car {
     spec teammate = car.teammate()
-    spec lap = @race.laps_run(car)
-    every their_lap in 1..=@race.laps_run(teammate) {
+    spec lap = @race.laps_begun(car)
+    every their_lap in 1..=@race.laps_begun(teammate) {
       if @race.lap(teammate, their_lap).stop is some(theirs) and lap < @scenario.laps {
         lap >= 1
           and (regulations.turn(@scenario, teammate, their_lap, theirs.arrives) < @next_turn(car)
@@ -45,7 +45,7 @@ spec fn Simulation.has_served_in_turn(self) -> Bool {
 // A car has only been given a set once its teammate was past all of its earlier laps on it.
 spec fn Simulation.has_waited_for_sets(self) -> Bool {
   every car: Car {
-    every lap in 1..=@race.laps_run(car) {
+    every lap in 1..=@race.laps_begun(car) {
       @race.lap(car, lap).stop is none
         or not regulations.needs_their_set(@scenario, car, lap, @garage_lap(car.teammate()))
     }
@@ -59,8 +59,8 @@ proof fn is_served_in_turn(simulation: Simulation, car: Car) {
 
   spec scenario = simulation.scenario
   spec teammate = car.teammate()
-  spec lap = simulation.race.laps_run(car)
-  spec their_lap = simulation.race.laps_run(teammate)
+  spec lap = simulation.race.laps_begun(car)
+  spec their_lap = simulation.race.laps_begun(teammate)
   claim teammate.teammate() == car and simulation.garage_lap(car) == lap
   claim not regulations.needs_their_set(scenario, car, lap, simulation.garage_lap(teammate))
   claim their_lap == scenario.laps

@@ -10,8 +10,8 @@ spec fn Simulation.agrees_with_garages(self) -> Bool {
   @garages.size == Team.all.size
     and (every team: Team { identical(@garages[Int(team)].plan, @scenario.plan(team)) })
     and every car: Car {
-      @garage_lap(car) - 1 <= @race.laps_run(car) <= @garage_lap(car)
-        and every lap in 1..=@race.laps_run(car) {
+      @garage_lap(car) - 1 <= @race.laps_begun(car) <= @garage_lap(car)
+        and every lap in 1..=@race.laps_begun(car) {
           (@race.lap(car, lap).stop is not none)
             == (lap < @garage_lap(car) and @scenario.plan(car.team).stops_on(car.seat, lap))
         }
@@ -19,36 +19,36 @@ spec fn Simulation.agrees_with_garages(self) -> Bool {
 }
 
 spec fn Simulation.has_started(self) -> Bool {
-  every car: Car { @race.laps_run(car) >= 1 }
+  every car: Car { @race.laps_begun(car) >= 1 }
 }
 
 spec fn Simulation.has_yet_to_stop(self, car: Car) -> Bool {
-  spec lap = @race.laps_run(car)
+  spec lap = @race.laps_begun(car)
   lap >= 1 and @race.lap(car, lap).stop is none and @scenario.plan(car.team).stops_on(car.seat, lap)
 }
 
 // The car has laps to go, and isn't waiting for a set that its teammate has.
 spec fn Simulation.can_move(self, car: Car) -> Bool {
-  1 <= @race.laps_run(car) < @scenario.laps
+  1 <= @race.laps_begun(car) < @scenario.laps
     and (not @has_yet_to_stop(car) or @garages[Int(car.team)].is_ready(car.seat))
 }
 
 // When a car next reaches its box, or begins a lap.
 spec fn Simulation.next_time(self, car: Car) -> Int {
-  require @race.laps_run(car) >= 1
+  require @race.laps_begun(car) >= 1
 
-  spec lap = @race.lap(car, @race.laps_run(car))
+  spec lap = @race.lap(car, @race.laps_begun(car))
   if @has_yet_to_stop(car) {
-    lap.ends + regulations.lane_time(@scenario, @race.laps_run(car)) / 2
+    lap.ends + regulations.lane_time(@scenario, @race.laps_begun(car)) / 2
   } else {
     lap.done()
   }
 }
 
 spec fn Simulation.next_turn(self, car: Car) -> (Int, Int, Int) {
-  require @race.laps_run(car) >= 1
+  require @race.laps_begun(car) >= 1
 
-  regulations.turn(@scenario, car, @race.laps_run(car), @next_time(car))
+  regulations.turn(@scenario, car, @race.laps_begun(car), @next_time(car))
 }
 
 spec fn Simulation.is_due_for(self, event: Event) -> Bool {
@@ -62,7 +62,7 @@ spec fn Simulation.is_first_in_line(self, time: Int, car: Car) -> Bool {
   every other: Car {
     other == car
       or not @can_move(other)
-      or regulations.turn(@scenario, car, @race.laps_run(car), time) < @next_turn(other)
+      or regulations.turn(@scenario, car, @race.laps_begun(car), time) < @next_turn(other)
   }
 }
 
@@ -73,7 +73,7 @@ spec fn Simulation.is_next(self, event: Event) -> Bool {
 // A car may begin its next lap at this time: its slot's time on the grid, or when its last lap is
 // done.
 spec fn Simulation.is_due(self, car: Car, starts: Int) -> Bool {
-  spec done = @race.laps_run(car)
+  spec done = @race.laps_begun(car)
   @garage_lap(car) == done + 1
     and if done == 0 {
       every slot, it in @scenario.grid { it != car or starts == 400 * slot }
@@ -85,7 +85,7 @@ spec fn Simulation.is_due(self, car: Car, starts: Int) -> Bool {
 // This car has begun one more lap, and no other has.
 spec fn Simulation.is_a_lap_on(self, before: Simulation, car: Car) -> Bool {
   identical(@scenario, before.scenario) and every it: Car {
-    @race.laps_run(it) == before.race.laps_run(it) + (if it == car { 1 } else { 0 })
+    @race.laps_begun(it) == before.race.laps_begun(it) + (if it == car { 1 } else { 0 })
   }
 }
 
@@ -93,10 +93,10 @@ spec fn Simulation.is_a_lap_on(self, before: Simulation, car: Car) -> Bool {
 proof fn nobody_is_stranded(simulation: Simulation, car: Car) {
   require simulation.has_started()
   require not simulation.can_move(car) and not simulation.can_move(car.teammate())
-  claim simulation.race.laps_run(car) == simulation.scenario.laps
+  claim simulation.race.laps_begun(car) == simulation.scenario.laps
 
   // If this car is short of the flag, then one of the two could go on.
-  if simulation.race.laps_run(car) < simulation.scenario.laps {
+  if simulation.race.laps_begun(car) < simulation.scenario.laps {
     garage.a_car_can_always_go_on(simulation.garages[Int(car.team)])
   }
 }

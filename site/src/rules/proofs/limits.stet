@@ -12,7 +12,7 @@ spec fn Simulation.progress(self) -> Int {
 // No event takes as long as five minutes, so no time comes anywhere near overflowing.
 spec fn Simulation.has_small_times(self) -> Bool {
   every car: Car {
-    every number in 1..=@race.laps_run(car) {
+    every number in 1..=@race.laps_begun(car) {
       spec lap = @race.lap(car, number)
       0 <= lap.starts <= lap.ends <= lap.done() <= 300_000 * @progress()
     }
@@ -24,7 +24,8 @@ proof fn is_bounded(simulation: Simulation) {
   claim 0 <= simulation.progress() <= most_progress
 
   prove every at in 0..10 {
-    simulation.race.laps_run(Car.all[at]) <= max_laps and simulation.race.cars[at].size <= max_laps
+    simulation.race.laps_begun(Car.all[at]) <= max_laps
+      and simulation.race.cars[at].size <= max_laps
   }
 
   prove every at in 0..5 {
