@@ -119,7 +119,7 @@ fn figure(edit rng: random.Rng, low: Int, high: Int) -> Int {
 
 // What settles a dead heat after a lap: the lesser pace on it, and then the better grid slot.
 pub fn tie_break(race: Race, car: Car, lap: Int) -> (Int, Int) {
-  (race.lap(car, lap).pace, race.lap(car, 1).starts)
+  (race.lap(car, lap).pace, race.grid_times[Int(car)])
 }
 
 // The order after a lap, from nothing but the recorded times.

@@ -5,14 +5,14 @@
 import ./plan { Plan, Seat }
 import ./tires { TireSet }
 
-// A car's turn in the box, at the end of `lap`. Times are milliseconds since the start.
+// A car's turn in the box, at the end of `lap`. Times are in milliseconds.
 pub data Visit { seat: Seat, lap: Int, arrives: Int, starts: Int, leaves: Int }
 
 pub type Garage {
   pub readonly plan: Plan,
   pub readonly visits: List<Visit> = [],
-  first_lap: Int = 1,
-  second_lap: Int = 1,
+  first_lap: Int,
+  second_lap: Int,
 }
   claim 1 <= @first_lap <= @plan.laps() and 1 <= @second_lap <= @plan.laps()
   // A car has a set only once its teammate has run all of its own earlier laps on it.
@@ -24,7 +24,12 @@ pub type Garage {
     every earlier in 0..later { @visits[earlier].leaves <= @visits[later].starts }
   }
 
-pub fn Garage.new(take plan: Plan) -> Garage { Garage { plan } }
+// The box is free, and both cars have their sets for `lap`.
+pub fn Garage.new(take plan: Plan, lap: Int = 1) -> Garage {
+  require 1 <= lap <= plan.laps()
+
+  Garage { plan, first_lap: lap, second_lap: lap }
+}
 
 // Whether a car stays off a set from lap `from` to lap `to`.
 spec fn is_done_with(plan: Plan, seat: Seat, set: TireSet, from: Int, to: Int) -> Bool {

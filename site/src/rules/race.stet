@@ -1,6 +1,7 @@
-// A race that has been run: what happened to each car on each lap. Times are milliseconds since the
-// start. simulation.stet makes these.
+// A race as it's forecast: what happens to each car on each lap. Times are in milliseconds, since
+// the start or the last lap that has been run. simulation.stet makes these.
 import ./field { Car }
+import ./standing { Standing }
 
 // A car `arrives` at its box, and work `starts` on it when the box and its tires are free.
 pub data Stop { arrives: Int, starts: Int, leaves: Int, rejoins: Int }
@@ -22,26 +23,43 @@ pub fn Lap.done(self) -> Int {
 // a car that may pass one car of a train, but not the next, ends the lap level with it.
 pub type Turn = (Int, Int, Int)
 
-// There's a list of laps for each of `Car.all`.
-pub data Race { cars: List<List<Lap>> } where cars.size == Car.all.size
+// `grid_times` and `cars` are in the order of `Car.all`. Of the laps that have been run, only the
+// standings in `past` are known, so each car's list has just the laps after those.
+pub data Race { grid_times: List<Int>, past: List<Standing>, cars: List<List<Lap>> }
+  where grid_times.size == Car.all.size and cars.size == Car.all.size
 
-pub fn Race.laps(self) -> Size { @cars[0].size }
+pub fn Race.laps(self) -> Int { @laps_run() + @cars[0].size }
+
+pub fn Race.laps_run(self) -> Size { @past.size }
+
+// The first lap that's forecast.
+pub fn Race.first_lap(self) -> Int { @laps_run() + 1 }
 
 // How many laps a car has begun. That's all of them, once the simulation is over.
-pub fn Race.laps_begun(self, car: Car) -> Size { @cars[Int(car)].size }
+pub fn Race.laps_begun(self, car: Car) -> Int { @laps_run() + @cars[Int(car)].size }
 
 pub fn Race.lap(self, car: Car, lap: Int) -> Lap {
-  require 1 <= lap <= @laps_begun(car)
+  require @first_lap() <= lap <= @laps_begun(car)
   claim never panics
 
-  @cars[Int(car)][lap - 1]
+  @cars[Int(car)][lap - @first_lap()]
 }
 
-// When a car is done with a lap and its stop. Lap 0 is the start.
+// When a car is done with a lap and its stop. Lap 0 is the start. For a lap that has been run it's
+// the gap that was kept, so before the last of those, times only compare within a lap.
 pub fn Race.time(self, car: Car, lap: Int) -> Int {
-  claim lap == 0 or result == @lap(car, lap).done()
+  claim lap <= @laps_run() or result == @lap(car, lap).done()
 
-  if lap == 0 { @lap(car, 1).starts } else { @lap(car, lap).done() }
+  if lap == 0 { return @grid_times[Int(car)] }
+  if lap <= @laps_run() { @past[lap - 1].gap(car) } else { @lap(car, lap).done() }
+}
+
+// What a lap would take a car on a clear circuit.
+pub fn Race.pace(self, car: Car, lap: Int) -> Int {
+  claim lap <= @laps_run() or result == @lap(car, lap).pace
+
+  if lap == 0 { return 0 }
+  if lap <= @laps_run() { @past[lap - 1].pace(car) } else { @lap(car, lap).pace }
 }
 
 // A car's turn to do something at `time`, once it has run `lap`.
@@ -49,8 +67,7 @@ pub fn Race.turn(self, car: Car, lap: Int, time: Int) -> Turn {
   require 0 <= lap <= @laps_begun(car)
   claim never panics
 
-  if lap == 0 { return (time, 0, 0) }
-  (time, @lap(car, lap).pace, @lap(car, 1).starts)
+  (time, @pace(car, lap), @time(car, 0))
 }
 
 // A car's turn to go on from a lap and its stop.
@@ -66,8 +83,7 @@ pub fn Race.order(self, lap: Int) -> List<Car> {
     spec ahead = result[at - 1]
     spec behind = result[at]
     if lap >= 1 and @time(ahead, lap) == @time(behind, lap) {
-      (@lap(ahead, lap).pace, @lap(ahead, 1).starts)
-        <= (@lap(behind, lap).pace, @lap(behind, 1).starts)
+      (@pace(ahead, lap), @time(ahead, 0)) <= (@pace(behind, lap), @time(behind, 0))
     }
   }
 
@@ -90,3 +106,15 @@ pub fn Race.leader_time(self, lap: Int) -> Int {
 pub fn Race.gap_to_leader(self, car: Car, lap: Int) -> Int { @time(car, lap) - @leader_time(lap) }
 
 pub fn Race.finish(self, car: Car) -> Int { @position(car, @laps()) }
+
+// What's kept of a lap, once it has been run.
+pub fn Race.standing(self, lap: Int) -> Standing {
+  claim every car: Car {
+    result.gap(car) == @gap_to_leader(car, lap) and result.pace(car) == @pace(car, lap)
+  }
+
+  Standing {
+    gaps: Car.all.map(car => @gap_to_leader(car, lap)),
+    paces: Car.all.map(car => @pace(car, lap)),
+  }
+}

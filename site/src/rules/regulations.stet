@@ -1,6 +1,6 @@
 // The rules of a race, written from nothing but its scenario and its recorded times. The claims of
-// `simulation.run` say that every race obeys them. Each rule covers the laps that have been run, so
-// it can also be asked of a race that's under way.
+// `simulation.run` say that every race obeys them. Each rule covers the forecast's laps as far as
+// they've been begun, so it can also be asked partway through the simulation.
 import ./field { Car }
 import ./plan { Stint }
 import ./race { Race, Stop }
@@ -10,7 +10,7 @@ import ./traffic
 // Every car runs the whole distance, and stops on just the laps that its plan says.
 pub spec fn is_complete(scenario: Scenario, race: Race) -> Bool {
   every car: Car {
-    race.laps_begun(car) == scenario.laps and every lap in 1..=scenario.laps {
+    race.laps_begun(car) == scenario.laps and every lap in race.first_lap()..=scenario.laps {
       (race.lap(car, lap).stop is not none) == scenario.plan(car.team).stops_on(car.seat, lap)
     }
   }
@@ -18,16 +18,25 @@ pub spec fn is_complete(scenario: Scenario, race: Race) -> Bool {
 
 // The cars start 0.4 s apart, in the order of the grid.
 pub spec fn starts_from_the_grid(scenario: Scenario, race: Race) -> Bool {
-  every slot, car in scenario.grid {
-    race.laps_begun(car) == 0 or race.lap(car, 1).starts == 400 * slot
+  every slot, car in scenario.grid { race.time(car, 0) == 400 * slot }
+}
+
+// The laps that have been run are as the scenario kept them, whatever its other figures are.
+pub spec fn keeps_the_past(scenario: Scenario, race: Race) -> Bool {
+  race.laps_run() == scenario.laps_run() and every car: Car {
+    every lap in 1..=scenario.laps_run() {
+      race.time(car, lap) == scenario.standing(lap).gap(car)
+        and race.pace(car, lap) == scenario.standing(lap).pace(car)
+    }
   }
 }
 
-// A lap begins as the one before it, and any stop, is over.
+// A lap begins as the one before it, and any stop, is over. So the forecast's first lap begins from
+// the grid, or at the gaps of the last lap that has been run.
 pub spec fn has_no_gaps(race: Race) -> Bool {
   every car: Car {
-    every lap in 2..=race.laps_begun(car) {
-      race.lap(car, lap).starts == race.lap(car, lap - 1).done()
+    every lap in race.first_lap()..=race.laps_begun(car) {
+      race.lap(car, lap).starts == race.time(car, lap - 1)
     }
   }
 }
@@ -35,7 +44,7 @@ pub spec fn has_no_gaps(race: Race) -> Bool {
 // Each lap has the pace of that car on that set at that age, and is never any quicker.
 pub spec fn pays_for_wear(scenario: Scenario, race: Race) -> Bool {
   every car: Car {
-    every number in 1..=min(race.laps_begun(car), scenario.laps) {
+    every number in race.first_lap()..=min(race.laps_begun(car), scenario.laps) {
       spec lap = race.lap(car, number)
       lap.pace == scenario.clear_lap(car, number) and lap.ends >= lap.starts + lap.pace
     }
@@ -46,7 +55,7 @@ pub spec fn pays_for_wear(scenario: Scenario, race: Race) -> Bool {
 // stands there for any wait, and then for the whole tire change.
 pub spec fn pays_for_stops(scenario: Scenario, race: Race) -> Bool {
   every car: Car {
-    every lap in 1..=race.laps_begun(car) {
+    every lap in race.first_lap()..=race.laps_begun(car) {
       spec lane = lane_time(scenario, lap)
       if race.lap(car, lap).stop is some(stop) {
         stop.arrives == race.lap(car, lap).ends + lane / 2
@@ -75,6 +84,7 @@ pub spec fn turn(scenario: Scenario, car: Car, lap: Int, time: Int) -> (Int, Int
 spec fn pace_on(scenario: Scenario, car: Car, lap: Int) -> Int {
   opaque
 
+  if 1 <= lap <= scenario.laps_run() { return scenario.standing(lap).pace(car) }
   if 1 <= lap <= scenario.laps { scenario.clear_lap(car, lap) } else { 0 }
 }
 
@@ -88,7 +98,7 @@ spec fn grid_slot(scenario: Scenario, car: Car) -> Int {
 
 // The stop that a car has made at the end of a lap, if it has.
 pub spec fn stop_at(race: Race, car: Car, lap: Int) -> Stop? {
-  if 1 <= lap <= race.laps_begun(car) { race.lap(car, lap).stop } else { none }
+  if race.first_lap() <= lap <= race.laps_begun(car) { race.lap(car, lap).stop } else { none }
 }
 
 // Of any two stops by teammates, the car that arrives first has left before work starts on the
@@ -97,8 +107,8 @@ pub spec fn stop_at(race: Race, car: Car, lap: Int) -> Stop? {
 pub spec fn takes_turns_in_the_box(scenario: Scenario, race: Race) -> Bool {
   every car: Car {
     spec teammate = car.teammate()
-    every lap in 1..=race.laps_begun(car) {
-      every their_lap in 1..=race.laps_begun(teammate) {
+    every lap in race.first_lap()..=race.laps_begun(car) {
+      every their_lap in race.first_lap()..=race.laps_begun(teammate) {
         if race.lap(car, lap).stop is some(mine)
             and race.lap(teammate, their_lap).stop is some(theirs)
             and turn(scenario, car, lap, mine.arrives)
@@ -125,9 +135,9 @@ pub spec fn needs_their_set(scenario: Scenario, car: Car, lap: Int, their_lap: I
 // Work starts on a car as it arrives, or else the moment that its teammate leaves.
 pub spec fn waits_no_longer_than_it_must(race: Race) -> Bool {
   every car: Car {
-    every lap in 1..=race.laps_begun(car) {
+    every lap in race.first_lap()..=race.laps_begun(car) {
       if race.lap(car, lap).stop is some(mine) {
-        mine.starts == mine.arrives or any their_lap in 1..=race.laps_begun(car.teammate()) {
+        mine.starts == mine.arrives or any their_lap in race.first_lap()..=race.laps_begun(car.teammate()) {
           race.lap(car.teammate(), their_lap).stop?.leaves == mine.starts
         }
       }
@@ -136,9 +146,9 @@ pub spec fn waits_no_longer_than_it_must(race: Race) -> Bool {
 }
 
 // A stint's set is on the car from when work starts to fit it, until the car has left the box on
-// another.
+// another. One that came off in the laps that have been run is in the garage from the outset.
 pub spec fn has_set_at(race: Race, car: Car, stint: Stint, time: Int) -> Bool {
-  (if stop_at(race, car, stint.first - 1) is some(fitted) { fitted.starts <= time })
+  stint.last >= race.first_lap() and (if stop_at(race, car, stint.first - 1) is some(fitted) { fitted.starts <= time })
     and (if stop_at(race, car, stint.last) is some(removed) { time < removed.leaves })
 }
 
@@ -161,7 +171,7 @@ pub spec fn never_shares_a_set(scenario: Scenario, race: Race) -> Bool {
 // left.
 pub spec fn stacks_teammates(race: Race) -> Bool {
   every car: Car {
-    every lap in 1..=race.laps_begun(car) {
+    every lap in race.first_lap()..=race.laps_begun(car) {
       if stop_at(race, car, lap) is some(first)
           and stop_at(race, car.teammate(), lap) is some(second)
           and first.arrives < second.arrives {
@@ -172,14 +182,14 @@ pub spec fn stacks_teammates(race: Race) -> Bool {
 }
 
 pub spec fn turn_to_begin(scenario: Scenario, race: Race, car: Car, lap: Int) -> (Int, Int, Int) {
-  require 1 <= lap <= race.laps_begun(car)
+  require race.first_lap() <= lap <= race.laps_begun(car)
 
   turn(scenario, car, lap - 1, race.lap(car, lap).starts)
 }
 
 // Whether `ahead` begins a lap before `car` does.
 pub spec fn is_ahead_on(scenario: Scenario, race: Race, lap: Int, ahead: Car, car: Car) -> Bool {
-  1 <= lap <= min(race.laps_begun(ahead), race.laps_begun(car))
+  race.first_lap() <= lap <= min(race.laps_begun(ahead), race.laps_begun(car))
     and turn_to_begin(scenario, race, ahead, lap) < turn_to_begin(scenario, race, car, lap)
 }
 
@@ -196,7 +206,7 @@ pub spec fn may_pass(scenario: Scenario, lap: Int, car: Car, ahead: Car) -> Bool
 pub spec fn passes_only_with_the_advantage(scenario: Scenario, race: Race) -> Bool {
   every car: Car {
     every ahead: Car {
-      every lap in 1..=race.laps_begun(car) {
+      every lap in race.first_lap()..=race.laps_begun(car) {
         if is_ahead_on(scenario, race, lap, ahead, car)
             and not may_pass(scenario, lap, car, ahead) {
           race.lap(car, lap).ends >= race.lap(ahead, lap).ends + 400
@@ -212,14 +222,14 @@ pub spec fn leads_on(scenario: Scenario, race: Race, lap: Int, car: Car) -> Bool
 
 pub spec fn loses_time_only_to_traffic(scenario: Scenario, race: Race) -> Bool {
   every car: Car {
-    every lap in 1..=race.laps_begun(car) { is_timed_fairly(scenario, race, car, lap) }
+    every lap in race.first_lap()..=race.laps_begun(car) { is_timed_fairly(scenario, race, car, lap) }
   }
 }
 
 // A lap takes just as long as the flag allows, unless the car is held up. Then `held_by` names a
 // car ahead that it may not pass, and it ends the lap 0.4 s behind that one.
 pub spec fn is_timed_fairly(scenario: Scenario, race: Race, car: Car, number: Int) -> Bool {
-  require 1 <= number <= race.laps_begun(car)
+  require race.first_lap() <= number <= race.laps_begun(car)
 
   lap = race.lap(car, number)
   unhindered = lap.starts + traffic.allowed_time(
@@ -239,7 +249,7 @@ pub spec fn is_timed_fairly(scenario: Scenario, race: Race, car: Car, number: In
 pub spec fn bunches_under_caution(scenario: Scenario, race: Race) -> Bool {
   every car: Car {
     every leader: Car {
-      every number in 1..=race.laps_begun(car) {
+      every number in race.first_lap()..=race.laps_begun(car) {
         if scenario.is_caution(number)
             and leads_on(scenario, race, number, leader)
             and is_ahead_on(scenario, race, number, leader, car)

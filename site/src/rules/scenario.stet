@@ -3,6 +3,8 @@
 import json { Json }
 import ./field { Car, Team }
 import ./plan { Clash, Plan, Stint }
+import ./simulation
+import ./standing { Standing, TypedGap, max_gap_a_lap }
 import ./stops
 import ./tires { Rubber, TireSet }
 
@@ -45,11 +47,13 @@ pub fn Caution.moved_to(self, first: Int, race_laps: RaceLaps) -> Caution {
   Caution { first: start, last: start + laps - 1 }
 }
 
-// The lists are in the order of `Team.all`, `Car.all` and `TireSet.all`.
+// `past` has a standing for each lap that has been run. The private lists are in the order of
+// `Team.all`, `Car.all` and `TireSet.all`.
 pub type Scenario {
   pub readonly laps: RaceLaps,
   pub readonly caution: Caution? = none,
   pub readonly grid: List<Car>,
+  pub readonly past: List<Standing> = [],
   pub conditions: Conditions = Conditions {},
   plans: List<Plan>,
   deficits: List<Deficit>,
@@ -60,6 +64,10 @@ pub type Scenario {
   claim @deficits.size == Car.all.size
   claim @grid.size == Car.all.size and every car in Car.all { @grid.has(car) }
   claim if @caution is some(caution) { caution.last <= @laps }
+  claim @past.size < @laps
+  claim every at, kept in @past {
+    every gap in kept.gaps { 0 <= gap <= max_gap_a_lap * (at + 1) }
+  }
 
 Conditions is Json
 Caution is Json
@@ -81,6 +89,17 @@ pub fn Scenario.plan(self, team: Team) -> read Plan { @plans[Int(team)] }
 pub fn Scenario.rubber(self, team: Team, set: TireSet) -> Rubber { @racks[Int(team)][Int(set)] }
 
 pub fn Scenario.deficit(self, car: Car) -> Deficit { @deficits[Int(car)] }
+
+pub fn Scenario.laps_run(self) -> Size { @past.size }
+
+// Whether a lap is over, with any stop at the end of it.
+pub fn Scenario.has_run(self, lap: Int) -> Bool { 1 <= lap <= @laps_run() }
+
+pub fn Scenario.standing(self, lap: Int) -> read Standing {
+  require @has_run(lap)
+
+  @past[lap - 1]
+}
 
 pub fn Scenario.stints(self, car: Car) -> List<Stint> {
   claim result.sum(stint => stint.laps()) == @laps
@@ -174,6 +193,8 @@ pub type Change =
   | deficit(car: Car, deficit: Deficit)
   | rubber(team: Team, set: TireSet, rubber: Rubber)
   | grid_slot(car: Car, slot: Int)
+  | laps_run(Int)
+  | gap(car: Car, gap: TypedGap)
 
 // Fails with a `Clash` if the tires aren't free, or if the change was meant for another scenario.
 pub fn Scenario.apply(edit self, change: Change) {
@@ -190,6 +211,7 @@ pub fn Scenario.apply(edit self, change: Change) {
   }
 
   if @is_outdated(change) { fail Clash.outdated }
+  if change is :laps(laps) and laps <= @laps_run() { fail Clash.too_short(@laps_run()) }
   match change {
     :add_stop(car, lap, set) => stops.add(edit @plans[Int(car.team)], car.seat, lap, set)
     // allow(slow-guard): checking the move only reads the two stints beside the stop.
@@ -202,6 +224,8 @@ pub fn Scenario.apply(edit self, change: Change) {
     :deficit(car, deficit) => @deficits[Int(car)] = deficit
     :rubber(team, set, rubber) => @racks[Int(team)][Int(set)] = rubber
     :grid_slot(car, slot) => @move_on_grid(car, slot)
+    :laps_run(laps) => @past = @standings_to(laps)
+    :gap(car, gap) => @past[@laps_run() - 1].gaps[Int(car)] = gap
   }
 }
 
@@ -216,6 +240,8 @@ fn Scenario.is_outdated(self, change: Change) -> Bool {
     :remove_stop(car, lap) => not @plan(car.team).stops_on(car.seat, lap)
     :change_set(_, lap, _) => lap < 1 or lap > @laps
     :grid_slot(_, slot) => slot < 0 or slot >= @grid.size
+    :laps_run(laps) => laps < 0 or laps >= @laps
+    :gap(_, _) => @laps_run() == 0
     else => false
   }
 }
@@ -235,6 +261,13 @@ fn Scenario.resize(edit self, laps: RaceLaps) {
   for edit plan in @plans { plan.resize(laps) }
   @laps = laps
   @caution = @caution.map(it => it.moved_to(it.first, laps))
+}
+
+// The standings after the first `laps` laps: those that were kept, and then the forecast's.
+fn Scenario.standings_to(self, laps: Int) -> List<Standing> {
+  if laps <= @laps_run() { return @past[..laps] }
+  race = simulation.run(self)
+  List.filled_by(laps, at => if at < @laps_run() { @past[at] } else { race.standing(at + 1) })
 }
 
 // Slots count from 0, which is pole position.
@@ -282,6 +315,8 @@ spec fn Scenario.has_place_for(self, change: Change) -> Bool {
     :remove_stop(car, lap) => @plan(car.team).stops_on(car.seat, lap)
     :change_set(_, lap, _) => 1 <= lap <= @laps
     :grid_slot(_, slot) => 0 <= slot < 10
+    :laps_run(laps) => 0 <= laps < @laps
+    :gap(_, _) => @laps_run() > 0
     else => true
   }
 }
@@ -289,6 +324,7 @@ spec fn Scenario.has_place_for(self, change: Change) -> Bool {
 // The only other reason to refuse a change is that its team has no room for its stint.
 pub spec fn Scenario.allows(self, change: Change) -> Bool {
   if not @has_place_for(change) { return false }
+  if change is :laps(laps) { return laps > @laps_run() }
   if @stint_for(change) is some((car, stint)) {
     @plan(car.team).has_room_for(car.seat, stint)
   } else {
@@ -305,6 +341,7 @@ pub spec fn Scenario.follows_from(self, before: Scenario, change: Change) -> Boo
     and @has_figures_from(before, change)
     and @has_caution_from(before, change)
     and @has_grid_from(before, change)
+    and @has_past_from(before, change)
 }
 
 spec fn Scenario.has_sets_from(self, before: Scenario, change: Change) -> Bool {
@@ -361,11 +398,33 @@ spec fn Scenario.has_grid_from(self, before: Scenario, change: Change) -> Bool {
   @grid.get(slot) == car and @grid.filter(it => it != car) == before.grid.filter(it => it != car)
 }
 
+// Laps that are newly run have the forecast's standings, and a typed gap replaces just that one.
+spec fn Scenario.has_past_from(self, before: Scenario, change: Change) -> Bool {
+  last = before.laps_run()
+  match change {
+    :laps_run(laps) => @laps_run() == laps and every lap in 1..=laps {
+      identical(
+        @standing(lap),
+        if lap <= last { before.standing(lap) } else { simulation.run(before).standing(lap) },
+      )
+    }
+    :gap(typed, gap) => @laps_run() == last
+      and (every lap in 1..last { identical(@standing(lap), before.standing(lap)) })
+      and every car: Car {
+        @standing(last).pace(car) == before.standing(last).pace(car)
+          and @standing(last).gap(car)
+            == if car == typed { gap } else { before.standing(last).gap(car) }
+      }
+    else => identical(@past, before.past)
+  }
+}
+
 // The two are the same race, apart from the figures of the tire sets.
 pub spec fn Scenario.has_only_other_tires(self, other: Scenario) -> Bool {
   @laps == other.laps
     and @caution == other.caution
     and @grid == other.grid
+    and identical(@past, other.past)
     and @conditions == other.conditions
     and every car: Car {
       @deficit(car) == other.deficit(car)

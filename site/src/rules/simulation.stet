@@ -1,18 +1,21 @@
-// Runs a scenario's race. Things happen strictly in order of time, so that whoever reaches a pit
-// box first is served first. Only a `Traffic` times a lap, and only a `Garage` changes tires, so
-// their rules hold throughout. regulations.stet says what that means for the finished race.
+// Runs what's left of a scenario's race. Things happen strictly in order of time, so that whoever
+// reaches a pit box first is served first. Only a `Traffic` times a lap, and only a `Garage`
+// changes tires, so their rules hold throughout. regulations.stet says what that means for the
+// finished race.
 import ./field { Car, Team }
 import ./garage { Garage }
 import ./plan { Stint }
 import ./race { Lap, Race, Stop, Turn }
 import ./regulations
 import ./scenario { Scenario, max_laps }
+import ./standing
 import ./traffic { Run, Traffic, following_gap }
 
 part proofs/events, proofs/boxes, proofs/passing, proofs/limits
 
 // The claims hold from one event to the next. Those about its own state are defined in proofs/.
 type Simulation { scenario: Scenario, garages: List<Garage>, traffic: List<Traffic>, race: Race }
+  claim identical(@race.past, @scenario.past)
   claim @agrees_with_garages()
   claim @agrees_with_traffic()
   claim @keeps_time()
@@ -36,6 +39,7 @@ pub fn run(scenario: Scenario) -> Race {
   claim terminates
   claim regulations.is_complete(scenario, result)
   claim regulations.starts_from_the_grid(scenario, result)
+  claim regulations.keeps_the_past(scenario, result)
   claim regulations.has_no_gaps(result)
   claim regulations.pays_for_wear(scenario, result)
   claim regulations.pays_for_stops(scenario, result)
@@ -46,25 +50,18 @@ pub fn run(scenario: Scenario) -> Race {
   claim regulations.passes_only_with_the_advantage(scenario, result)
   claim regulations.loses_time_only_to_traffic(scenario, result)
   claim regulations.bunches_under_caution(scenario, result)
+  claim has_gaps_that_can_be_kept(result)
 
   margin = scenario.conditions.passing_margin
   var simulation = Simulation {
     scenario,
-    garages: Team.all.map(team => Garage(scenario.plan(team))),
+    garages: Team.all.map(team => Garage(scenario.plan(team), lap: scenario.laps_run() + 1)),
     traffic: List.filled_by(scenario.laps, at => Traffic(margin, scenario.is_caution(at + 1))),
-    race: Race { cars: Car.all.map(_ => List<Lap>()) },
-  }
-
-  // Ten slots hold all ten cars, so none is on the grid twice.
-  proof pigeonhole(Car.all, car => car, scenario.grid)
-  for slot, car in scenario.grid {
-    invariant every at, it in scenario.grid {
-      simulation.race.laps_begun(it) == if at < slot { 1 } else { 0 }
-    }
-
-    invariant every it: Car { simulation.garage_lap(it) == 1 }
-
-    simulation.run_lap(car, slot * following_gap)
+    race: Race {
+      grid_times: grid_times(scenario),
+      past: scenario.past,
+      cars: Car.all.map(_ => List<Lap>()),
+    },
   }
 
   while simulation.next_event() is some(event) {
@@ -90,8 +87,19 @@ pub fn run(scenario: Scenario) -> Race {
   simulation.race
 }
 
+fn grid_times(scenario: Scenario) -> List<Int> {
+  claim never panics
+  claim result.size == Car.all.size
+  claim every slot, car in scenario.grid { result[Int(car)] == 400 * slot }
+
+  // Ten slots hold all ten cars, so none is on the grid twice.
+  proof pigeonhole(Car.all, car => car, scenario.grid)
+  Car.all.map(
+    car => following_gap * (scenario.grid.find(car) else panic("every car is on the grid"))
+  )
+}
+
 fn Simulation.next_event(self) -> Event? {
-  proved require @has_started()
   claim if result is some(event) {
     @is_next(event)
   } else {
@@ -120,7 +128,6 @@ fn Simulation.next_event(self) -> Event? {
 
 // A car's turn to do its next thing at `time`.
 fn Simulation.turn(self, car: Car, time: Int) -> Turn {
-  proved require @has_started()
   claim result == regulations.turn(@scenario, car, @race.laps_begun(car), time)
 
   @race.turn(car, @race.laps_begun(car), time)
@@ -128,7 +135,6 @@ fn Simulation.turn(self, car: Car, time: Int) -> Turn {
 
 // There's none for a car that's on its last lap, or is waiting for a set that its teammate has.
 fn Simulation.event_for(self, car: Car) -> Event? {
-  proved require @has_started()
   claim never panics
   claim if result is some(event) {
     event.car == car and @is_due_for(event)
@@ -138,15 +144,14 @@ fn Simulation.event_for(self, car: Car) -> Event? {
 
   proof is_bounded(self)
   number = @race.laps_begun(car)
-  lap = @race.lap(car, number)
   garage = @garages[Int(car.team)]
   if number == @scenario.laps { return none }
-  if lap.stop is not none or not garage.plan.stops_on(car.seat, number) {
-    return Event { time: lap.done(), car, is_stop: false }
+  if garage.lap(car.seat) > number or not garage.plan.stops_on(car.seat, number) {
+    return Event { time: @race.time(car, number), car, is_stop: false }
   }
 
   if not garage.can_go_on(car.seat) { return none }
-  Event { time: lap.ends + lane_loss(@scenario, number) / 2, car, is_stop: true }
+  Event { time: @race.lap(car, number).ends + lane_loss(@scenario, number) / 2, car, is_stop: true }
 }
 
 // A stop costs less under caution, since the cars that stay out are slow too.
@@ -158,7 +163,7 @@ fn lane_loss(scenario: Scenario, lap: Int) -> Int {
 fn Simulation.make_stop(edit self, car: Car, arrives: Int) {
   proved require @is_next(Event { time: arrives, car, is_stop: true })
   claim never panics
-  claim identical(@scenario, old @scenario) and @has_started()
+  claim identical(@scenario, old @scenario)
   claim @progress() > old @progress()
 
   proof is_served_in_turn(self, car)
@@ -169,7 +174,7 @@ fn Simulation.make_stop(edit self, car: Car, arrives: Int) {
   visit = @garages[Int(car.team)].serve(car.seat, arrives, @scenario.conditions.stop_time)
   lane = lane_loss(@scenario, visit.lap)
   rejoins = visit.leaves + (lane - lane / 2)
-  @race.cars[Int(car)][visit.lap - 1].stop = Stop {
+  @race.cars[Int(car)][visit.lap - @race.first_lap()].stop = Stop {
     arrives,
     starts: visit.starts,
     leaves: visit.leaves,
@@ -212,9 +217,9 @@ fn Simulation.run_lap(edit self, car: Car, starts: Int) {
     prove @has_recorded(number, ahead)
   }
 
-  prove 0 <= starts <= 300_000 * @progress() + 3600
+  prove 0 <= starts <= @latest_time()
   run = @traffic[number - 1].run(car, starts, @scenario.clear_lap(car, number))
-  prove run.ends <= 300_000 * (old @progress() + 1)
+  prove run.ends <= old @latest_time() + 300_000
   @race.cars[Int(car)].push(Lap { starts, ends: run.ends, pace: run.pace, held_by: run.held_by })
 
   // No lap has begun later than this one, and no car is due to move before it.
@@ -228,7 +233,7 @@ fn Simulation.run_lap(edit self, car: Car, starts: Int) {
   }
 
   // Any stop that the teammate has made came before this lap began.
-  prove every their_lap in 1..=@race.laps_begun(car.teammate()) {
+  prove every their_lap in @race.first_lap()..=@race.laps_begun(car.teammate()) {
     if @race.lap(car.teammate(), their_lap).stop is some(theirs) { theirs.arrives <= starts }
   }
 

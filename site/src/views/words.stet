@@ -38,6 +38,7 @@ pub fn clash(clash: Clash) -> Text {
     :on_teammate(set, lap) => "{set.label} is on the team's other car on lap {lap}, and needs a lap in the garage between cars."
     :no_change(set) => "That would take {set.label} off and put it straight back on."
     :outdated => "The race has just changed, so that wasn't done."
+    :too_short(laps) => "The race has to be longer than the {laps} laps that have been run."
   }
 }
 

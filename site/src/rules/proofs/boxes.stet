@@ -5,13 +5,13 @@ part of simulation
 spec fn Simulation.knows_its_last_stops(self) -> Bool {
   every car: Car {
     spec visits = @garages[Int(car.team)].visits
-    (every lap in 1..=@race.laps_begun(car) {
+    (every lap in @race.first_lap()..=@race.laps_begun(car) {
       if @race.lap(car, lap).stop is some(stop) {
         visits.size > 0 and stop.leaves <= visits[visits.size - 1].leaves
       }
     })
       and if visits.last() is some(visit) and visit.seat == car.seat {
-        1 <= visit.lap <= @race.laps_begun(car)
+        @race.first_lap() <= visit.lap <= @race.laps_begun(car)
           and @race.lap(car, visit.lap).stop?.leaves == visit.leaves
       }
   }
@@ -20,7 +20,7 @@ spec fn Simulation.knows_its_last_stops(self) -> Bool {
 // A car's earlier stops are over before its latest lap, so it's never kept waiting by its own.
 spec fn Simulation.has_laps_in_order(self) -> Bool {
   every car: Car {
-    every lap in 1..@race.laps_begun(car) {
+    every lap in @race.first_lap()..@race.laps_begun(car) {
       @race.lap(car, lap).done() <= @race.lap(car, @race.laps_begun(car)).starts
     }
   }
@@ -31,12 +31,10 @@ spec fn Simulation.has_served_in_turn(self) -> Bool {
   every car: Car {
     spec teammate = car.teammate()
     spec lap = @race.laps_begun(car)
-    every their_lap in 1..=@race.laps_begun(teammate) {
+    every their_lap in @race.first_lap()..=@race.laps_begun(teammate) {
       if @race.lap(teammate, their_lap).stop is some(theirs) and lap < @scenario.laps {
-        lap >= 1
-          and (regulations.turn(@scenario, teammate, their_lap, theirs.arrives) < @next_turn(car)
-            or (@has_yet_to_stop(car)
-              and regulations.needs_their_set(@scenario, car, lap, their_lap)))
+        regulations.turn(@scenario, teammate, their_lap, theirs.arrives) < @next_turn(car)
+          or (@has_yet_to_stop(car) and regulations.needs_their_set(@scenario, car, lap, their_lap))
       }
     }
   }
@@ -45,7 +43,7 @@ spec fn Simulation.has_served_in_turn(self) -> Bool {
 // A car has only been given a set once its teammate was past all of its earlier laps on it.
 spec fn Simulation.has_waited_for_sets(self) -> Bool {
   every car: Car {
-    every lap in 1..=@race.laps_begun(car) {
+    every lap in @race.first_lap()..=@race.laps_begun(car) {
       @race.lap(car, lap).stop is none
         or not regulations.needs_their_set(@scenario, car, lap, @garage_lap(car.teammate()))
     }
@@ -55,7 +53,7 @@ spec fn Simulation.has_waited_for_sets(self) -> Bool {
 // A car that's ready doesn't need a set that its teammate has yet to run, and a teammate that isn't
 // ready needs one of this car's.
 proof fn is_served_in_turn(simulation: Simulation, car: Car) {
-  require simulation.has_started() and simulation.can_move(car) and simulation.has_yet_to_stop(car)
+  require simulation.can_move(car) and simulation.has_yet_to_stop(car)
 
   spec scenario = simulation.scenario
   spec teammate = car.teammate()
@@ -81,7 +79,7 @@ proof fn hands_the_set_over(scenario: Scenario, race: Race, car: Car, mine: Stin
     and regulations.takes_turns_in_the_box(scenario, race)
   require scenario.plan(car.team).is_stint(car.seat, mine)
     and scenario.plan(car.team).is_stint(car.seat.other(), theirs)
-  require mine.set == theirs.set and theirs.last <= mine.last
+  require mine.set == theirs.set and race.first_lap() <= theirs.last <= mine.last
   claim regulations.stop_at(race, car, mine.first - 1) is some(fitted)
     and regulations.stop_at(race, car.teammate(), theirs.last) is some(removed)
     and removed.leaves <= fitted.starts

@@ -11,43 +11,37 @@ spec fn Simulation.agrees_with_garages(self) -> Bool {
     and (every team: Team { identical(@garages[Int(team)].plan, @scenario.plan(team)) })
     and every car: Car {
       @garage_lap(car) - 1 <= @race.laps_begun(car) <= @garage_lap(car)
-        and every lap in 1..=@race.laps_begun(car) {
+        and every lap in @race.first_lap()..=@race.laps_begun(car) {
           (@race.lap(car, lap).stop is not none)
             == (lap < @garage_lap(car) and @scenario.plan(car.team).stops_on(car.seat, lap))
         }
     }
 }
 
-spec fn Simulation.has_started(self) -> Bool {
-  every car: Car { @race.laps_begun(car) >= 1 }
-}
-
 spec fn Simulation.has_yet_to_stop(self, car: Car) -> Bool {
   spec lap = @race.laps_begun(car)
-  lap >= 1 and @race.lap(car, lap).stop is none and @scenario.plan(car.team).stops_on(car.seat, lap)
+  lap >= @race.first_lap()
+    and @race.lap(car, lap).stop is none
+    and @scenario.plan(car.team).stops_on(car.seat, lap)
 }
 
 // The car has laps to go, and isn't waiting for a set that its teammate has.
 spec fn Simulation.can_move(self, car: Car) -> Bool {
-  1 <= @race.laps_begun(car) < @scenario.laps
+  @race.laps_begun(car) < @scenario.laps
     and (not @has_yet_to_stop(car) or @garages[Int(car.team)].is_ready(car.seat))
 }
 
 // When a car next reaches its box, or begins a lap.
 spec fn Simulation.next_time(self, car: Car) -> Int {
-  require @race.laps_begun(car) >= 1
-
-  spec lap = @race.lap(car, @race.laps_begun(car))
+  spec lap = @race.laps_begun(car)
   if @has_yet_to_stop(car) {
-    lap.ends + regulations.lane_time(@scenario, @race.laps_begun(car)) / 2
+    @race.lap(car, lap).ends + regulations.lane_time(@scenario, lap) / 2
   } else {
-    lap.done()
+    @race.time(car, lap)
   }
 }
 
 spec fn Simulation.next_turn(self, car: Car) -> (Int, Int, Int) {
-  require @race.laps_begun(car) >= 1
-
   regulations.turn(@scenario, car, @race.laps_begun(car), @next_time(car))
 }
 
@@ -67,19 +61,13 @@ spec fn Simulation.is_first_in_line(self, time: Int, car: Car) -> Bool {
 }
 
 spec fn Simulation.is_next(self, event: Event) -> Bool {
-  @has_started() and @is_due_for(event) and @is_first_in_line(event.time, event.car)
+  @is_due_for(event) and @is_first_in_line(event.time, event.car)
 }
 
-// A car may begin its next lap at this time: its slot's time on the grid, or when its last lap is
-// done.
+// A car may begin its next lap at this time, which is when its last lap is done.
 spec fn Simulation.is_due(self, car: Car, starts: Int) -> Bool {
   spec done = @race.laps_begun(car)
-  @garage_lap(car) == done + 1
-    and if done == 0 {
-      every slot, it in @scenario.grid { it != car or starts == 400 * slot }
-    } else {
-      starts == @race.lap(car, done).done()
-    }
+  @garage_lap(car) == done + 1 and starts == @race.time(car, done)
 }
 
 // This car has begun one more lap, and no other has.
@@ -91,7 +79,6 @@ spec fn Simulation.is_a_lap_on(self, before: Simulation, car: Car) -> Bool {
 
 // Teammates are never both waiting for tires, so the events only run out at the flag.
 proof fn nobody_is_stranded(simulation: Simulation, car: Car) {
-  require simulation.has_started()
   require not simulation.can_move(car) and not simulation.can_move(car.teammate())
   claim simulation.race.laps_begun(car) == simulation.scenario.laps
 

@@ -10,11 +10,15 @@ spec fn Simulation.progress(self) -> Int {
 }
 
 // No event takes as long as five minutes, so no time comes anywhere near overflowing.
+spec fn Simulation.latest_time(self) -> Int {
+  3600 + standing.max_gap_a_lap * @race.laps_run() + 300_000 * @progress()
+}
+
 spec fn Simulation.has_small_times(self) -> Bool {
   every car: Car {
-    every number in 1..=@race.laps_begun(car) {
+    every number in @race.first_lap()..=@race.laps_begun(car) {
       spec lap = @race.lap(car, number)
-      0 <= lap.starts <= lap.ends <= lap.done() <= 300_000 * @progress()
+      0 <= lap.starts <= lap.ends <= lap.done() <= @latest_time()
     }
   }
 }
@@ -42,11 +46,11 @@ proof fn is_bounded(simulation: Simulation) {
 proof fn has_small_runs(simulation: Simulation, lap: Int) {
   require 1 <= lap <= simulation.scenario.laps
   claim every run in simulation.traffic[lap - 1].runs {
-    0 <= run.pace <= run.ends <= 300_000 * simulation.progress()
+    0 <= run.pace <= run.ends <= simulation.latest_time()
   }
 
   prove every run in simulation.traffic[lap - 1].runs {
-    0 <= run.pace <= run.ends <= 300_000 * simulation.progress()
+    0 <= run.pace <= run.ends <= simulation.latest_time()
   } by {
     prove simulation.has_recorded(lap, run)
   }
@@ -54,10 +58,19 @@ proof fn has_small_runs(simulation: Simulation, lap: Int) {
 
 proof fn has_a_small_last_visit(simulation: Simulation, team: Team) {
   claim if simulation.garages[Int(team)].visits.last() is some(visit) {
-    0 <= visit.leaves <= 300_000 * simulation.progress()
+    0 <= visit.leaves <= simulation.latest_time()
   }
 
   if simulation.garages[Int(team)].visits.last() is some(visit) {
     prove team.car(visit.seat).team == team and team.car(visit.seat).seat == visit.seat
+  }
+}
+
+// No gap in a forecast is too wide for a scenario to keep.
+pub spec fn has_gaps_that_can_be_kept(race: Race) -> Bool {
+  every car: Car {
+    every lap in race.first_lap()..=race.laps_begun(car) {
+      0 <= race.lap(car, lap).done() <= standing.max_gap_a_lap * race.first_lap()
+    }
   }
 }

@@ -28,7 +28,7 @@ spec fn Simulation.agrees_with_traffic(self) -> Bool {
 }
 
 spec fn Simulation.has_recorded(self, number: Int, run: Run) -> Bool {
-  if not 1 <= number <= @race.laps_begun(run.car) { return false }
+  if not @race.first_lap() <= number <= @race.laps_begun(run.car) { return false }
   lap = @race.lap(run.car, number)
   lap.starts == run.starts
     and lap.ends == run.ends
@@ -39,7 +39,7 @@ spec fn Simulation.has_recorded(self, number: Int, run: Run) -> Bool {
 // Every lap that has begun did so before this car would, at this time.
 spec fn Simulation.is_before(self, time: Int, car: Car) -> Bool {
   every other: Car {
-    every lap in 1..=@race.laps_begun(other) {
+    every lap in @race.first_lap()..=@race.laps_begun(other) {
       regulations.turn_to_begin(@scenario, @race, other, lap)
         < regulations.turn(@scenario, car, @race.laps_begun(car), time)
     }
@@ -48,7 +48,7 @@ spec fn Simulation.is_before(self, time: Int, car: Car) -> Bool {
 
 spec fn Simulation.has_begun_by(self, time: Int) -> Bool {
   every car: Car {
-    every lap in 1..=@race.laps_begun(car) { @race.lap(car, lap).starts <= time }
+    every lap in @race.first_lap()..=@race.laps_begun(car) { @race.lap(car, lap).starts <= time }
   }
 }
 
@@ -71,7 +71,7 @@ spec fn Simulation.keeps_time(self) -> Bool {
 spec fn Simulation.place_of(self, car: Car, lap: Int) -> Int {
   opaque
 
-  require 1 <= lap <= @race.laps_begun(car)
+  require @race.first_lap() <= lap <= @race.laps_begun(car)
   claim 0 <= result < @traffic[lap - 1].runs.size and @traffic[lap - 1].runs[result].car == car
   claim @has_recorded(lap, @traffic[lap - 1].runs[result])
 
@@ -80,7 +80,9 @@ spec fn Simulation.place_of(self, car: Car, lap: Int) -> Int {
 
 // A lap's traffic has the cars in the order that the recorded times give.
 proof fn times_in_running_order(simulation: Simulation, lap: Int, ahead: Car, car: Car) {
-  require 1 <= lap <= min(simulation.race.laps_begun(ahead), simulation.race.laps_begun(car))
+  require simulation.race.first_lap()
+    <= lap
+    <= min(simulation.race.laps_begun(ahead), simulation.race.laps_begun(car))
   claim regulations.is_ahead_on(simulation.scenario, simulation.race, lap, ahead, car)
     == (simulation.place_of(ahead, lap) < simulation.place_of(car, lap))
 }
@@ -99,7 +101,7 @@ proof fn keeps_the_passing_rule(simulation: Simulation) {
 
   prove every car: Car {
     every ahead: Car {
-      every lap in 1..=race.laps_begun(car) {
+      every lap in race.first_lap()..=race.laps_begun(car) {
         if regulations.is_ahead_on(simulation.scenario, race, lap, ahead, car)
             and not regulations.may_pass(simulation.scenario, lap, car, ahead) {
           race.lap(car, lap).ends >= race.lap(ahead, lap).ends + 400
@@ -112,7 +114,7 @@ proof fn keeps_the_passing_rule(simulation: Simulation) {
 }
 
 proof fn times_the_leader_first(simulation: Simulation, lap: Int, car: Car) {
-  require 1 <= lap <= simulation.race.laps_begun(car)
+  require simulation.race.first_lap() <= lap <= simulation.race.laps_begun(car)
   claim regulations.leads_on(simulation.scenario, simulation.race, lap, car)
     == (simulation.place_of(car, lap) == 0)
 
@@ -136,7 +138,7 @@ proof fn times_the_leader_first(simulation: Simulation, lap: Int, car: Car) {
 }
 
 proof fn times_a_lap(simulation: Simulation, lap: Int, car: Car) {
-  require 1 <= lap <= simulation.race.laps_begun(car)
+  require simulation.race.first_lap() <= lap <= simulation.race.laps_begun(car)
   claim regulations.is_timed_fairly(simulation.scenario, simulation.race, car, lap)
 
   times_the_leader_first(simulation, lap, car)
@@ -146,7 +148,7 @@ proof fn times_laps_by_the_flag(simulation: Simulation) {
   claim regulations.loses_time_only_to_traffic(simulation.scenario, simulation.race)
 
   prove every car: Car {
-    every lap in 1..=simulation.race.laps_begun(car) {
+    every lap in simulation.race.first_lap()..=simulation.race.laps_begun(car) {
       regulations.is_timed_fairly(simulation.scenario, simulation.race, car, lap)
     }
   } by {
