@@ -11,14 +11,15 @@ pub const spread = 4
 // The car's positions on rejoining and at the flag, and its time for the race in milliseconds.
 pub data Outcome { rejoins: Int, finishes: Int, race_time: Int }
 
-pub type Verdict = possible(Outcome) | out_of_reach | blocked(Clash)
+pub type Verdict = possible(Outcome) | already_run | out_of_reach | blocked(Clash)
 pub data Alternative { key shift: Int, lap: Int, verdict: Verdict }
 
 pub fn Alternative.outcome(self) -> Outcome? {
   if @verdict is :possible(outcome) { outcome } else { none }
 }
 
-// From the earliest to the latest, with the stop as it's planned in the middle.
+// From the earliest to the latest, with the stop as it's planned in the middle. It's one that has
+// yet to be made.
 pub fn alternatives(scenario: Scenario, car: Car, stop: Int) -> List<Alternative> {
   List.filled_by(2 * spread + 1, at => {
     shift = at - spread
@@ -27,12 +28,16 @@ pub fn alternatives(scenario: Scenario, car: Car, stop: Int) -> List<Alternative
 }
 
 fn try_lap(scenario: Scenario, car: Car, stop: Int, lap: Int) -> Verdict {
+  require stop > scenario.laps_run()
+
   // A lap is called possible just when moving the stop there would be accepted.
   spec reach = stops.reach(scenario.plan(car.team), car.seat, stop)
-  claim (result == :out_of_reach) == not (reach.0 <= lap <= reach.1)
+  claim (result == :already_run) == (1 <= lap <= scenario.laps_run())
+  claim result == :already_run or (result == :out_of_reach) == not (reach.0 <= lap <= reach.1)
   claim result == :out_of_reach
     or (result is :possible(_)) == scenario.allows(:move_stop(car, stop, lap))
 
+  if scenario.has_run(lap) { return :already_run }
   (earliest, latest) = stops.reach(scenario.plan(car.team), car.seat, stop)
   if lap < earliest or lap > latest { return :out_of_reach }
   moved = scenario.after(:move_stop(car, stop, lap)) catch clash { return :blocked(clash) }

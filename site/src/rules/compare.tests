@@ -66,7 +66,7 @@ test "each nearby lap's figures are what happens once the stop is moved there" (
   for option in found {
     expect (option.verdict != :out_of_reach) == (previous < option.lap < next)
     match option.verdict {
-      :out_of_reach => {}
+      :already_run | :out_of_reach => {}
       :blocked(_) => expect nudged(scenario, car, stop, option.lap) fails Clash.on_teammate(_, _)
       :possible(outcome) => {
         race = simulation.run(nudged(scenario, car, stop, option.lap))
@@ -78,4 +78,10 @@ test "each nearby lap's figures are what happens once the stop is moved there" (
       }
     }
   }
+}
+
+test "a lap that's been run is never best, though it would have been" {
+  found = alternatives(stop_on(13).after(:laps_run(10)), :duarte, 13)
+  expect found.filter(it => it.verdict == :already_run).map(it => it.lap) == [9, 10]
+  expect best(found)?.lap == 11
 }

@@ -6,7 +6,8 @@ import ./stops
 
 pub type Handle = stop(car: Car, lap: Int) | caution | caution_start | caution_end
 
-// `blocked_by` is set if the tires kept a stop from going as far as it was pulled.
+// `blocked_by` is set if the tires, or a lap that's been run, kept a stop from going as far as it
+// was pulled.
 pub data Slide { change: Change, blocked_by: Clash? = none }
 
 // Slides a handle by a number of laps, or as many of them as it can go. It's none if the handle has

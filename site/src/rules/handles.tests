@@ -45,3 +45,11 @@ test "a stop slides as far as it can toward where it's pulled, and no further" (
       == Slide { change: :move_stop(car, from, to), blocked_by }
   }
 }
+
+test "a stop slides no earlier than the next lap to run, and not at all once it's been made" {
+  scenario = Scenario(20).after(:add_stop(:okafor, 12, :h1))
+  expect slide(scenario.after(:laps_run(8)), :stop(:okafor, 12), -30)
+    == Slide { change: :move_stop(:okafor, 12, 9), blocked_by: :already_run(8) }
+  expect slide(scenario.after(:laps_run(12)), :stop(:okafor, 12), each(-3, 3))
+    == Slide { change: :move_stop(:okafor, 12, 12), blocked_by: :already_run(12) }
+}

@@ -196,7 +196,8 @@ pub type Change =
   | laps_run(Int)
   | gap(car: Car, gap: TypedGap)
 
-// Fails with a `Clash` if the tires aren't free, or if the change was meant for another scenario.
+// Fails with a `Clash` if the tires aren't free, if the change would rewrite the past, or if it was
+// meant for another scenario.
 pub fn Scenario.apply(edit self, change: Change) {
   claim never panics
   claim succeeds == (old self).allows(change)
@@ -210,8 +211,23 @@ pub fn Scenario.apply(edit self, change: Change) {
     }
   }
 
+  // Once a lap has been run, nothing changes the grid, a stop that's been made, or the set on any
+  // lap that has begun.
+  claim if old @laps_run() > 0 {
+    @grid == old @grid and @laps > old @laps_run() and every car: Car {
+      every lap in 1..=old @laps_run() + 1 { @set_on(car, lap) == (old self).set_on(car, lap) }
+    }
+  }
+
+  // A lap keeps its gaps unless the race is taken back before it, or it's the last and one is typed.
+  claim every lap in 1..=old @laps_run() {
+    (change is :laps_run(laps) and laps < lap)
+      or (change is :gap(_, _) and lap == old @laps_run())
+      or (@has_run(lap) and identical(@standing(lap), (old self).standing(lap)))
+  }
+
   if @is_outdated(change) { fail Clash.outdated }
-  if change is :laps(laps) and laps <= @laps_run() { fail Clash.too_short(@laps_run()) }
+  if @clash_with_the_past(change) is some(clash) { fail clash }
   match change {
     :add_stop(car, lap, set) => stops.add(edit @plans[Int(car.team)], car.seat, lap, set)
     // allow(slow-guard): checking the move only reads the two stints beside the stop.
@@ -244,6 +260,29 @@ fn Scenario.is_outdated(self, change: Change) -> Bool {
     :gap(_, _) => @laps_run() == 0
     else => false
   }
+}
+
+fn Scenario.clash_with_the_past(self, change: Change) -> Clash? {
+  if @laps_run() == 0 { return none }
+  match change {
+    :add_stop(_, lap, _) | :remove_stop(_, lap) if @has_run(lap) => :already_run(lap)
+    :move_stop(_, from, to) if from != to and @has_run(from) => :already_run(from)
+    :move_stop(_, from, to) if from != to and @has_run(to) => :already_run(to)
+    :remove_stop(car, lap) if @has_begun_stint(car, lap) => {
+      stint = stops.staying_out(@plan(car.team), car.seat, lap)
+      @plan(car.team).clash(car.seat, stint).map(_ => Clash.cannot_keep(stint.set))
+    }
+    :change_set(car, lap, set) if @has_begun_stint(car, lap) and set != @set_on(car, lap) =>
+      :already_fitted(@set_on(car, lap))
+    :laps(laps) if laps <= @laps_run() => :too_short(@laps_run())
+    :grid_slot(_, _) => :already_started
+    else => none
+  }
+}
+
+// Whether the set for the stint that `lap` is in has been fitted.
+fn Scenario.has_begun_stint(self, car: Car, lap: Int) -> Bool {
+  @plan(car.team).stint_at(car.seat, lap).first <= @laps_run() + 1
 }
 
 // The scenario as it would be after a change.
@@ -321,10 +360,17 @@ spec fn Scenario.has_place_for(self, change: Change) -> Bool {
   }
 }
 
+// The change leaves a lap to run, and keeps the grid and the set on every lap that has begun.
+spec fn Scenario.is_in_time_for(self, change: Change) -> Bool {
+  if @laps_run() == 0 { return true }
+  if change is :laps(laps) { return laps > @laps_run() }
+  (car, stint) = @stint_for(change) else return change is not :grid_slot(_, _)
+  every lap in stint.first..=stint.last { lap > @laps_run() + 1 or @set_on(car, lap) == stint.set }
+}
+
 // The only other reason to refuse a change is that its team has no room for its stint.
 pub spec fn Scenario.allows(self, change: Change) -> Bool {
-  if not @has_place_for(change) { return false }
-  if change is :laps(laps) { return laps > @laps_run() }
+  if not @has_place_for(change) or not @is_in_time_for(change) { return false }
   if @stint_for(change) is some((car, stint)) {
     @plan(car.team).has_room_for(car.seat, stint)
   } else {

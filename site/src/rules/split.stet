@@ -11,7 +11,8 @@ import ./tires { TireSet }
 pub fn at(scenario: Scenario, car: Car, lap: Int) -> Change? {
   // What's offered is a stop on that lap, and won't be refused. One is offered whenever any set
   // would do.
-  spec can_stop = 1 <= lap < scenario.laps and not scenario.plan(car.team).stops_on(car.seat, lap)
+  spec can_stop = scenario.laps_run() < lap < scenario.laps
+    and not scenario.plan(car.team).stops_on(car.seat, lap)
   claim if result is some(change) {
     can_stop and scenario.allows(change) and any set: TireSet { change == :add_stop(car, lap, set) }
   } else {
@@ -19,7 +20,10 @@ pub fn at(scenario: Scenario, car: Car, lap: Int) -> Change? {
   }
 
   plan = scenario.plan(car.team)
-  if lap < 1 or lap >= scenario.laps or plan.stops_on(car.seat, lap) { return none }
+  if lap <= scenario.laps_run() or lap >= scenario.laps or plan.stops_on(car.seat, lap) {
+    return none
+  }
+
   choices = TireSet.all.map(set => stops.after_split(plan, car.seat, lap, set))
   free = choices.filter(stint => plan.clash(car.seat, stint) is none)
   var best = try free.min_by(stint => cost(scenario, car, stint))

@@ -33,6 +33,11 @@ test "there's no split at the start, at the flag or at a stop" {
   for lap in [0, 8, 20] { expect at(scenario, :okafor, lap) is none }
 }
 
+test "there's no split on a lap that's been run" {
+  scenario = Scenario(20).after(:laps_run(8))
+  expect [1, 8, 9].map(lap => at(scenario, :okafor, lap) is none) == [true, true, false]
+}
+
 test "a split that's offered adds just that stop" (seed: u32, car: Car) {
   scenario = random_scenario(seed, each(Style.all))
   for lap in 1..scenario.laps {

@@ -3,7 +3,7 @@ import ./example
 import ./examples { Style, procession, random_scenario }
 import ./plan { Clash }
 import ./race { Race }
-import ./scenario { Caution, Scenario }
+import ./scenario { Change, Scenario }
 import ./simulation
 import ./tires { Rubber }
 
@@ -94,4 +94,40 @@ test "an old save has no laps run, and one with impossible gaps isn't read" {
 
   damaged = json.encode(after_lap(24)).replace("[1400,16965,", each("[-1,16965,", "[16965,"))
   expect json.try_decode<Scenario>(damaged) is none
+}
+
+test "the grid, the stops that are made and the sets that are fitted can't be changed" {
+  scenario = after_lap(24)
+  expect scenario.after(:move_stop(:okafor, 9, 25)) fails Clash.already_run(9)
+  expect scenario.after(:remove_stop(:okafor, 9)) fails Clash.already_run(9)
+  expect scenario.after(:change_set(:okafor, 26, :h1)) fails Clash.already_fitted(:m1)
+  expect scenario.after(:add_stop(:moreau, 24, :h1)) fails Clash.already_run(24)
+  expect scenario.after(:grid_slot(:okafor, 0)) fails Clash.already_started
+  expect scenario.after(:move_stop(:okafor, 26, 24)) fails Clash.already_run(24)
+  expect scenario.after(:move_stop(:okafor, 26, 25)).stops(:okafor) == [9, 25]
+  expect scenario.after(:add_stop(:moreau, 25, :h1)).stops(:moreau) == [9, 25, 31]
+}
+
+test "a stop on the last lap that's run has been made, and its set is on" {
+  expect after_lap(25).after(:change_set(:okafor, 27, :h1)).set_on(:okafor, 27) == :h1
+  expect after_lap(26).after(:change_set(:okafor, 27, :h1)) fails Clash.already_fitted(:s2)
+  expect after_lap(26).after(:move_stop(:okafor, 26, 27)) fails Clash.already_run(26)
+  expect after_lap(26).after(:remove_stop(:okafor, 26)) fails Clash.already_run(26)
+}
+
+test "removing a stop keeps the set that's on the car, or is refused" {
+  expect after_lap(24).after(:remove_stop(:okafor, 26)).set_on(:okafor, 44) == :m1
+
+  // M1 is needed again, by the teammate or by the car's own next stop.
+  needed = example.scenario()
+    .after(each(Change.change_set(:lindqvist, 35, :m1), :add_stop(:okafor, 40, :m1)))
+  for laps in [0, 8] {
+    expect needed.after(:laps_run(laps)).after(:remove_stop(:okafor, 26)).set_on(:okafor, 10) == :s2
+  }
+
+  for laps in [9, 24] {
+    expect needed.after(:laps_run(laps)).after(:remove_stop(:okafor, 26)) fails Clash.cannot_keep(
+      :m1
+    )
+  }
 }

@@ -72,9 +72,14 @@ pub fn remove(edit plan: Plan, seat: Seat, stop: Int) {
   }
 
   (before, after) = (plan.stint_at(seat, stop), plan.stint_at(seat, stop + 1))
-  stay_out = Stint { ..before, last: after.last }
+  stay_out = staying_out(plan, seat, stop)
   start_early = Stint { ..after, first: before.first }
   plan.fit(seat, if plan.clash(seat, stay_out) is none { stay_out } else { start_early })
+}
+
+// The stint that a car would have if it skipped a stop.
+pub fn staying_out(plan: Plan, seat: Seat, stop: Int) -> Stint {
+  Stint { ..plan.stint_at(seat, stop), last: plan.stint_at(seat, stop + 1).last }
 }
 
 // Changes the set of the stint that `lap` is in.

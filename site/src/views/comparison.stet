@@ -36,7 +36,7 @@ pub view Comparison(car: Car, stop: Int) {
           class.best={option.shift == @best?.shift}
           aria-pressed={option.shift == 0}
           aria-label={describe(option, @planned)}
-          disabled={option.verdict == :out_of_reach}
+          disabled={option.verdict is :already_run | :out_of_reach}
           on.click={editor.apply(:move_stop(car, stop, option.lap))}
         >
           <b>
@@ -49,6 +49,7 @@ pub view Comparison(car: Car, stop: Int) {
               scale={max(@scale, least_scale)}
             />
             :blocked(_) => <small>"Set in use"</small>
+            :already_run => <small>"Already run"</small>
             :out_of_reach => <small>"No room"</small>
           }
         </button>
@@ -84,6 +85,7 @@ fn describe(option: Alternative, planned: Int) -> Text {
   match option.verdict {
     :possible(outcome) => "Stop on lap {option.lap}: rejoins P{outcome.rejoins}, finishes P{outcome.finishes}, {words.time_change(outcome.race_time - planned)}"
     :blocked(_) => "Stop on lap {option.lap}: the set is in use"
+    :already_run => "Stop on lap {option.lap}: already run"
     :out_of_reach => "Stop on lap {option.lap}: no room"
   }
 }

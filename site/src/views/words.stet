@@ -39,6 +39,10 @@ pub fn clash(clash: Clash) -> Text {
     :no_change(set) => "That would take {set.label} off and put it straight back on."
     :outdated => "The race has just changed, so that wasn't done."
     :too_short(laps) => "The race has to be longer than the {laps} laps that have been run."
+    :already_run(lap) => "Lap {lap} has been run, so its stops can't change."
+    :already_fitted(set) => "That stint has begun on {set.label}, so its set can't change."
+    :cannot_keep(set) => "{set.label} is already on the car, and can't stay on, since a later stop needs it."
+    :already_started => "The race has started, so the grid can't change."
   }
 }
 
