@@ -1,6 +1,6 @@
 // The moment of the race that the circuit shows. It stays with the selected stop's rejoin until
 // someone scrubs or plays, and goes back there when a stop is next selected. It also follows a
-// caution that's being moved.
+// caution that's being moved, and never goes back into the laps that have been run.
 import ./editor
 import ./rules/replay { Replay }
 import ./selection
@@ -20,14 +20,19 @@ pub var speed = Speed.medium
 // This is in laps and not in time, so that it holds still on the timeline while the race is edited.
 var scrubbed_to: F64? = none
 
+// The figure for Laps run that the playhead last moved to.
+var followed = 0.0
+
 live replay = Replay(editor.race)
+live earliest = F64(editor.race.laps_run())
 live race_laps = F64(editor.race.laps())
 
-live rejoin_laps =
-  selection.stop.map(lap => @replay.laps_at(F64(editor.race.time(selection.car, lap) + merge_time)))
+live rejoin_laps = selection.coming_stop.map(
+  lap => @replay.laps_at(F64(editor.race.time(selection.car, lap) + merge_time))
+)
 
 // How many laps the leader has run.
-pub live laps_run = min(@scrubbed_to else @rejoin_laps else 0.0, @race_laps)
+pub live laps_run = (@scrubbed_to else @rejoin_laps else @earliest).clamp(@earliest, @race_laps)
 pub live is_finished = @laps_run == @race_laps
 pub live lap = (@laps_run.floor() + 1.0).to_int_clamped(1, editor.race.laps())
 pub live time = @replay.time_after(@laps_run)
@@ -35,7 +40,7 @@ pub live places = @replay.places(@time)
 
 pub fn scrub_to(laps: F64) {
   @is_playing = false
-  @scrubbed_to = laps.clamp(0.0, @race_laps)
+  @scrubbed_to = laps.clamp(@earliest, @race_laps)
 }
 
 pub fn next_lap() { scrub_to(@laps_run.floor() + 1.0) }
@@ -53,11 +58,19 @@ pub fn follow_caution() {
 }
 
 pub fn toggle() {
-  @scrubbed_to = if @is_finished { 0.0 } else { @laps_run }
+  @scrubbed_to = if @is_finished { @earliest } else { @laps_run }
   @is_playing = not @is_playing
 }
 
 pub fn set_speed(speed: Speed) { @speed = speed }
+
+// Undo and another tab change Laps run too, so this watches the figure and not its controls.
+task follow_laps_run {
+  restart on @earliest
+
+  if @followed != @earliest { scrub_to(@earliest) }
+  @followed = @earliest
+}
 
 task play {
   run while @is_playing

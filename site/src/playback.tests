@@ -71,3 +71,20 @@ test "playing runs to the flag at the chosen speed, and then starts again" {
   tab.click("Play")
   expect status(tab) == "Lap 1 of 20, Green"
 }
+
+test "scrubbing and playing go back no further than the laps that are run" {
+  planned =
+    procession(20).after(:add_stop(:okafor, 5, :h1)).after(:caution(Caution { first: 2, last: 3 }))
+  tab = open_race(planned.after(:laps_run(12)))
+  tab.type("Scrub through the race", "400")
+  expect status(tab) == "Lap 20 of 20, Finish"
+  match each("scrub", "step", "play", "stop", "caution") {
+    "scrub" => tab.type("Scrub through the race", "10")
+    "step" => for _ in 0..10 { tab.click("Previous lap") }
+    "play" => tab.click("Play")
+    "stop" => tab.click("Okafor's stop on lap 5")
+    else => tab.press_in("Caution on laps 2–3", "right")
+  }
+
+  expect status(tab) == "Lap 13 of 20, Green" and tab.value("Scrub through the race") == "240"
+}

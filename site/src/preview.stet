@@ -1,5 +1,5 @@
 // The stop that the page is previewing. That's the split under the pointer, as if it had been made,
-// or else the selected stop.
+// or else the selected stop, if that's still to come.
 import ./editor
 import ./rules/field { Car }
 import ./rules/rejoin
@@ -23,7 +23,7 @@ pub live race = if @is_split { simulation.run(@scenario) } else { editor.race }
 pub live stop = if @is_split {
   @pointed_at
 } else {
-  selection.stop.map(lap => (selection.car, lap))
+  selection.coming_stop.map(lap => (selection.car, lap))
 }
 
 pub live outlook = @stop.map(((car, lap)) => rejoin.at_stop(@scenario, @race, car, lap))

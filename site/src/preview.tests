@@ -134,6 +134,29 @@ test "a split that no set is free for isn't previewed, and a click says why" {
   expect stops_of(tab, :okafor).is_empty()
 }
 
+test "no split is previewed on a lap that's been run, and a click says why" {
+  tab = open_race(procession(20).after(:laps_run(8)))
+  point_at_lap(tab, :okafor, 9.0)
+  expect tab.texts(css(".cut")) == ["Pit on lap 9: rejoins P10, finishes P10"]
+  point_at_lap(tab, :okafor, 8.0)
+  expect tab.count(css(".cut")) == 0
+  click_lap(tab, :okafor, 8.0)
+  expect tab.is_visible("Lap 8 has been run, so its stops can't change.")
+  expect stops_of(tab, :okafor).is_empty()
+
+  tab.click("Split laps 9–20")
+  expect stops_of(tab, :okafor) == ["14"]
+}
+
+test "a stop that's been made says so, with no preview or comparison" {
+  planned = procession(20).after(:add_stop(:okafor, 8, :h1)).after(:add_stop(:okafor, 9, :h2))
+  tab = open_race(planned.after(:laps_run(8)))
+  expect tab.count(css(".rejoin, .options")) == 2
+  tab.click("Okafor's stop on lap 8")
+  expect tab.is_visible("Okafor's stop on lap 8 has been made.")
+  expect tab.count(css(".rejoin, .options")) == 0
+}
+
 // Every split that's on offer, apart from those so near a stop that its handle is under the
 // pointer.
 fn open_splits(planned: Scenario) -> List<(Car, Int)> {

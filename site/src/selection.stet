@@ -16,6 +16,9 @@ pub live stops = editor.scenario.stops(@car)
 // The lap of the selected stop, unless the car has none.
 pub live stop = @stops.get(min(@wanted_stop, @stops.size - 1))
 
+// The same, unless it's been made.
+pub live coming_stop = if @stop is some(lap) and editor.scenario.has_run(lap) { none } else { @stop }
+
 pub fn select_car(car: Car) { @car = car }
 
 pub fn select_stop(car: Car, lap: Int) {
@@ -30,6 +33,7 @@ pub fn stop_on(car: Car, lap: Int) {
   if split.at(editor.scenario, car, lap) is some(change) {
     editor.apply(change)
   } else if not editor.scenario.stops(car).has(lap) {
+    if editor.scenario.has_run(lap) { return editor.explain(:already_run(lap)) }
     return toasts.show("No tire set is free for {car.driver} after lap {lap}.")
   }
 

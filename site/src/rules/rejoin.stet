@@ -40,7 +40,8 @@ pub data Rejoin {
   holdups: List<Holdup>,
 }
 
-// `race` is the one that `scenario` gives, and the car stops at the end of `lap`.
+// `race` is the one that `scenario` gives, and the car stops at the end of `lap`, which has yet to
+// be run.
 pub fn at_stop(scenario: Scenario, race: Race, car: Car, lap: Int) -> Rejoin {
   stop = race.lap(car, lap).stop else panic("the car doesn't stop on this lap")
   order = race.order(lap)
@@ -67,10 +68,11 @@ fn comes_in_ahead(race: Race, lap: Int, other: Car, car: Car) -> Bool {
   race.turn(other, lap, race.lap(other, lap).ends) < race.turn(car, lap, race.lap(car, lap).ends)
 }
 
-// The lap that a car finishes closest to `time`, among those that it carries on from.
+// The lap that a car finishes closest to `time`, among those that the forecast carries on from.
 fn nearest_lap(race: Race, car: Car, time: Int) -> Int {
-  var nearest = 1
-  for lap in 2..race.laps() {
+  first = max(race.laps_run(), 1)
+  var nearest = first
+  for lap in first + 1..race.laps() {
     if (race.time(car, lap) - time).abs() < (race.time(car, nearest) - time).abs() { nearest = lap }
   }
 

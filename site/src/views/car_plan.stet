@@ -42,6 +42,7 @@ fn gap_to(car: Car, lap: Int, position: Int) -> Text {
 }
 
 fn note_on(car: Car, lap: Int) -> Text {
+  if editor.scenario.has_run(lap) { return "Run" }
   if editor.race.lap(car, lap).stop is none { return "" }
   outlook = rejoin.at_stop(editor.scenario, editor.race, car, lap)
   var notes = List<Text>()

@@ -38,3 +38,13 @@ test "the timeline marks the green laps on which a car is held up" {
   tab.click("Duarte")
   expect tab.count(css("#row-duarte .held")) == 17 and tab.count(css(".held")) == 17
 }
+
+test "the laps that are run have their kept gaps, and no holdups" {
+  scenario = procession(10).after(:deficit(:walsh, 500)).after(:laps_run(4))
+  tab = open_race(scenario.after(:gap(:duarte, 6000)).after(:deficit(:walsh, 200)))
+  tab.click("Duarte")
+  tab.click("Gaps")
+  expect tab.attribute(css("#trace-duarte"), "points")
+    == "0,3.6 1,4.1 2,4.6 3,5.1 4,6.0 5,6.0 6,6.0 7,6.2 8,6.4 9,6.6 10,6.8"
+  expect tab.count(css(".held")) == 4
+}

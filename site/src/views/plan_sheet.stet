@@ -11,6 +11,7 @@ pub view PlanSheet(on.close) {
   <dialog.Dialog class="sheet light" aria-label="Race plan" on.close={on.close()}>
     <header>
       <h2>"{our_team.label} race plan"</h2>
+      if editor.scenario.laps_run() > 0 { <b>"After lap {editor.scenario.laps_run()}"</b> }
       <button class="primary" autofocus on.click={Window.print()}>
         <Icon name={icons.printer}/>"Print"
       </button>

@@ -1,5 +1,6 @@
 import test_tabs { BrowserTab, css }
 import ../helpers { open_race }
+import ../rules/example
 import ../rules/examples { Style, order_after, place_after, procession, random_scenario }
 import ../rules/field { Team }
 import ../rules/plan { Stint }
@@ -57,6 +58,19 @@ test "a plan with a stop on every lap is printed whole, without the editor or th
   tab.set_printing(true)
   expect tab.texts(css("#plan-okafor tbody tr")).size == 40
   expect not tab.is_visible("Close") and not tab.is_visible(css(".timeline"))
+}
+
+test "a race that's under way is printed from its gaps, with the finished stints marked" {
+  late = example.scenario().after(:laps_run(24)).after(:gap(:okafor, 4000))
+  tab = open_race(late.after(:move_stop(:okafor, 26, 28)))
+  tab.click("Print plan")
+  tab.set_printing(true)
+  expect tab.is_visible("After lap 24")
+  rows = tab.texts(css("#plan-okafor tbody tr"))
+  expect rows[0] == "1–9 S1 new Pit on 9 P8 REY 0.4 s WAL 2.0 s Run"
+  expect rows.map(row => row.ends_with("Run")) == [true, false, false]
+  expect tab.texts(css("#likely-result tbody tr"))[2]
+    == "Okafor 9, 28 P3 +4.7 s P3 +19.2 s P3 +6.8 s"
 }
 
 // The rest write out the sheet for a random race, from its recorded times.

@@ -40,7 +40,7 @@ fn lines() -> List<Line> {
     Line {
       position: at + 1,
       car: place.car,
-      lap: (place.distance.floor() + 1.0).to_int_clamped(1, laps),
+      lap: (place.distance.floor() + 1.0).to_int_clamped(editor.race.first_lap(), laps),
       gap,
     }
   })

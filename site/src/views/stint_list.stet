@@ -40,16 +40,25 @@ view StintControls(car: Car, stint: Stint) {
         </option>
       }
     </select>
-    <button
-      class="ghost icon small"
-      aria-label="Split {@laps}"
-      data-tip="Split {@laps} in half"
-      disabled={stint.laps() == 1}
-      on.click={selection.stop_on(car, (stint.first + stint.last - 1) / 2)}
-    >
-      <Icon name={icons.scissors}/>
-    </button>
+    if not editor.scenario.has_run(stint.last) {
+      <SplitButton car={car} first={max(stint.first, editor.race.first_lap())} last={stint.last}/>
+    }
   </div>
+}
+
+// Halves what's left of a stint.
+view SplitButton(car: Car, first: Int, last: Int) {
+  live laps = words.lap_range(first, last)
+
+  <button
+    class="ghost icon small"
+    aria-label="Split {@laps}"
+    data-tip="Split {@laps} in half"
+    disabled={first == last}
+    on.click={selection.stop_on(car, (first + last - 1) / 2)}
+  >
+    <Icon name={icons.scissors}/>
+  </button>
 }
 
 fn obstacle_to(car: Car, stint: Stint) -> Text? {

@@ -11,6 +11,8 @@ pub view StopPanel() {
     if preview.outlook is some(outlook) {
       <RejoinPreview outlook={outlook}/>
       <Comparison car={outlook.car} stop={outlook.lap}/>
+    } else if selection.stop is some(lap) {
+      <p class="no-stop">"{selection.car.driver}'s stop on lap {lap} has been made."</p>
     } else {
       <p class="no-stop">
         "{selection.car.driver} runs to the flag without a stop. Point at the stint to try one."
