@@ -58,10 +58,13 @@
 .bad { color: var(--bad) }
 
 /* The timeline's rows and the chart have the same three columns, so that their laps line up. */
-:root { --name-column: 96px; --finish-column: 84px }
+:root { --driver-column: 96px; --gap-column: 0px; --finish-column: 84px }
+main { --name-column: calc(var(--driver-column) + var(--gap-column)) }
+.under-way { --gap-column: 66px }
 
 @media (width < 700px) {
-  :root { --name-column: 48px; --finish-column: 34px }
+  :root { --driver-column: 48px; --finish-column: 34px }
+  .under-way { --gap-column: 56px }
   .panel { padding-inline: 8px }
 }
 

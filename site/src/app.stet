@@ -3,6 +3,7 @@
 import widgets/toasts
 import widgets/tooltips
 import ./commands
+import ./editor
 import ./views/circuit { Circuit }
 import ./views/help { Help }
 import ./views/plan_sheet { PlanSheet }
@@ -14,7 +15,7 @@ import ./views/workbench { Workbench }
 view Page() {
   <div class="app dark" on.keydown={commands.press(event)}>
     <TopBar/>
-    <main>
+    <main class.under-way={editor.scenario.laps_run() > 0}>
       <Timeline/>
       <Workbench/>
       <Circuit/>

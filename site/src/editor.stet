@@ -12,7 +12,7 @@ import ./views/words
 var history = undo.History<Scenario>.new(max_steps: 200)
 
 // A change that's shown while it's being dragged, and hasn't been made yet.
-var draft: Change? = none
+pub var draft: Change? = none
 
 // Earlier versions saved the race in `:local`.
 var first_race =

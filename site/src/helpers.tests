@@ -17,6 +17,11 @@ pub fn saved_race(tab: BrowserTab) -> Scenario {
   json.decode<Scenario>(saved else panic("nothing is saved"))
 }
 
+pub fn enter(tab: BrowserTab, label: Str, text: Str) {
+  tab.type(label, text)
+  tab.press("enter")
+}
+
 // Moves the pointer to a place on a car's row, measured in laps.
 pub fn point_at_lap(tab: BrowserTab, car: Car, laps: F64, race_laps: Int = 20) {
   lane = css("#row-{car.name} .lane")

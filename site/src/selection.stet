@@ -17,7 +17,11 @@ pub live stops = editor.scenario.stops(@car)
 pub live stop = @stops.get(min(@wanted_stop, @stops.size - 1))
 
 // The same, unless it's been made.
-pub live coming_stop = if @stop is some(lap) and editor.scenario.has_run(lap) { none } else { @stop }
+pub live coming_stop = if @stop is some(lap) and editor.scenario.has_run(lap) {
+  none
+} else {
+  @stop
+}
 
 pub fn select_car(car: Car) { @car = car }
 

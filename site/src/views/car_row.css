@@ -1,5 +1,5 @@
-.car { height: clamp(23px, 3.1dvh, 34px); border-radius: 5px }
-.car.ours { height: clamp(34px, 4.5dvh, 48px) }
+.car { height: var(--row-height); border-radius: 5px }
+.car.ours { height: var(--our-row-height) }
 
 .car.selected { background: color-mix(in srgb, var(--team) 14%, transparent) }
 
@@ -8,7 +8,7 @@
   min-height: 0;
   border-radius: 0;
   text-align: left;
-  margin-right: 8px;
+  margin-right: calc(var(--gap-column) + 8px);
   padding: 0 0 0 8px;
   border-left: 3px solid var(--team);
   color: var(--muted-foreground);
@@ -112,7 +112,7 @@
 .ours .finish b { color: var(--team); font-size: 15px; line-height: 18px }
 
 @media (width < 700px) {
-  .name { margin-right: 2px; padding-left: 4px }
+  .name { margin-right: calc(var(--gap-column) + 2px); padding-left: 4px }
   .ours .name { font-size: 12px }
   .stop { width: 17px }
   .finish { padding: 0 0 0 6px }

@@ -85,7 +85,8 @@ fn split(car: Car, lap: Int) {
 // Marking every car would clutter the timeline.
 fn held_laps(car: Car) -> List<Int> {
   if not car.is_ours() and car != selection.car { return [] }
-  laps = List.filled_by(editor.race.laps() - editor.race.laps_run(), at => editor.race.first_lap() + at)
+  laps =
+    List.filled_by(editor.race.laps() - editor.race.laps_run(), at => editor.race.first_lap() + at)
   laps.filter(
     lap => editor.race.lap(car, lap).held_by is not none and not editor.scenario.is_caution(lap)
   )

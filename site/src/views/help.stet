@@ -30,6 +30,21 @@ pub view Help(on.close) {
       </ul>
       <shortcuts.Sheet commands={commands.all}/>
     </div>
+    <h3>"Once the race is under way"</h3>
+    <ul>
+      <li>
+        "Set Laps run to the laps that are over, with any stop at the end of the last. They're shaded, and scrubbing and Play begin there. The printed plan marks their finished stints Run."
+      </li>
+      <li>
+        "Each new lap gets the forecast's gaps. Type the real ones over them, from 0 to 999 s. The smallest leads, and the forecast goes on from there."
+      </li>
+      <li>
+        "The grid, the stops that are made and the sets that are fitted can't change. To correct them, or an earlier gap, lower Laps run, which forgets the later laps' gaps."
+      </li>
+      <li>
+        "Pace, tire figures, race conditions and the caution affect only the laps to come, so a finished caution can be dragged forward. A stop that's been made holds nobody up."
+      </li>
+    </ul>
     <footer><button autofocus on.click={on.close()}>"Close"</button></footer>
   </dialog.Dialog>
 }

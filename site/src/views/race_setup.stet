@@ -18,7 +18,8 @@ fn Setting.current(self) -> Int {
     :passing_margin => editor.scenario.conditions.passing_margin
     :lane_loss => editor.scenario.conditions.lane_loss
     :stop_time => editor.scenario.conditions.stop_time
-    :laps => editor.scenario.laps
+    // The thumb stays on a distance that's too short, so that letting go can say why it's refused.
+    :laps => if editor.draft is some(:laps(laps)) { laps } else { editor.scenario.laps }
   }
 }
 
@@ -58,7 +59,10 @@ view Slider(setting: Setting) {
       step={setting.step}
       value={@current}
       on.input={editor.preview(setting.change_to(value))}
-      on.change={editor.apply(setting.change_to(value))}
+      on.change={
+        editor.apply(setting.change_to(value))
+        editor.preview(none)
+      }
       on.pointercancel={editor.preview(none)}
     />
     <p class="hint">{setting.hint}</p>

@@ -51,3 +51,19 @@ test "starting over brings back the example, and can be undone" {
   tab.click("Undo")
   expect stops_of(tab, :okafor) == ["15"]
 }
+
+test "a race can't be shortened to the laps that are run, nor its grid reordered" {
+  tab = open_race(procession(44).after(:laps_run(24)))
+  tab.click("Race setup")
+  tab.point_at("Race distance", 1.0, tab.bounding_box("Race distance").height / 2.0)
+  tab.pointer_down()
+  tab.pointer_up()
+  expect tab.is_visible("The race has to be longer than the 24 laps that have been run.")
+  tab.type("Race distance", "24")
+  expect tab.value("Race distance") == "44"
+  tab.drag(css(".slot b", text: "Moreau"), css(".slot b", text: "Okafor"))
+  expect tab.is_visible("The race has started, so the grid can't change.")
+  expect tab.is_disabled("Undo")
+  tab.type("Race distance", "25")
+  expect stints_of(tab, :okafor) == ["M1 25 laps"]
+}

@@ -1,4 +1,6 @@
 .rows, .cars { position: relative; user-select: none }
+.cars { --row-height: clamp(23px, 3.1dvh, 34px); --our-row-height: clamp(34px, 4.5dvh, 48px) }
+.headings { display: flex; justify-content: space-between; padding-right: 10px }
 .finish-heading { text-align: right; white-space: nowrap }
 .under-ruler { top: 24px }
 

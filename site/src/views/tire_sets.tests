@@ -1,14 +1,9 @@
 import test_tabs { BrowserTab, css }
-import ../helpers { finish_of, open_race, saved_race, stints_of }
+import ../helpers { enter, finish_of, open_race, saved_race, stints_of }
 import ../rules/examples { procession }
 import ../rules/field { Team }
 
 with test_tabs
-
-fn enter(tab: BrowserTab, label: Str, text: Str) {
-  tab.type(label, text)
-  tab.press("enter")
-}
 
 test "a set's pace, wear and age each slow the car that has it" {
   tab = open_race(procession(20))

@@ -41,7 +41,8 @@ pub fn clash(clash: Clash) -> Text {
     :too_short(laps) => "The race has to be longer than the {laps} laps that have been run."
     :already_run(lap) => "Lap {lap} has been run, so its stops can't change."
     :already_fitted(set) => "That stint has begun on {set.label}, so its set can't change."
-    :cannot_keep(set) => "{set.label} is already on the car, and can't stay on, since a later stop needs it."
+    :cannot_keep(set) =>
+      "{set.label} is already on the car, and can't stay on, since a later stop needs it."
     :already_started => "The race has started, so the grid can't change."
   }
 }
