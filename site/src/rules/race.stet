@@ -48,6 +48,8 @@ pub fn Race.lap(self, car: Car, lap: Int) -> Lap {
 // When a car is done with a lap and its stop. Lap 0 is the start. For a lap that has been run it's
 // the gap that was kept, so before the last of those, times only compare within a lap.
 pub fn Race.time(self, car: Car, lap: Int) -> Int {
+  require 0 <= lap <= @laps_begun(car)
+  claim never panics
   claim lap <= @laps_run() or result == @lap(car, lap).done()
 
   if lap == 0 { return @grid_times[Int(car)] }
@@ -56,6 +58,8 @@ pub fn Race.time(self, car: Car, lap: Int) -> Int {
 
 // What a lap would take a car on a clear circuit.
 pub fn Race.pace(self, car: Car, lap: Int) -> Int {
+  require 0 <= lap <= @laps_begun(car)
+  claim never panics
   claim lap <= @laps_run() or result == @lap(car, lap).pace
 
   if lap == 0 { return 0 }
@@ -97,6 +101,8 @@ pub fn Race.position(self, car: Car, lap: Int) -> Int {
 }
 
 pub fn Race.leader_time(self, lap: Int) -> Int {
+  require Car.all.all(car => 0 <= lap <= @laps_begun(car))
+  claim never panics
   claim (every car: Car { result <= @time(car, lap) })
     and any car: Car { result == @time(car, lap) }
 
@@ -109,6 +115,8 @@ pub fn Race.finish(self, car: Car) -> Int { @position(car, @laps()) }
 
 // What's kept of a lap, once it has been run.
 pub fn Race.standing(self, lap: Int) -> Standing {
+  proved require every car: Car { 0 <= lap <= @laps_begun(car) and @time(car, lap) >= 0 }
+  claim never panics
   claim every car: Car {
     result.gap(car) == @gap_to_leader(car, lap) and result.pace(car) == @pace(car, lap)
   }

@@ -137,9 +137,10 @@ pub spec fn waits_no_longer_than_it_must(race: Race) -> Bool {
   every car: Car {
     every lap in race.first_lap()..=race.laps_begun(car) {
       if race.lap(car, lap).stop is some(mine) {
-        mine.starts == mine.arrives or any their_lap in race.first_lap()..=race.laps_begun(car.teammate()) {
-          race.lap(car.teammate(), their_lap).stop?.leaves == mine.starts
-        }
+        mine.starts == mine.arrives
+          or any their_lap in race.first_lap()..=race.laps_begun(car.teammate()) {
+            race.lap(car.teammate(), their_lap).stop?.leaves == mine.starts
+          }
       }
     }
   }
@@ -148,7 +149,8 @@ pub spec fn waits_no_longer_than_it_must(race: Race) -> Bool {
 // A stint's set is on the car from when work starts to fit it, until the car has left the box on
 // another. One that came off in the laps that have been run is in the garage from the outset.
 pub spec fn has_set_at(race: Race, car: Car, stint: Stint, time: Int) -> Bool {
-  stint.last >= race.first_lap() and (if stop_at(race, car, stint.first - 1) is some(fitted) { fitted.starts <= time })
+  stint.last >= race.first_lap()
+    and (if stop_at(race, car, stint.first - 1) is some(fitted) { fitted.starts <= time })
     and (if stop_at(race, car, stint.last) is some(removed) { time < removed.leaves })
 }
 
@@ -222,7 +224,9 @@ pub spec fn leads_on(scenario: Scenario, race: Race, lap: Int, car: Car) -> Bool
 
 pub spec fn loses_time_only_to_traffic(scenario: Scenario, race: Race) -> Bool {
   every car: Car {
-    every lap in race.first_lap()..=race.laps_begun(car) { is_timed_fairly(scenario, race, car, lap) }
+    every lap in race.first_lap()..=race.laps_begun(car) {
+      is_timed_fairly(scenario, race, car, lap)
+    }
   }
 }
 

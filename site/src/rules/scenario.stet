@@ -219,7 +219,8 @@ pub fn Scenario.apply(edit self, change: Change) {
     }
   }
 
-  // A lap keeps its gaps unless the race is taken back before it, or it's the last and one is typed.
+  // A lap keeps its gaps unless the race is taken back before it, or it's the last and one is
+  // typed.
   claim every lap in 1..=old @laps_run() {
     (change is :laps_run(laps) and laps < lap)
       or (change is :gap(_, _) and lap == old @laps_run())
@@ -263,6 +264,9 @@ fn Scenario.is_outdated(self, change: Change) -> Bool {
 }
 
 fn Scenario.clash_with_the_past(self, change: Change) -> Clash? {
+  proved require @has_place_for(change)
+  claim never panics
+
   if @laps_run() == 0 { return none }
   match change {
     :add_stop(_, lap, _) | :remove_stop(_, lap) if @has_run(lap) => :already_run(lap)
@@ -297,6 +301,8 @@ pub fn Scenario.after(self, change: Change) -> Scenario {
 }
 
 fn Scenario.resize(edit self, laps: RaceLaps) {
+  require laps > @laps_run()
+
   for edit plan in @plans { plan.resize(laps) }
   @laps = laps
   @caution = @caution.map(it => it.moved_to(it.first, laps))
@@ -304,6 +310,20 @@ fn Scenario.resize(edit self, laps: RaceLaps) {
 
 // The standings after the first `laps` laps: those that were kept, and then the forecast's.
 fn Scenario.standings_to(self, laps: Int) -> List<Standing> {
+  require 0 <= laps < @laps
+  claim never panics
+  claim result.size == laps
+  claim every at, kept in result {
+    identical(
+      kept,
+      if at < @laps_run() { @past[at] } else { simulation.run(self).standing(at + 1) },
+    )
+  }
+
+  claim every at, kept in result {
+    every gap in kept.gaps { 0 <= gap <= max_gap_a_lap * (at + 1) }
+  }
+
   if laps <= @laps_run() { return @past[..laps] }
   race = simulation.run(self)
   List.filled_by(laps, at => if at < @laps_run() { @past[at] } else { race.standing(at + 1) })
@@ -311,6 +331,7 @@ fn Scenario.standings_to(self, laps: Int) -> List<Standing> {
 
 // Slots count from 0, which is pole position.
 fn Scenario.move_on_grid(edit self, car: Car, slot: Int) {
+  require 0 <= slot < @grid.size
   claim @follows_from(old self, :grid_slot(car, slot))
 
   from = @grid.find(car) else panic("every car is on the grid")

@@ -79,6 +79,7 @@ pub fn run(scenario: Scenario) -> Race {
     nobody_is_stranded(simulation, car)
   }
 
+  proof is_bounded(simulation)
   proof serves_one_lap_in_order(scenario, simulation.race)
   proof keeps_sets_apart(scenario, simulation.race)
   proof keeps_the_passing_rule(simulation)
@@ -167,6 +168,7 @@ fn Simulation.make_stop(edit self, car: Car, arrives: Int) {
   claim @progress() > old @progress()
 
   proof is_served_in_turn(self, car)
+  proof is_served_after_their_stops(self, car)
   proof is_bounded(self)
   proof has_a_small_last_visit(self, car.team)
 
@@ -180,6 +182,17 @@ fn Simulation.make_stop(edit self, car: Car, arrives: Int) {
     leaves: visit.leaves,
     rejoins,
   }
+
+  // No other stop has changed.
+  prove every it: Car {
+    @race.laps_begun(it) == (old self).race.laps_begun(it)
+      and every lap in @race.first_lap()..=@race.laps_begun(it) {
+        (it == car and lap == visit.lap)
+          or identical(@race.lap(it, lap), (old self).race.lap(it, lap))
+      }
+  }
+
+  proof keeps_turns_in_the_box(@scenario, (old self).race, @race, car, visit.lap)
 
   // This car's next turn is now later, and no other car's has moved.
   prove @next_time(car) > arrives and (old self).next_time(car) == arrives
@@ -210,6 +223,7 @@ fn Simulation.run_lap(edit self, car: Car, starts: Int) {
   number = @garages[Int(car.team)].lap(car.seat)
   proof is_bounded(self)
   proof has_small_runs(self, number)
+  proof follows_their_stops(self, car, starts)
   prove every ahead in @traffic[number - 1].runs {
     regulations.turn(@scenario, ahead.car, number - 1, ahead.starts)
       < regulations.turn(@scenario, car, number - 1, starts)

@@ -118,3 +118,75 @@ proof fn keeps_sets_apart(scenario: Scenario, race: Race) {
     }
   }
 }
+
+// Any stop that a car's teammate has made came before the car's next lap is due.
+proof fn follows_their_stops(simulation: Simulation, car: Car, starts: Int) {
+  require simulation.is_due(car, starts)
+
+  spec race = simulation.race
+  claim every their_lap in race.first_lap()..=race.laps_begun(car.teammate()) {
+    if race.lap(car.teammate(), their_lap).stop is some(theirs) { theirs.arrives <= starts }
+  }
+
+  prove race.laps_begun(car) < simulation.scenario.laps and not simulation.has_yet_to_stop(car)
+  prove simulation.next_time(car) == starts
+}
+
+// A teammate that has been served came first, or had a set that this car is waiting for.
+proof fn is_served_after_their_stops(simulation: Simulation, car: Car) {
+  require simulation.can_move(car)
+
+  spec race = simulation.race
+  spec visits = simulation.garages[Int(car.team)].visits
+  claim every their_lap in race.first_lap()..=race.laps_begun(car.teammate()) {
+    if race.lap(car.teammate(), their_lap).stop is some(theirs) {
+      visits.size > 0
+        and theirs.leaves <= visits[visits.size - 1].leaves
+        and (regulations.turn(simulation.scenario, car.teammate(), their_lap, theirs.arrives)
+            < simulation.next_turn(car)
+          or regulations.needs_their_set(simulation.scenario, car, race.laps_begun(car), their_lap))
+        and not regulations.needs_their_set(
+          simulation.scenario,
+          car.teammate(),
+          their_lap,
+          simulation.garage_lap(car),
+        )
+    }
+  }
+
+  prove car.teammate().teammate() == car
+}
+
+// One more stop keeps the rule of the box, if it's rightly served after all of the teammate's.
+proof fn keeps_turns_in_the_box(
+  scenario: Scenario,
+  before: Race,
+  race: Race,
+  car: Car,
+  number: Int,
+) {
+  require regulations.takes_turns_in_the_box(scenario, before)
+  require race.first_lap() == before.first_lap()
+    and race.first_lap() <= number <= race.laps_begun(car)
+  require every it: Car {
+    race.laps_begun(it) == before.laps_begun(it)
+      and every lap in race.first_lap()..=race.laps_begun(it) {
+        (it == car and lap == number) or identical(race.lap(it, lap), before.lap(it, lap))
+      }
+  }
+
+  require every their_lap in before.first_lap()..=before.laps_begun(car.teammate()) {
+    if before.lap(car.teammate(), their_lap).stop is some(theirs)
+        and race.lap(car, number).stop is some(mine) {
+      theirs.leaves <= mine.starts
+        and (regulations.turn(scenario, car.teammate(), their_lap, theirs.arrives)
+            < regulations.turn(scenario, car, number, mine.arrives)
+          or regulations.needs_their_set(scenario, car, number, their_lap))
+        and not regulations.needs_their_set(scenario, car.teammate(), their_lap, number)
+    }
+  }
+
+  claim regulations.takes_turns_in_the_box(scenario, race)
+
+  prove every it: Car { it.teammate() != it and it.teammate().teammate() == it }
+}

@@ -10,7 +10,8 @@ spec fn Simulation.agrees_with_garages(self) -> Bool {
   @garages.size == Team.all.size
     and (every team: Team { identical(@garages[Int(team)].plan, @scenario.plan(team)) })
     and every car: Car {
-      @garage_lap(car) - 1 <= @race.laps_begun(car) <= @garage_lap(car)
+      @race.first_lap() <= @garage_lap(car)
+        and @garage_lap(car) - 1 <= @race.laps_begun(car) <= @garage_lap(car)
         and every lap in @race.first_lap()..=@race.laps_begun(car) {
           (@race.lap(car, lap).stop is not none)
             == (lap < @garage_lap(car) and @scenario.plan(car.team).stops_on(car.seat, lap))

@@ -44,7 +44,7 @@ proof fn is_bounded(simulation: Simulation) {
 }
 
 proof fn has_small_runs(simulation: Simulation, lap: Int) {
-  require 1 <= lap <= simulation.scenario.laps
+  require simulation.race.first_lap() <= lap <= simulation.scenario.laps
   claim every run in simulation.traffic[lap - 1].runs {
     0 <= run.pace <= run.ends <= simulation.latest_time()
   }

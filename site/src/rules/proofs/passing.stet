@@ -5,7 +5,7 @@ part of simulation
 // Each lap's traffic has that lap's flag, and the same runs as the race, in the order that they
 // began.
 spec fn Simulation.agrees_with_traffic(self) -> Bool {
-  @traffic.size == @scenario.laps and every lap in 1..=@scenario.laps {
+  @traffic.size == @scenario.laps and every lap in @race.first_lap()..=@scenario.laps {
     spec traffic = @traffic[lap - 1]
     traffic.passing_margin == @scenario.conditions.passing_margin
       and traffic.is_caution == @scenario.is_caution(lap)
