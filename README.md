@@ -16,13 +16,14 @@ The page opens on a plan that finishes seventh, and could win.
 - **Drag the caution,** or either of its ends, and watch the field bunch up.
 - **Scrub the ruler,** or press Play, to move the field round the circuit.
 - **Tire sets** has each set's pace, wear and age. **Race setup** has the advantage needed to pass, the pit losses, the distance and the grid.
+- **Laps run** follows the real race. Type it or step it, and then type the real gaps beside the cars.
 - **Print plan** gives one sheet with our stints, the gaps after each, and the likely result.
 
 The last 200 changes can be undone, until the page is reloaded or another tab makes one. `?` lists the keys.
 
 ## The rules
 
-These are proved of the whole race that the page draws, for every scenario, from its recorded times. Running a race is also proved to end, and never to panic.
+These are proved of the whole race that the page forecasts, for every scenario, from its recorded times. It's proved to begin from the grid, or at the gaps of the last lap that's run. Running a race is also proved to end, and never to panic.
 
 | Rule | What's proved |
 |-|-|
@@ -35,7 +36,8 @@ These are proved of the whole race that the page draws, for every scenario, from
 
 It's also proved that:
 
-- **An edit does just what it says.** One to a car's stints changes only the laps that it names, and no other car's plan. Every other figure stays as it was, except that a shorter race brings the caution forward. An edit never panics. It's refused only if its set isn't free or wouldn't be a change of tires, or if the lap, stop or slot that it names isn't there to be had, and then it changes nothing.
+- **An edit does just what it says.** One to a car's stints changes only the laps that it names, and no other car's plan. Every other figure stays as it was, except that a shorter race brings the caution forward. An edit never panics. It's refused only if its set isn't free or wouldn't be a change of tires, if it would change the past, or if the lap, stop or slot that it names isn't there to be had, and then it changes nothing.
+- **Laps that are run keep their stints and gaps,** and the grid stays, through every edit but lowering Laps run or typing the last lap's gaps. A newly run lap gets the forecast's gaps.
 - **A split that's offered is accepted,** and one is offered whenever the car can stop there and any set would do.
 - **A nearby lap is called possible** just when moving the stop there would be accepted, and no possible lap beats the one that's called best.
 - **The order after a lap** goes by the recorded times, with each car in it once.
@@ -46,6 +48,7 @@ Apart from the first, the proofs in that list say nothing of a call that panics.
 The rest is only tested:
 
 - **On races made at random,** of any length and with any figures, some of them full of dead heats: the rejoin preview's places, neighbors and holdups, the figures for each nearby lap, that a split's set costs least, leaving traffic aside, how far a stop slides, that no result depends on a car's name or row, and that no car goes backward on the circuit.
+- **On such races, run to a random lap:** that raising Laps run from 0 changes no position or gap, if teammates are within 80 s. The other random races start from the grid, so a race that's under way has its preview, circuit and printed plan tested only on races made by hand.
 - **On the page, with a few dozen such races:** that the previewed split and each nearby lap's figures are what happens once they're pressed, that the printed plan has the race's gaps before and after a stop is moved, and that the timeline draws every stint.
 - **On races made by hand,** with answers worked out by hand: all else that the page draws or handles, such as dragging, the keyboard, undo, saving and the gap chart. That a save outlasts a killed browser has only been tried by hand.
 
@@ -84,4 +87,4 @@ These must always hold:
 
 site/src/rules/ is the model, with no vars or views. Start with plan.stet, garage.stet and traffic.stet, which keep the rules, and simulation.stet, which runs a race through them. regulations.stet states the rules of a whole race for its claims, and rules/proofs/ has their proofs. The proofs/ at the top has those that `stet prove` saved. The files in site/src/ hold the page's state, and site/src/views/ draws it.
 
-The page uses Stet's look, data tables, sortable list and its dragging, undo, dialogs, tabs, toasts, tooltips, shortcuts and icons. It leaves out widgets/range_slider for the caution, since that can't move both ends at once. The comparison is a row of buttons with bars in them, and not a data table, because each of its columns is something to press.
+The page uses Stet's look, data tables, sortable list and its dragging, undo, dialogs, tabs, toasts, tooltips, shortcuts and icons. It leaves out widgets/range_slider for the caution, since that can't move both ends at once. The comparison is a row of buttons with bars in them, and not a data table, because each of its columns is something to press. Nor are the gap fields, which sit on the timeline's rows.
