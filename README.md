@@ -14,6 +14,7 @@ The page opens on a plan that finishes seventh, and could win.
 - **Drag a stop,** or use the arrow keys on it. Enter selects it, and Delete removes it.
 - **Earlier or later** reruns the race with that stop up to four laps either way. Press a lap to take it.
 - **Drag the caution,** or either of its ends, and watch the field bunch up.
+- **Pit under caution,** at the head of the caution's row, brings in every car that's nearly due.
 - **Scrub the ruler,** or press Play, to move the field round the circuit.
 - **Tire sets** has each set's pace, wear and age. **Race setup** has the advantage needed to pass, the pit losses, the distance and the grid.
 - **Laps run** follows the real race. Type it or step it, and then type the real gaps beside the cars.
@@ -62,7 +63,7 @@ The rest is only tested:
 - Under caution not even a very slow car is passed. One whose own pace is over 92 s closes up more slowly, one over 110 s not at all, and the cars behind it stay there.
 - Removing a stop keeps the earlier set if it's free for that long and differs from the next stint's, or else the later one, and is refused if neither will do. It never removes two: with M1, H1 and M1 again, removing the first stop starts the car on H1.
 - Shortening the race drops the stops past the flag. Neither that nor Start over asks first. Undo brings the stops back, but not after a reload or a change in another tab.
-- The best nearby lap is the one with the best finish, and then the shortest race. Rivals don't react.
+- The best nearby lap is the one with the best finish, and then the shortest race. Rivals don't react to it.
 - The printed gaps come with two more runs of the race, in which every set wears 20% less and 20% more, rounded down to a millisecond a lap. Wear stops at 0.6 s a lap, so the page takes no more than 0.5 s.
 
 ## A race that's under way
@@ -74,6 +75,7 @@ The rest is only tested:
 - Equal gaps are a dead heat, which goes to the car that was faster on that lap, and then to the better grid slot. That's by the paces that were forecast when the lap was run, so a later edit can't reorder it.
 - The forecast begins lap N+1 at lap N's gaps, on tires that keep their age. Pace, tire figures, race conditions and the caution affect only the laps after N.
 - **A stop that's been made holds nobody up.** The forecast begins with every box free, and every set that came off by lap N in the garage, however far apart the teammates are. Within 80 s that's exact. Beyond it, raising N can drop a wait that had been forecast.
+- Once N is above 0, Add a caution puts it on the next three laps, or as many as remain. At 0 it goes to half distance.
 - Once N is above 0, the grid, every stop up to lap N, and the set of every stint that has begun are fixed, including the set on lap N+1. An edit that would change them, or shorten the race to N laps or fewer, is refused with a notice. Removing the next stop keeps the set that's on the car, or is refused.
 - Gaps don't say where a car was before it ended lap N. The circuit brings it up to the line at 80 s a lap, on its set for lap N+1, and the pit exit's preview leaves it out while it's a whole lap short of there.
 
@@ -82,6 +84,22 @@ These must always hold:
 - Laps that are run keep their stints and gaps through every edit, except lowering Laps run, typing lap N's gaps, Undo, Redo and Start over.
 - Raising Laps run changes no position or gap that's forecast at the planned wear, provided that each team's cars are within 80 s at the new lap.
 - Every rule of the race holds from the entered gaps onward.
+
+## Pit under caution
+
+**A question for the owner:** what should a due car do if its teammate still needs the set that it planned to take? A set is never on two cars, so for now it stays out and keeps its stop, the others come in, and a second notice says who was left out and for which set.
+
+- The pit lap is the caution's first lap that has yet to be run. The button is disabled if there's none.
+- A car is due if it has no stop on any of the caution's laps, run or not, and its first stop after the caution is at most ten laps after the pit lap. That goes for ours and rivals alike.
+- A press moves each due car's stop to the pit lap, for the same set, unless its teammate has that set on the pit lap or before the planned stop. A teammate that comes in too can't hand it over, since a set needs a lap in the garage.
+- A notice gives the lap, and names the cars that were brought in, or says that nobody was. Then there's nothing to undo.
+- Afterward these are ordinary stops, which don't follow the caution.
+
+These must always hold:
+
+- A press changes nothing but the lap of one stop for each car that its notice names as brought in.
+- A press is saved, and is one step of Undo, however many cars come in.
+- A second press straight after the first changes nothing.
 
 ## The code
 
