@@ -3,6 +3,7 @@ import json
 import storage
 import extra/undo
 import widgets/toasts
+import ./rules/cheap_stops
 import ./rules/example
 import ./rules/plan { Clash }
 import ./rules/scenario { Change, Scenario }
@@ -46,6 +47,16 @@ pub fn apply(change: Change) -> ignorable Bool {
 
   replace_with(changed)
   true
+}
+
+// However many cars come in, it's one change.
+pub fn pit_under_caution() {
+  var changed = copy @saved.value
+  lap = cheap_stops.pit_lap(changed) else return explain(:outdated)
+  reaction = cheap_stops.bring_in(edit changed, lap)
+  replace_with(changed)
+  toasts.show(words.brought_in(reaction.brought_in, lap))
+  if not reaction.left_out.is_empty() { toasts.show(words.left_out(reaction.left_out)) }
 }
 
 pub fn start_over() {

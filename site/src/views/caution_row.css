@@ -23,6 +23,10 @@
 .edge:last-child { right: -10px }
 .edge::after { content: ""; position: absolute; inset: 4px; border-radius: 2px; background: var(--caution) }
 
+/* It wraps in a narrow column, and leaves room for the edge of a caution that starts on lap 1. */
+.pit { justify-self: start; max-width: calc(100% - 7px); min-height: 24px; padding: 0 3px; color: var(--caution); font-size: 11px; line-height: 11px; white-space: normal }
+@media (width < 700px) { :global(main:not(.under-way)) .pit { padding: 0; font-size: 9px } }
+
 .toggle { justify-self: end; min-height: 22px; padding: 0 4px; color: var(--muted-foreground); font-size: 12px }
 
 .shade {

@@ -1,6 +1,8 @@
-// The caution period, which can be dragged along the race or stretched at either end.
+// The caution period, which can be dragged along the race or stretched at either end, and the
+// button that brings the field in under it.
 import icons { Icon }
 import ../editor
+import ../rules/cheap_stops
 import ../rules/handles { Handle }
 import ../rules/scenario { Caution }
 import ../sliding
@@ -15,7 +17,13 @@ fn add_caution(first: Int) {
 
 pub view CautionRow() {
   <div class="timeline-row caution-row">
-    <span class="hint">"Caution"</span>
+    <button
+      class="small pit"
+      disabled={cheap_stops.pit_lap(editor.scenario) is none}
+      on.click={editor.pit_under_caution()}
+    >
+      "Pit under caution"
+    </button>
     <div class="lane">
       if editor.scenario.caution is some(caution) {
         <div

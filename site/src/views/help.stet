@@ -1,12 +1,17 @@
 import widgets/dialog
 import widgets/shortcuts
 import ../commands
+import ../rules/cheap_stops
 import ../rules/traffic
 import ./words
 
 pub view Help(on.close) {
   <dialog.Dialog class="help" aria-label="How it works" on.close={on.close()}>
-    <h2>"How it works"</h2>
+    // The dialog scrolls to whatever has the focus, so Close is at the top.
+    <header>
+      <h2>"How it works"</h2>
+      <button autofocus on.click={on.close()}>"Close"</button>
+    </header>
     <div class="sides">
       <ul>
         <li>
@@ -45,6 +50,15 @@ pub view Help(on.close) {
         "Pace, tire figures, race conditions and the caution affect only the laps to come, so a finished caution can be dragged forward. A stop that's been made holds nobody up."
       </li>
     </ul>
-    <footer><button autofocus on.click={on.close()}>"Close"</button></footer>
+    <h3>"Pit under caution"</h3>
+    <ul>
+      <li>
+        "The button by the caution brings in every car that's due, ours and rivals alike. The pit lap is the caution's first lap that has yet to be run. A car is due if it has no stop under the caution, and its first stop after it is at most {cheap_stops.due_within} laps after the pit lap."
+      </li>
+      <li>
+        "Only that stop moves, and it's for the same set. A car stays out if its teammate still needs that set."
+      </li>
+      <li>"One Undo puts them all back. The stops don't follow the caution if you move it."</li>
+    </ul>
   </dialog.Dialog>
 }

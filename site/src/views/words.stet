@@ -1,5 +1,7 @@
-// How the page writes times and laps, and explains a refusal.
+// How the page writes times and laps, and explains what was done or refused.
+import ../rules/field { Car }
 import ../rules/plan { Clash }
+import ../rules/tires { TireSet }
 
 // Milliseconds as seconds, to the nearest tenth.
 pub fn tenths(time: Int) -> Text {
@@ -33,6 +35,21 @@ pub fn lap_range(first: Int, last: Int) -> Text {
   if first == last { "lap {first}" } else { "laps {first}–{last}" }
 }
 
+fn listed(items: [Text]) -> Text {
+  if items.size <= 2 { return items.join(" and ") }
+  "{items[..items.size - 1].join(", ")} and {items[items.size - 1]}"
+}
+
+pub fn brought_in(cars: [Car], lap: Int) -> Text {
+  names = if cars.is_empty() { "Nobody" } else { listed(cars.map(car => "{car.driver}")) }
+  "{names} {if cars.size > 1 { "were" } else { "was" }} brought in on lap {lap}."
+}
+
+pub fn left_out(cars: [(Car, TireSet)]) -> Text {
+  names = listed(cars.map(((car, set)) => "{car.driver} ({set.label})"))
+  "Due but left out, since a teammate still needs the set: {names}."
+}
+
 pub fn clash(clash: Clash) -> Text {
   match clash {
     :on_teammate(set, lap) => "{set.label} is on the team's other car on lap {lap}, and needs a lap in the garage between cars."
@@ -51,3 +68,4 @@ expect [0, 49, 50, 949, 950, 61_234].map(tenths) == ["0.0", "0.0", "0.1", "0.9",
 expect [-1250, -49, 0, 400].map(signed) == ["−1.3", "0.0", "0.0", "+0.4"]
 expect lap_range(3, 3) == "lap 3" and lap_range(3, 9) == "laps 3–9"
 expect [1199, 1200, -50].map(hundredths) == ["1.19", "1.20", "0.05"]
+expect brought_in([:okafor, :walsh], 3) == "Okafor and Walsh were brought in on lap 3."

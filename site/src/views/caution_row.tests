@@ -1,0 +1,129 @@
+import test_tabs { BrowserTab, css, open_tab }
+import ../helpers { enter, finish_of, open_race, saved_race, stints_of, stops_of }
+import ../rules/example
+import ../rules/examples { procession }
+import ../rules/field { Car }
+import ../rules/scenario { Scenario }
+
+with test_tabs
+
+const button = "Pit under caution"
+
+// The example race, with its three laps of caution from `first`.
+fn example_with(laps_run: Int, first: Int) -> Scenario {
+  example.scenario().after(:laps_run(laps_run)).after(:caution(Caution { first, last: first + 2 }))
+}
+
+// The newest is first, and each ends with the button that dismisses it.
+fn notices(tab: BrowserTab) -> List<Text> {
+  tab.texts(css(".toast")).map(it => it.replace(" ×", ""))
+}
+
+fn notice(tab: BrowserTab) -> Text? { notices(tab).first() }
+
+// The lap of each car's last stop, down the timeline.
+fn last_stops(tab: BrowserTab) -> Text {
+  Car.all.filter_map(car => stops_of(tab, car).last()).join(" ")
+}
+
+test "a press brings in the cars that are due, is saved, and is one step of Undo" {
+  set_time_limit(120s)
+  tab = open_race(example_with(24, 25))
+  expect finish_of(tab, :okafor) == "P5 +1.6"
+  tab.click(button)
+  expect notice(tab) == "Lindqvist, Moreau, Reyes and Bianchi were brought in on lap 25."
+  expect last_stops(tab) == "26 25 25 20 25 10 25 10 9 26"
+  expect [Car.lindqvist, :moreau, :reyes, :bianchi].map(car => stints_of(tab, car).last())
+    == ["S1 19 laps · 9 old", "S2 19 laps", "M2 19 laps", "S1 19 laps"]
+  expect [Car.moreau, :lindqvist, :okafor].map(car => finish_of(tab, car))
+    == ["P1 wins", "P8 +32.1", "P9 +32.5"]
+
+  pressed = saved_race(tab)
+  tab.click(button)
+  expect notice(tab) == "Nobody was brought in on lap 25." and saved_race(tab) == pressed
+
+  tab.click("Undo")
+  expect saved_race(tab) == example_with(24, 25) and tab.is_disabled("Undo")
+  expect finish_of(tab, :okafor) == "P5 +1.6"
+  tab.click("Redo")
+  tab.reload()
+  expect last_stops(tab) == "26 25 25 20 25 10 25 10 9 26"
+}
+
+test "teammates who are brought together queue, and their stops outlast the caution" {
+  tab = open_race(example_with(24, 26))
+  tab.click(button)
+  expect notice(tab) == "Lindqvist, Moreau and Bianchi were brought in on lap 26."
+  expect last_stops(tab) == "26 26 26 20 28 10 26 10 9 26"
+  expect finish_of(tab, :lindqvist) == "P10 +32.2" and finish_of(tab, :okafor) == "P6 +30.6"
+  tab.click("Lindqvist's stop on lap 26")
+  expect tab.is_visible("Waits 1.4 s until Okafor has left.")
+
+  tab.press_in("Caution on laps 26–28", "right")
+  tab.click("Remove the caution")
+  expect last_stops(tab) == "26 26 26 20 28 10 26 10 9 26"
+}
+
+test "from the grid, a stop that's ten laps off is due, and one that's eleven off isn't" {
+  (first, names, stops, finish) = each(
+    (15, "Tanaka was", "26 34 31 15 28 10 29 10 9 26", "P4 +27.2"),
+    (16, "Okafor, Tanaka and Duarte were", "16 34 31 16 28 10 29 10 9 16", "P6 +23.0"),
+  )
+
+  tab = open_race(example_with(0, first))
+  tab.click(button)
+  expect notice(tab) == "{names} brought in on lap {first}."
+  expect last_stops(tab) == stops and finish_of(tab, :okafor) == finish
+}
+
+test "once the caution has begun, the cars come in on its next lap" {
+  tab = open_race(example_with(22, 23))
+  tab.click("One more lap run")
+  tab.click(button)
+  expect notice(tab)
+    == "Okafor, Lindqvist, Moreau, Reyes, Bianchi and Duarte were brought in on lap 24."
+  expect last_stops(tab) == "24 24 24 20 24 10 24 10 9 24"
+  expect finish_of(tab, :okafor) == "P7 +34.6" and finish_of(tab, :lindqvist) == "P10 +36.0"
+}
+
+test "a car that has stopped under this caution already keeps its next stop" {
+  tab = open_race(example.scenario().after(:move_stop(:okafor, 26, 18)))
+
+  // The press is what makes the field hand in its entry.
+  tab.type("Laps run", "9")
+  tab.click(button)
+  expect notice(tab) == "Tanaka was brought in on lap 10."
+  expect last_stops(tab) == "18 34 31 10 28 10 29 10 9 26"
+}
+
+test "a press that brings nobody in leaves nothing to undo, and needs a lap of caution to come" {
+  tab = open_tab("/")
+  tab.click(button)
+  expect notice(tab) == "Nobody was brought in on lap 9." and tab.is_disabled("Undo")
+  enter(tab, "Laps run", "10")
+  expect not tab.is_disabled(button)
+  if each(true, false) { tab.click("One more lap run") } else { tab.click("Remove the caution") }
+  expect tab.is_disabled(button)
+}
+
+test "a due car whose teammate needs its set is left out, and a second notice says so" {
+  var scenario = procession(20).after(:caution(Caution { first: 5, last: 7 }))
+  scenario.apply(:add_stop(:okafor, 8, :h1))
+  scenario.apply(:add_stop(:lindqvist, 12, :m1))
+  tab = open_race(scenario)
+  tab.click(button)
+  expect notices(tab) == [
+    "Due but left out, since a teammate still needs the set: Lindqvist (M1).",
+    "Okafor was brought in on lap 5.",
+  ]
+  expect last_stops(tab) == "5 12"
+}
+
+test "Help explains the button, and opens at its top though it's longer than the window" {
+  tab = open_tab("/")
+  tab.resize(1280, 600)
+  tab.click("How it works")
+  expect tab.bounding_box(css(".help h2")).y > 0.0
+  expect tab.texts(css(".help h3")).has(button)
+  expect tab.has_text(css(".help"), "its first stop after it is at most 10 laps after the pit lap")
+}
