@@ -11,8 +11,11 @@ import ./words
 
 const usual_laps = 3
 
-fn add_caution(first: Int) {
-  editor.apply(:caution(Caution { first, last: first + usual_laps - 1 }))
+// In a race that's under way, it's for the caution that has just come out.
+fn add_caution() {
+  (laps_run, laps) = (editor.scenario.laps_run(), editor.scenario.laps)
+  first = if laps_run > 0 { laps_run + 1 } else { laps / 2 }
+  editor.apply(:caution(Caution { first, last: min(first + usual_laps - 1, laps) }))
 }
 
 pub view CautionRow() {
@@ -53,11 +56,7 @@ pub view CautionRow() {
         if editor.scenario.caution is none { "Add a caution" } else { "Remove the caution" }
       }
       on.click={
-        if editor.scenario.caution is none {
-          add_caution(editor.scenario.laps / 2)
-        } else {
-          editor.apply(:caution(none))
-        }
+        if editor.scenario.caution is none { add_caution() } else { editor.apply(:caution(none)) }
       }
     >
       if editor.scenario.caution is none {

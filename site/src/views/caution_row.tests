@@ -127,3 +127,13 @@ test "Help explains the button, and opens at its top though it's longer than the
   expect tab.texts(css(".help h3")).has(button)
   expect tab.has_text(css(".help"), "its first stop after it is at most 10 laps after the pit lap")
 }
+
+test "a new caution is at half distance, or once the race is under way on the next three laps" {
+  (laps_run, laps) =
+    each((0, "laps 22–24"), (5, "laps 6–8"), (24, "laps 25–27"), (42, "laps 43–44"), (43, "lap 44"))
+
+  tab = open_race(example.scenario().after(:laps_run(laps_run)))
+  tab.click("Remove the caution")
+  tab.click("Add a caution")
+  expect tab.name_of(css(".band")) == "Caution on {laps}"
+}
