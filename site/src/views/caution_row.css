@@ -13,9 +13,13 @@
 }
 
 .period button { min-height: 0; padding: 0; color: var(--ink); touch-action: none }
-.band { flex: 1; container-type: inline-size; min-width: 0; overflow: hidden; font-size: 11px; font-weight: 700; text-align: center; white-space: nowrap; cursor: grab }
-@container (width < 32px) { .range { display: none } }
-@container (width < 13px) { .band span { display: none } }
+.band { position: relative; flex: 1; container-type: inline-size; min-width: 0; font-size: 11px; font-weight: 700; text-align: center; white-space: nowrap; cursor: grab }
+
+/* Lap numbers that don't fit in the band go beside it, on the side that has more room. */
+.band span { inset: 50% auto auto calc(100% + 10px); translate: 0 -50% }
+.late .band span { inset: 50% calc(100% + 10px) auto auto }
+@container (width < 38px) { .range { position: absolute; background: var(--card); color: var(--caution) } }
+@container (width < 16px) { .band span { position: absolute; background: var(--card); color: var(--caution) } }
 
 /* The edges are mostly outside the band, so that a short one can still be grabbed in the middle. */
 .edge { position: absolute; inset-block: 0; width: 12px; cursor: ew-resize }

@@ -31,6 +31,7 @@ pub view CautionRow() {
       if editor.scenario.caution is some(caution) {
         <div
           class="period"
+          class.late={caution.first + caution.last > editor.scenario.laps}
           style.left="{axis.percent(caution.first - 1)}%"
           style.width="{axis.percent(caution.laps())}%"
         >

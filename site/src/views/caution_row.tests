@@ -137,3 +137,23 @@ test "a new caution is at half distance, or once the race is under way on the ne
   tab.click("Add a caution")
   expect tab.name_of(css(".band")) == "Caution on {laps}"
 }
+
+test "a caution's lap numbers can be read, however narrow it is and wherever it's put" {
+  set_time_limit(120s)
+  (first, last, numbers) = each((1, 3, "1–3"), (38, 40, "38–40"), (76, 78, "76–78"), (78, 78, "78"))
+  tab = open_race(procession(78).after(:caution(Caution { first, last })))
+  for width in [1440, 390] {
+    tab.resize(width, 800)
+    expect tab.texts(css(".band")) == [numbers]
+    [lane, start, band, label, end] = tab.bounding_boxes(
+      css(".caution-row :is(.lane, .edge, .band, .band span)")
+    ) else panic("a part of the row is missing")
+    (left, right) = (label.x, label.x + label.width)
+    expect lane.x <= left and right <= lane.x + lane.width
+
+    // They're wholly in the band, or else clear of it and its edges.
+    expect (band.x <= left and right <= band.x + band.width)
+      or right < start.x + 0.5
+      or left > end.x + end.width - 0.5
+  }
+}
