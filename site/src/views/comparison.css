@@ -15,7 +15,9 @@ section { display: flex; flex-direction: column }
 }
 
 .option b { font-size: 12px }
-.option small { grid-row: 2 / -1; color: var(--muted-foreground); font-size: 10px; white-space: normal }
+.option small { grid-row: 2 / -1; margin: 2px; color: var(--muted-foreground); font-size: 10px; white-space: normal }
+button.option { container-type: inline-size }
+@container (width < 40px) { .option small { writing-mode: vertical-rl; rotate: 180deg } }
 button.option:enabled:hover { background: var(--muted) }
 .option[aria-pressed="true"] { border-color: var(--muted-foreground); background: var(--muted) }
 .best .finishes { padding: 0 4px; border-radius: 4px; background: var(--good); color: var(--ink) }

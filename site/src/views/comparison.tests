@@ -58,6 +58,18 @@ test "a lap that can't be used says why" {
   expect tab.has_text(css(".toast"), "M1 is on the team's other car on lap 7")
 }
 
+test "the labels on laps that are run stay in their own columns" {
+  set_time_limit(120s)
+  tab = open_race(stop_on(9).after(:laps_run(8)))
+  tab.resize(each(320, 390, 900, 1440), 800)
+  expect tab.texts(css(".option small")) == List.filled(4, "Already run")
+  boxes = tab.bounding_boxes(css("button.option:disabled, .option small"))
+  for at in 0..8 by 2 {
+    (column, label) = (boxes[at], boxes[at + 1])
+    expect column.x + 1.0 < label.x and label.x + label.width < column.x + column.width - 1.0
+  }
+}
+
 test "on a random race, each nearby lap's figures are what happens once it's pressed" {
   set_time_limit(120s)
   seed = each(0..4)
