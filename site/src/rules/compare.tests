@@ -1,4 +1,4 @@
-import ./examples { Style, place_after, procession, random_scenario }
+import ./examples { Stage, Style, place_after, procession, random_race, stops_to_come }
 import ./tires { Rubber }
 
 // Duarte runs alone at the back, on two sets that each wear by 0.1 s a lap.
@@ -55,8 +55,8 @@ test "each nearby lap's figures are what happens once the stop is moved there" (
   car: Car,
   choice: u8,
 ) {
-  scenario = random_scenario(seed, each(Style.all))
-  laps = scenario.stops(car)
+  scenario = random_race(seed, each(Style.all), each(Stage.all))
+  laps = stops_to_come(scenario, car)
   if laps.is_empty() { return }
   at = Int(choice) % laps.size
   (previous, stop, next) = (laps.get(at - 1) else 0, laps[at], laps.get(at + 1) else scenario.laps)
@@ -64,7 +64,9 @@ test "each nearby lap's figures are what happens once the stop is moved there" (
   expect found.map(it => (it.shift, it.lap))
     == List.filled_by(9, step => (step - 4, stop + step - 4))
   for option in found {
-    expect (option.verdict != :out_of_reach) == (previous < option.lap < next)
+    is_run = 1 <= option.lap <= scenario.laps_run()
+    expect (option.verdict == :already_run) == is_run
+    expect (option.verdict != :out_of_reach) == (is_run or previous < option.lap < next)
     match option.verdict {
       :already_run | :out_of_reach => {}
       :blocked(_) => expect nudged(scenario, car, stop, option.lap) fails Clash.on_teammate(_, _)

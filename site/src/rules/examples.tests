@@ -6,6 +6,7 @@ import ./scenario {
   Caution, Conditions, Scenario, min_laps, max_laps, max_passing_margin, min_lane_loss,
   max_lane_loss, min_stop_time, max_stop_time, max_deficit,
 }
+import ./standing { max_typed_gap }
 import ./tires { Rubber, TireSet }
 
 // Ten equal cars on tires that cost nothing, so that they lap in 80 s, 0.4 s apart, in the order of
@@ -46,6 +47,42 @@ pub fn random_scenario(seed: u32, style: Style) -> Scenario {
   }
 
   scenario
+}
+
+pub type Stage = on_the_grid | under_way
+
+// The same, before its start or with some laps run. Then gaps have been typed, once or twice, and
+// a pace and the caution may have changed since.
+pub fn random_race(seed: u32, style: Style, stage: Stage) -> Scenario {
+  var scenario = random_scenario(seed, style), rng = random.new(~seed)
+  if stage == :on_the_grid { return scenario }
+  laps_run = figure(edit rng, 1, scenario.laps - 1)
+  for laps in [figure(edit rng, 1, laps_run), laps_run] {
+    scenario.apply(:laps_run(laps))
+    type_gaps(edit scenario, edit rng)
+  }
+
+  scenario.apply(:deficit(Car.all[rng.below(10)], rng.below(4) * 400))
+  if rng.below(2) == 0 {
+    scenario.apply(:caution(Caution { first: laps_run + 1, last: laps_run + 1 + rng.below(3) }))
+  }
+
+  scenario
+}
+
+// They're either left as forecast, or full of dead heats, or within a lap, or up to the limit.
+fn type_gaps(edit scenario: Scenario, edit rng: random.Rng) {
+  (steps, step) = [(0, 0), (3, 400), (60_000, 1), (max_typed_gap, 1)][rng.below(4)]
+  for car in Car.all {
+    if steps > 0 and rng.below(4) > 0 {
+      scenario.apply(:gap(car, step * figure(edit rng, 0, steps)))
+    }
+  }
+}
+
+// The stops that a car has yet to make.
+pub fn stops_to_come(scenario: Scenario, car: Car) -> List<Int> {
+  scenario.stops(car).filter(lap => lap > scenario.laps_run())
 }
 
 fn crowded_setup(edit rng: random.Rng) -> Scenario {
@@ -119,12 +156,18 @@ fn figure(edit rng: random.Rng, low: Int, high: Int) -> Int {
 
 // What settles a dead heat after a lap: the lesser pace on it, and then the better grid slot.
 pub fn tie_break(race: Race, car: Car, lap: Int) -> (Int, Int) {
-  (race.lap(car, lap).pace, race.grid_times[Int(car)])
+  pace = race.past.get(lap - 1)?.pace(car) else race.lap(car, lap).pace
+  (pace, race.grid_times[Int(car)])
+}
+
+// When a car is done with a lap and its stop, or the gap that was kept if the lap has been run.
+pub fn time_after(race: Race, car: Car, lap: Int) -> Int {
+  race.past.get(lap - 1)?.gap(car) else race.lap(car, lap).done()
 }
 
 // The order after a lap, from nothing but the recorded times.
 pub fn order_after(race: Race, lap: Int) -> List<Car> {
-  Car.all.sorted_by(car => (race.lap(car, lap).done(), tie_break(race, car, lap)))
+  Car.all.sorted_by(car => (time_after(race, car, lap), tie_break(race, car, lap)))
 }
 
 pub fn place_after(race: Race, car: Car, lap: Int) -> Int {

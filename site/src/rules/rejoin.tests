@@ -1,4 +1,4 @@
-import ./examples { Style, procession, random_scenario, tie_break }
+import ./examples { Stage, Style, procession, random_race, stops_to_come, tie_break }
 import ./scenario { Caution }
 import ./simulation
 
@@ -84,7 +84,7 @@ test "of two cars that reach the pit lane together, the faster is ahead" {
   expect (second.position_before, second.stop.wait()) == (2, 3000)
 }
 
-// The rest check every stop of a race made at random against that race's recorded times.
+// The rest check every stop to come in a race made at random against that race's recorded times.
 
 // The cars by a time of theirs after a lap.
 fn ranked(race: Race, lap: Int, time_of: fn(Car) -> Int) -> List<Car> {
@@ -92,10 +92,10 @@ fn ranked(race: Race, lap: Int, time_of: fn(Car) -> Int) -> List<Car> {
 }
 
 test "the places before and after a stop, and the cars next to it, are the race's" (seed: u32) {
-  scenario = random_scenario(seed, each(Style.all))
+  scenario = random_race(seed, each(Style.all), each(Stage.all))
   race = simulation.run(scenario)
   for car in Car.all {
-    for lap in scenario.stops(car) {
+    for lap in stops_to_come(scenario, car) {
       found = at_stop(scenario, race, car, lap)
       expect ranked(race, lap, it => race.lap(it, lap).ends)[found.position_before - 1] == car
       order = ranked(race, lap, it => race.lap(it, lap + 1).starts)
@@ -109,10 +109,10 @@ test "the places before and after a stop, and the cars next to it, are the race'
 test "a neighbor has the gap, tires and pace that are shown, and passes only if it's said to be able" (
   seed: u32,
 ) {
-  scenario = random_scenario(seed, each(Style.all))
+  scenario = random_race(seed, each(Style.all), each(Stage.all))
   race = simulation.run(scenario)
   for car in Car.all {
-    for lap in scenario.stops(car) {
+    for lap in stops_to_come(scenario, car) {
       found = at_stop(scenario, race, car, lap)
       mine = race.lap(car, lap + 1)
       for other in [found.ahead, found.behind].filter_map(it => it) {
@@ -133,13 +133,13 @@ test "a neighbor has the gap, tires and pace that are shown, and passes only if 
 }
 
 test "the road has every car that begins a lap within five seconds, and no other" (seed: u32) {
-  scenario = random_scenario(seed, each(Style.all))
+  scenario = random_race(seed, each(Style.all), each(Stage.all))
   race = simulation.run(scenario)
   for car in Car.all {
-    for lap in scenario.stops(car) {
+    for lap in stops_to_come(scenario, car) {
       var expected = List<(Int, Car, Int, TireSet)>()
       for other in Car.all.filter(it => it != car) {
-        for number in 2..=scenario.laps {
+        for number in max(race.first_lap(), 2)..=scenario.laps {
           lead = race.lap(car, lap + 1).starts - race.lap(other, number).starts
           if lead.abs() <= 5000 {
             expected.push((lead, other, number - (lap + 1), scenario.set_on(other, number)))
@@ -155,10 +155,10 @@ test "the road has every car that begins a lap within five seconds, and no other
 }
 
 test "the holdups are all the time that the new stint loses under green, worst first" (seed: u32) {
-  scenario = random_scenario(seed, each(Style.all))
+  scenario = random_race(seed, each(Style.all), each(Stage.all))
   race = simulation.run(scenario)
   for car in Car.all {
-    for stint in scenario.stints(car)[1..] {
+    for stint in scenario.stints(car).filter(it => it.first > race.first_lap()) {
       numbers = List.filled_by(stint.laps(), at => stint.first + at)
       slowed = numbers
         .filter(it => not scenario.is_caution(it))
