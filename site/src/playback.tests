@@ -1,9 +1,11 @@
 import test_tabs { BrowserTab, css, wait }
 import ./helpers { open_race }
-import ./rules/examples { procession }
+import ./rules/examples { Style, order_after, procession, random_race }
 import ./rules/field { Car }
 import ./rules/scenario { Caution }
+import ./rules/simulation
 import ./views/track { Point }
+import ./views/words
 
 with test_tabs
 
@@ -87,4 +89,28 @@ test "scrubbing and playing go back no further than the laps that are run" {
   }
 
   expect status(tab) == "Lap 13 of 20, Green" and tab.value("Scrub through the race") == "240"
+}
+
+test "on a random race that's under way, the circuit goes from the gaps that were kept to the flag" {
+  set_time_limit(120s)
+  scenario = random_race(u32(each(0..4)), each(Style.all), :under_way)
+  (race, last_run) = (simulation.run(scenario), scenario.laps_run())
+  (order, kept) = (order_after(race, last_run), scenario.standing(last_run))
+  tab = open_race(scenario)
+  flag = if scenario.is_caution(last_run + 1) { "Caution" } else { "Green" }
+  expect status(tab) == "Lap {last_run + 1} of {scenario.laps}, {flag}"
+  rows = tab.texts(css(".order tbody tr"))
+  for at, car in order {
+    gap = kept.gap(car) - kept.gap(order[0])
+    expect is_at(tab, car, F64(last_run) - F64(gap) / 80_000.0)
+    tires =
+      "{scenario.set_on(car, last_run + 1).label} {words.age(scenario.tire_age(car, last_run + 1))}"
+    expect rows[at]
+      == "{at + 1} {car.driver} {tires} {if at == 0 { "Leader" } else { words.signed(gap) }}"
+  }
+
+  tab.type("Scrub through the race", "{scenario.laps * 20}")
+  result = order_after(race, scenario.laps)
+  expect is_at(tab, result[0], F64(scenario.laps))
+  expect tab.texts(css(".order .driver")) == result.map(car => "{car.driver}")
 }

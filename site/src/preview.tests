@@ -1,6 +1,6 @@
 import test_tabs { BrowserTab, css, role, wait }
 import ./helpers { click_lap, finish_of, open_race, point_at_lap, saved_race, stops_of }
-import ./rules/examples { Style, place_after, procession, random_scenario }
+import ./rules/examples { Stage, Style, place_after, procession, random_race }
 import ./rules/scenario { Scenario }
 import ./rules/tires { TireSet }
 
@@ -175,10 +175,18 @@ fn all_of_the_preview(tab: BrowserTab) -> List<Text> {
 test "on a random race, the previewed split is what happens once it's clicked" {
   set_time_limit(120s)
   seed = each(0..8)
-  planned = random_scenario(u32(seed), each(Style.all))
+  planned = random_race(u32(seed), each(Style.all), each(Stage.all))
   splits = open_splits(planned)
-  (car, lap) = splits[seed * 37 % splits.size]
   tab = open_race(planned)
+
+  // With one lap left to run, it's too late for any stop.
+  if planned.laps_run() == planned.laps - 1 {
+    point_at_lap(tab, :okafor, F64(planned.laps) - 0.2, race_laps: planned.laps)
+    expect splits.is_empty() and tab.count(css(".cut, .rejoin")) == 0
+    return
+  }
+
+  (car, lap) = splits[seed * 37 % splits.size]
   point_at_lap(tab, car, F64(lap), race_laps: planned.laps)
   (promise, previewed) = (tab.texts(css(".cut")), all_of_the_preview(tab))
   expect saved_race(tab) == planned

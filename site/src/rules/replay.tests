@@ -1,4 +1,4 @@
-import ./examples { procession, random_scenario, Style }
+import ./examples { Stage, Style, order_after, procession, random_race }
 import ./scenario { Scenario }
 import ./simulation
 
@@ -25,10 +25,12 @@ test "the second teammate stands behind the box until the first has left" {
 }
 
 test "no car ever goes backward, and the gaps grow down the order" (seed: u32) {
-  scenario = random_scenario(seed, each(Style.all))
+  scenario = random_race(seed, each(Style.all), each(Stage.all))
   replay = Replay(simulation.run(scenario))
-  var reached = List.filled(Car.all.size, -1.0)
-  for step in 0..=scenario.laps * 10 {
+
+  // No car starts a whole lap behind the grid, but a gap can be any number of laps.
+  var reached = List.filled(Car.all.size, if scenario.laps_run() == 0 { -1.0 } else { -1e9 })
+  for step in scenario.laps_run() * 10..=scenario.laps * 10 {
     time = replay.time_after(F64(step) / 10.0)
     expect (replay.laps_at(time) - F64(step) / 10.0).abs() < 1e-9
     places = replay.places(time)
@@ -37,5 +39,31 @@ test "no car ever goes backward, and the gaps grow down the order" (seed: u32) {
       expect at == 0 or place.gap >= places[at - 1].gap
       reached[Int(place.car)] = place.distance
     }
+  }
+}
+
+test "a race that's under way begins in the order of its gaps, 80 s to the lap" (seed: u32) {
+  scenario = random_race(seed, each(Style.all), :under_way)
+  (race, laps_run) = (simulation.run(scenario), scenario.laps_run())
+  (replay, kept) = (Replay(race), scenario.standing(laps_run))
+  places = replay.places(replay.time_after(F64(laps_run)))
+  expect places.map(it => it.car) == order_after(race, laps_run)
+  for place in places {
+    expect place.gap == kept.gap(place.car) - kept.gap(places[0].car) and not place.is_in_pits
+    expect (place.distance - (F64(laps_run) - F64(place.gap) / 80_000.0)).abs() < 1e-9
+  }
+}
+
+test "each car is at the line as it ends a lap, or in its box as its stop ends" (
+  seed: u32,
+  car: Car,
+) {
+  race = simulation.run(random_race(seed, each(Style.all), each(Stage.all)))
+  replay = Replay(race)
+  for number in race.first_lap()..=race.laps() {
+    lap = race.lap(car, number)
+    found = replay.places(F64(lap.stop?.leaves else lap.ends)).first_where(it => it.car == car)
+    expect found.map(it => ((it.distance - F64(number)).abs() < 1e-9, it.is_in_pits))
+      == (true, lap.stop is not none)
   }
 }

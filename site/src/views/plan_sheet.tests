@@ -1,7 +1,9 @@
 import test_tabs { BrowserTab, css }
 import ../helpers { open_race }
 import ../rules/example
-import ../rules/examples { Style, order_after, place_after, procession, random_scenario }
+import ../rules/examples {
+  Stage, Style, order_after, place_after, procession, random_race, time_after,
+}
 import ../rules/field { Team }
 import ../rules/plan { Stint }
 import ../rules/race { Race }
@@ -84,7 +86,7 @@ fn stint_row(scenario: Scenario, race: Race, car: Car, stint: Stint) -> Text {
   (order, place) = (order_after(race, stint.last), place_after(race, car, stint.last))
   gaps = [place - 2, place].map(at => {
     other = order.get(at) else return "–"
-    "{other.code} {words.seconds(race.lap(other, stint.last).done() - race.lap(car, stint.last).done())}"
+    "{other.code} {words.seconds(time_after(race, other, stint.last) - time_after(race, car, stint.last))}"
   })
 
   then = if stint.last == scenario.laps { "Flag" } else { "Pit on {stint.last}" }
@@ -101,6 +103,7 @@ fn stint_row(scenario: Scenario, race: Race, car: Car, stint: Stint) -> Text {
 }
 
 fn notes(scenario: Scenario, race: Race, car: Car, lap: Int) -> List<Text> {
+  if lap <= scenario.laps_run() { return ["Run"] }
   stop = race.lap(car, lap).stop else return []
   var notes = List<Text>()
   if scenario.is_caution(lap) { notes.push("Under caution.") }
@@ -150,6 +153,8 @@ fn with_fifths_of_wear(take scenario: Scenario, fifths: Size) -> Race {
 fn expect_sheet_for(tab: BrowserTab, scenario: Scenario) {
   race = simulation.run(scenario)
   tab.click("Print plan")
+  expect tab.texts(css(".sheet > header > b"))
+    == if scenario.laps_run() == 0 { [] } else { ["After lap {scenario.laps_run()}"] }
   for car in [Car.okafor, :lindqvist] {
     slot = 1 + (scenario.grid.find(car) else panic("it isn't on the grid"))
     expect tab.texts(css("#plan-{car.name} h3"))
@@ -169,7 +174,7 @@ fn expect_sheet_for(tab: BrowserTab, scenario: Scenario) {
 
 test "on a random race, the sheet has the race's gaps, and the new ones once a stop is moved" {
   set_time_limit(120s)
-  scenario = random_scenario(u32(each(0..6)), each(Style.all))
+  scenario = random_race(u32(each(0..6)), each(Style.all), each(Stage.all))
   tab = open_race(scenario)
   expect_sheet_for(tab, scenario)
 
