@@ -153,8 +153,6 @@ proof fn is_served_after_their_stops(simulation: Simulation, car: Car) {
         )
     }
   }
-
-  prove car.teammate().teammate() == car
 }
 
 // One more stop keeps the rule of the box, if it's rightly served after all of the teammate's.

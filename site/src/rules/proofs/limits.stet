@@ -32,11 +32,6 @@ proof fn is_bounded(simulation: Simulation) {
       and simulation.race.cars[at].size <= max_laps
   }
 
-  prove every at in 0..5 {
-    simulation.garages[Int(Team.all[at])].plan.laps() <= max_laps
-      and simulation.garages[at].plan.laps() <= max_laps
-  }
-
   prove simulation.race.cars.sum(laps => laps.size) <= 10 * max_laps
   prove every garage in simulation.garages {
     0 <= garage.lap(:first) + garage.lap(:second) <= 2 * max_laps
