@@ -38,19 +38,20 @@ These are proved of the whole race that the page forecasts, for every scenario, 
 It's also proved that:
 
 - **An edit does just what it says.** One to a car's stints changes only the laps that it names, and no other car's plan. Every other figure stays as it was, except that a shorter race brings the caution forward. An edit never panics. It's refused only if its set isn't free or wouldn't be a change of tires, if it would change the past, or if the lap, stop or slot that it names isn't there to be had, and then it changes nothing.
+- **Pit under caution** takes the caution's first lap that has yet to be run, and brings in just the due cars whose sets are free. Each gets its planned set on that lap, and nothing else in the scenario changes. A second press brings nobody in, and neither panics. The button, its notices, saving and Undo are only tested.
 - **Laps that are run keep their stints and gaps,** and the grid stays, through every edit but lowering Laps run or typing the last lap's gaps. A newly run lap gets the forecast's gaps.
 - **A split that's offered is accepted,** and one is offered whenever the car can stop there and any set would do.
 - **A nearby lap is called possible** just when moving the stop there would be accepted, and no possible lap beats the one that's called best.
 - **The order after a lap** goes by the recorded times, with each car in it once.
 - **The scenarios behind the printed plan's two other runs** differ only in their wear.
 
-Apart from the first, the proofs in that list say nothing of a call that panics. A saved race is checked against the rules for plans as it's read, and the example is shown if it breaks one.
+Apart from the first two, the proofs in that list say nothing of a call that panics. A saved race is checked against the rules for plans as it's read, and the example is shown if it breaks one.
 
 The rest is only tested:
 
-- **On races made at random,** of any length and with any figures, some of them full of dead heats: the rejoin preview's places, neighbors and holdups, the figures for each nearby lap, that a split's set costs least, leaving traffic aside, how far a stop slides, that no result depends on a car's name or row, and that no car goes backward on the circuit.
-- **On such races, run to a random lap:** that raising Laps run from 0 changes no position or gap, if teammates are within 80 s. The other random races start from the grid, so a race that's under way has its preview, circuit and printed plan tested only on races made by hand.
-- **On the page, with a few dozen such races:** that the previewed split and each nearby lap's figures are what happens once they're pressed, that the printed plan has the race's gaps before and after a stop is moved, and that the timeline draws every stint.
+- **On races made at random,** of any length and with any figures, some of them full of dead heats: the rejoin preview's places, neighbors and holdups, the figures for each nearby lap, that a split's set costs least, leaving traffic aside, how far a stop slides, that no result depends on a car's name or row, and that each car goes only forward on the circuit, and is at the line when the race says so.
+- **On such races, run to a random lap:** that raising Laps run from 0 changes no position or gap, if teammates are within 80 s. With gaps typed as well, some level and some up to 999 s, the rejoin preview, the nearby laps and the circuit get the same checks as from the grid, and the circuit begins at those gaps.
+- **On the page, with a few dozen such races:** that the previewed split and each nearby lap's figures are what happens once they're pressed, that the printed plan has the race's gaps before and after a stop is moved, and that the timeline draws every stint. The split and the printed plan are also checked on races that are under way, as are the circuit and the running order at their first moment and at the flag.
 - **On races made by hand,** with answers worked out by hand: all else that the page draws or handles, such as dragging, the keyboard, undo, saving and the gap chart. That a save outlasts a killed browser has only been tried by hand.
 
 ## What the brief left open
@@ -91,7 +92,7 @@ These must always hold:
 
 - The pit lap is the caution's first lap that has yet to be run. The button is disabled if there's none.
 - A car is due if it has no stop on any of the caution's laps, run or not, and its first stop after the caution is at most ten laps after the pit lap. That goes for ours and rivals alike.
-- A press moves each due car's stop to the pit lap, for the same set, unless its teammate has that set on the pit lap or before the planned stop. A teammate that comes in too can't hand it over, since a set needs a lap in the garage.
+- A press moves each due car's stop to the pit lap, for the same set, unless its teammate has that set at any time from the pit lap until the planned stop. A teammate that comes in too can't hand it over, since a set needs a lap in the garage.
 - A notice gives the lap, and names the cars that were brought in, or says that nobody was. Then there's nothing to undo.
 - Afterward these are ordinary stops, which don't follow the caution.
 
@@ -103,6 +104,6 @@ These must always hold:
 
 ## The code
 
-site/src/rules/ is the model, with no vars or views. Start with plan.stet, garage.stet and traffic.stet, which keep the rules, and simulation.stet, which runs a race through them. regulations.stet states the rules of a whole race for its claims, and rules/proofs/ has their proofs. The proofs/ at the top has those that `stet prove` saved. The files in site/src/ hold the page's state, and site/src/views/ draws it.
+site/src/rules/ is the model, with no vars or views. Start with plan.stet, garage.stet and traffic.stet, which keep the rules, and simulation.stet, which runs a race through them. cheap_stops.stet has Pit under caution. regulations.stet states the rules of a whole race for its claims, and rules/proofs/ has their proofs. The proofs/ at the top has those that `stet prove` saved. The files in site/src/ hold the page's state, and site/src/views/ draws it.
 
 The page uses Stet's look, data tables, sortable list and its dragging, undo, dialogs, tabs, toasts, tooltips, shortcuts and icons. It leaves out widgets/range_slider for the caution, since that can't move both ends at once. The comparison is a row of buttons with bars in them, and not a data table, because each of its columns is something to press. Nor are the gap fields, which sit on the timeline's rows.
