@@ -4,6 +4,7 @@ import ../rules/example
 import ../rules/examples { procession }
 import ../rules/field { Car }
 import ../rules/scenario { Scenario }
+import ../rules/tires { TireSet }
 
 with test_tabs
 
@@ -117,6 +118,25 @@ test "a due car whose teammate needs its set is left out, and a second notice sa
     "Okafor was brought in on lap 5.",
   ]
   expect last_stops(tab) == "5 12"
+}
+
+test "the whole field comes in at once, late in the longest race with the most stops" {
+  set_time_limit(120s)
+  var scenario = procession(78).after(:caution(Caution { first: 76, last: 76 }))
+  for car in Car.all {
+    sets = if car.seat == :first { [TireSet.s1, :s2] } else { [TireSet.h1, :h2] }
+    for lap in 1..=75 { scenario.apply(:add_stop(car, lap, sets[lap % 2])) }
+    scenario.apply(:add_stop(car, 77, sets[0]))
+  }
+
+  scenario.apply(:laps_run(75))
+  tab = open_race(scenario)
+  tab.click(button)
+  expect notice(tab)
+    == "Okafor, Lindqvist, Moreau, Tanaka, Reyes, Novak, Bianchi, Haddad, Walsh and Duarte were brought in on lap 76."
+  expect Car.all.all(car => saved_race(tab).stops(car) == List.filled_by(76, at => at + 1))
+  tab.click("Undo")
+  expect saved_race(tab) == scenario and tab.is_disabled("Undo")
 }
 
 test "Help explains the button, and opens at its top though it's longer than the window" {
