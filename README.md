@@ -24,28 +24,31 @@ The last 200 changes can be undone, until the page is reloaded or another tab ma
 
 ## The rules
 
-These are proved of the whole race that the page forecasts, for every scenario, from its recorded times. It's proved to begin from the grid, or at the gaps of the last lap that's run. Running a race is also proved to end, and never to panic.
+Every forecast is proved to keep the rules below, and to end without a panic. It's also proved to begin from the grid, or at the gaps of the last lap that's run.
+
+The rules about time cover only the laps still to come. A stop on a lap that's run counts as over, even for a car that's too far behind to have made it yet, so its teammate waits for neither the box nor the set.
 
 | Rule | What's proved |
 |-|-|
-| Each car's stints add up to exactly the race's laps. | The stints follow one another with no gap, however they were edited. Every car runs every lap, and stops on just the laps that its plan says, at the full cost of the lane and the tire change. |
+| Each car's stints add up to exactly the race's laps. | The stints follow one another with no gap, however they were edited. Every car runs every lap, and stops on just the laps that its plan says. Each stop costs the tire change, any wait, and the pit lane, which is halved under caution. |
 | A tire set is never on two cars at once. | No plan has a set on both cars on the same lap, or on laps next to each other. In the race, work never starts on fitting a set until the teammate that had it has left the box without it, even if they're laps apart. |
 | A reused set keeps its wear. | A set's age is exactly its laps before the race, plus its earlier laps on both cars. Each lap's pace pays for that age and no other wear, and no lap is quicker than its pace. |
 | When teammates stop together, the second waits until the first has left. | That has no exception on the same lap. On different laps, the first to arrive is served first, unless it needs a set that its teammate has yet to finish with. Work starts as a car arrives, or else the moment that its teammate leaves. |
-| Passing takes the chosen advantage. | A car ends a lap at least 0.4 s behind every car that began it ahead, unless the flag is green and it's faster than that one by the margin. Under green, it loses time only to a car ahead that it can't pass, and the race names that car. |
-| A caution bunches up the field. | On each of its laps, a car whose pace is 92 s or better either ends 0.4 s behind a car that was ahead, or gains at least 18 s on the leader. A slower car may not catch up. |
+| Passing takes the chosen advantage. | Stops aside, a car ends a lap at least 0.4 s behind every car that began it ahead, unless the flag is green and it's faster than that one by the margin. Under green, it loses time only to a car ahead that it can't pass, and the race names that car. |
+| A caution bunches up the field. | Stops aside, on each of its laps a car whose pace is 92 s or better either ends 0.4 s behind a car that was ahead, or gains at least 18 s on the leader. A slower car may not catch up. |
 
 It's also proved that:
 
-- **An edit does just what it says.** One to a car's stints changes only the laps that it names, and no other car's plan. Every other figure stays as it was, except that a shorter race brings the caution forward. An edit never panics. It's refused only if its set isn't free or wouldn't be a change of tires, if it would change the past, or if the lap, stop or slot that it names isn't there to be had, and then it changes nothing.
-- **Pit under caution** takes the caution's first lap that has yet to be run, and brings in just the due cars whose sets are free. Each gets its planned set on that lap, and nothing else in the scenario changes. A second press brings nobody in, and neither panics. The button, its notices, saving and Undo are only tested.
-- **Laps that are run keep their stints and gaps,** and the grid stays, through every edit but lowering Laps run or typing the last lap's gaps. A newly run lap gets the forecast's gaps.
+- **An edit does just what it says.** Editing a stint changes only that stint, and editing a stop only the stints beside it. No edit has any other effect, except that a new distance stretches or cuts the stints, and brings forward a caution that no longer fits.
+- **An edit that's refused changes nothing.** It's refused only if its set isn't free or wouldn't be a change of tires, if it would change the past, or if there's no such lap, stop or grid slot. A stop also can't go onto or past the car's next or previous one.
+- **Pit under caution** takes the caution's first lap that has yet to be run, and brings in just the due cars whose sets are free. Each gets its planned set on that lap, and nothing else that you've entered changes. A second press brings nobody in. A set counts as free by lap numbers, so a car that's brought in may still wait for a teammate that's a lap or more behind. The button, its notices, saving and Undo are only tested.
+- **Laps that are run keep their stints and gaps,** and the grid stays, through every edit but lowering Laps run or typing the last lap's gaps. Undo, Redo and Start over replace the whole race, past included. A newly run lap gets the forecast's gaps.
 - **A split that's offered is accepted,** and one is offered whenever the car can stop there and any set would do.
-- **A nearby lap is called possible** just when moving the stop there would be accepted, and no possible lap beats the one that's called best.
-- **The order after a lap** goes by the recorded times, with each car in it once.
-- **The scenarios behind the printed plan's two other runs** differ only in their wear.
+- **A nearby lap is called possible** just when moving the stop there would be accepted, and no possible lap has better figures than the one that's called best. The figures themselves are only tested.
+- **The order at the end of a lap** goes by the cars' times, with each car in it once. The circuit, and the running order before the flag, fill in between those times, and aren't proved.
+- **The printed plan's runs with less and more wear** change nothing else about the race.
 
-Apart from the first two, the proofs in that list say nothing of a call that panics. A saved race is checked against the rules for plans as it's read, and the example is shown if it breaks one.
+Of that list, only edits and Pit under caution are proved never to panic. A saved race is checked against the rules for plans as it's read. If it breaks one, the example is shown, with no notice.
 
 The rest is only tested:
 
