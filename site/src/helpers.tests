@@ -22,6 +22,13 @@ pub fn enter(tab: BrowserTab, label: Str, text: Str) {
   tab.press("enter")
 }
 
+// Reads the notice that's showing, and dismisses it, so that it can't be mistaken for the next.
+pub fn take_notice(tab: BrowserTab) -> Text? {
+  notice = try tab.texts(css(".toast")).first()
+  tab.fire_event(css(".toast button"), "click")
+  notice.replace(" ×", "")
+}
+
 // Moves the pointer to a place on a car's row, measured in laps.
 pub fn point_at_lap(tab: BrowserTab, car: Car, laps: F64, race_laps: Int = 20) {
   lane = css("#row-{car.name} .lane")

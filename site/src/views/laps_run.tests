@@ -1,6 +1,6 @@
 import json
 import test_tabs { BrowserTab, css, open_tab }
-import ../helpers { enter, finish_of, open_race, saved_race, stints_of }
+import ../helpers { enter, finish_of, open_race, saved_race, stints_of, take_notice }
 import ../rules/example
 
 with test_tabs
@@ -122,6 +122,35 @@ test "a gap or a number of laps that can't be is refused with a notice" {
   expect tab.has_text(css(".toast"), "{label} has to be")
   expect gap_of(tab, :moreau) == 3.0 and tab.value("Laps run") == "24"
   expect saved_race(tab) == scenario and tab.is_disabled("Undo")
+}
+
+test "minutes, a comma or a lap down is refused, and isn't a step of Undo" {
+  set_time_limit(120s)
+  tab = example_after(24)
+  key = each("enter", "tab")
+  for (label, text) in [
+    ("Okafor's gap", "1:05.2"),
+    ("Okafor's gap", "12,5"),
+    ("Okafor's gap", "1 LAP"),
+    ("Laps run", "2,5"),
+  ] {
+    tab.type(label, text)
+    tab.press(key)
+    expect tab.value("Okafor's gap") == "1.400" and tab.value("Laps run") == "24"
+    expect take_notice(tab)?.starts_with("{label} has to be") == true
+    expect finish_of(tab, :okafor) == "P7 +30.0"
+  }
+
+  tab.click("Undo")
+  expect tab.value("Laps run") == "0"
+}
+
+test "a gap in plain seconds is taken, with or without its sign" {
+  tab = example_after(24)
+  enter(tab, "Okafor's gap", "65.2")
+  expect finish_of(tab, :okafor) == "P10 +66.9"
+  enter(tab, "Okafor's gap", "+1.5")
+  expect tab.value("Okafor's gap") == "1.500" and finish_of(tab, :okafor) == "P7 +30.0"
 }
 
 test "Tab goes down the cars' gaps, which stay on their rows" {
