@@ -1,0 +1,102 @@
+import test_tabs { BrowserTab }
+import ../helpers { enter, open_race, saved_race, take_notice }
+import ../rules/example
+import ../rules/scenario { Change, Scenario }
+import ../rules/tires { Rubber }
+
+with test_tabs
+
+// One of each kind of field on the page.
+table Field | label: Str      | panel: Str   | counts_laps: Bool {
+  laps_run  | "Laps run"      | "Gaps"       | true
+  gap       | "Okafor's gap"  | "Gaps"       | false
+  car_pace  | "Okafor's pace" | "Race setup" | false
+  set_pace  | "M1's pace"     | "Tire sets"  | false
+  wear      | "M1's wear"     | "Tire sets"  | false
+  age       | "M1's age"      | "Tire sets"  | true
+}
+
+fn under_way() -> Scenario { example.scenario().after(:laps_run(24)) }
+
+fn open_field(field: Field) -> BrowserTab {
+  tab = open_race(under_way())
+  tab.click(field.panel)
+  tab
+}
+
+// The race with a number in a field, which is laps or milliseconds.
+fn Field.set_to(self, number: Int) -> Scenario {
+  m1 = under_way().rubber(:kestrel, :m1)
+  change: Change = match self {
+    :laps_run => :laps_run(number)
+    :gap => :gap(:okafor, number)
+    :car_pace => :deficit(:okafor, number)
+    :set_pace => :rubber(:kestrel, :m1, Rubber { ..m1, pace: number })
+    :wear => :rubber(:kestrel, :m1, Rubber { ..m1, wear_rate: number })
+    :age => :rubber(:kestrel, :m1, Rubber { ..m1, used_laps: number })
+  }
+
+  under_way().after(change)
+}
+
+test "in every field, an entry that isn't a plain number is refused with a notice" {
+  set_time_limit(120s)
+  field = each(Field.all)
+  tab = open_field(field)
+  before = tab.value(field.label)
+
+  // Without its odd part, each of these would be in the field's range.
+  (left, right, other_unit) = if field.counts_laps { ("1", "2", " s") } else { ("0", ".2", " LAP") }
+  marks = [":", ",", " ", "'", "/", "_", "-", "+", "m", "x", "½"]
+  entries = marks.map(mark => "{left}{mark}{right}")
+    + ["−", "P", "<", "1:"].map(mark => "{mark}{left}{right}")
+    + [other_unit, " ms", "%", "k", ".3.4", "345.6"].map(mark => "{left}{right}{mark}")
+    + ["", "DNF"]
+  for at, text in entries {
+    if at % 3 == 2 {
+      tab.type(field.label, "")
+      tab.paste(field.label, text)
+    } else {
+      tab.type(field.label, text)
+    }
+
+    tab.press(if at % 2 == 0 { "enter" } else { "tab" })
+    is_told = take_notice(tab)?.starts_with("{field.label} has to be") == true
+    expect (text, is_told, tab.value(field.label)) == (text, true, before)
+  }
+
+  expect saved_race(tab) == under_way() and tab.is_disabled("Undo")
+}
+
+test "in every field, a number is taken as typed, however it's spelled" {
+  set_time_limit(120s)
+  field = each(Field.all)
+  tab = open_field(field)
+  entries: List<(Text, Int)> = if field.counts_laps {
+    [("12", 12), ("+3", 3), (" 4 ", 4), ("005", 5), ("6.", 6), ("7 laps", 7), ("１３", 13)]
+  } else {
+    [("0.125", 125), ("+0.3", 300), (" .4 ", 400), ("0.2000", 200), ("15e-2", 150), ("0.25 s", 250)]
+  }
+
+  for (text, number) in entries {
+    enter(tab, field.label, text)
+    expect saved_race(tab) == field.set_to(number) and take_notice(tab) is none
+  }
+}
+
+test "the up and down keys step a field, as far as 0" {
+  set_time_limit(120s)
+  (field, typed, up, down) = each(
+    (Field.laps_run, "1", 2, 1),
+    (Field.gap, "0.25", 1250, 250),
+    (Field.wear, "0.002", 5, 0),
+    (Field.age, "1", 2, 1),
+  )
+
+  tab = open_field(field)
+  tab.type(field.label, typed)
+  for (key, number) in [("up", up), ("down", down), ("down", 0), ("down", 0)] {
+    tab.press(key)
+    expect saved_race(tab) == field.set_to(number) and take_notice(tab) is none
+  }
+}
