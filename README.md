@@ -17,7 +17,7 @@ The page opens on a plan that finishes seventh, and could win.
 - **Pit under caution,** at the head of the caution's row, brings in every car that's nearly due.
 - **Scrub the ruler,** or press Play, to move the field round the circuit.
 - **Tire sets** has each set's pace, wear and age. **Race setup** has the advantage needed to pass, the pit losses, the distance and the grid.
-- **Laps run** follows the real race. Type it or step it, and then type the real gaps beside the cars.
+- **Laps run** follows the real race. Type it or step it, and then type the real gaps beside the cars, in plain seconds: 65.2, and not 1:05.2.
 - **Print plan** gives one sheet with our stints, the gaps after each, and the likely result.
 
 The last 200 changes can be undone, until the page is reloaded or another tab makes one. `?` lists the keys.
@@ -75,7 +75,7 @@ The rest is only tested:
 **Laps run** is from 0 to one less than the distance. Call it N: laps 1 to N are over, with any stop at the end of lap N. Old saves and Start over give 0.
 
 - Each lap that's run keeps ten gaps, counting any stop on it. Raising N fills the new laps' gaps from the forecast, unrounded, even if they're over 999 s. Lowering N forgets the later laps' gaps.
-- Lap N's gaps can be typed over, from 0 to 999 s and to a thousandth. Typing one changes no other, and the smallest leads.
+- Lap N's gaps can be typed over, in plain seconds from 0 to 999 and to a thousandth. Typing one changes no other, and the smallest leads.
 - Equal gaps are a dead heat, which goes to the car that was faster on that lap, and then to the better grid slot. That's by the paces that were forecast when the lap was run, so a later edit can't reorder it.
 - The forecast begins lap N+1 at lap N's gaps, on tires that keep their age. Pace, tire figures, race conditions and the caution affect only the laps after N.
 - **A stop that's been made holds nobody up.** The forecast begins with every box free, and every set that came off by lap N in the garage, however far apart the teammates are. Within 80 s that's exact. Beyond it, raising N can drop a wait that had been forecast.
@@ -105,8 +105,17 @@ These must always hold:
 - A press is saved, and is one step of Undo, however many cars come in.
 - A second press straight after the first changes nothing.
 
+## Fields, keys and clicks
+
+- A number may have a plus sign, and its unit after it, as in 1.5 s or 24 laps. Its decimal mark is a point, or that of the browser's language, so 12,5 is read in German and refused in English. Minutes, "1 LAP" as a gap, and a fourth decimal are refused.
+- The up and down keys step a field, from what's typed in it. A step past its limit is refused, as an entry would be.
+
+These must always hold:
+
+- A typed number is taken as typed, or is refused with a notice and changes nothing.
+
 ## The code
 
-site/src/rules/ is the model, with no vars or views. Start with plan.stet, garage.stet and traffic.stet, which keep the rules, and simulation.stet, which runs a race through them. cheap_stops.stet has Pit under caution. regulations.stet states the rules of a whole race for its claims, and rules/proofs/ has their proofs. The proofs/ at the top has those that `stet prove` saved. The files in site/src/ hold the page's state, and site/src/views/ draws it.
+site/src/rules/ is the model, with no vars or views. Start with plan.stet, garage.stet and traffic.stet, which keep the rules, and simulation.stet, which runs a race through them. cheap_stops.stet has Pit under caution, and entries.stet reads typed numbers. regulations.stet states the rules of a whole race for its claims, and rules/proofs/ has their proofs. The proofs/ at the top has those that `stet prove` saved. The files in site/src/ hold the page's state, and site/src/views/ draws it.
 
 The page uses Stet's look, data tables, sortable list and its dragging, undo, dialogs, tabs, toasts, tooltips, shortcuts and icons. It leaves out widgets/range_slider for the caution, since that can't move both ends at once. The comparison is a row of buttons with bars in them, and not a data table, because each of its columns is something to press. Nor are the gap fields, which sit on the timeline's rows.

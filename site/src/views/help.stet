@@ -41,7 +41,7 @@ pub view Help(on.close) {
         "Set Laps run to the laps that are over, with any stop at the end of the last. They're shaded, and scrubbing and Play begin there. The printed plan marks their finished stints Run."
       </li>
       <li>
-        "Each new lap gets the forecast's gaps. Type the real ones over them, from 0 to 999 s. The smallest leads, and the forecast goes on from there."
+        "Each new lap gets the forecast's gaps. Type the real ones over them, in plain seconds from 0 to 999, so 65.2 and not 1:05.2. The smallest leads, and the forecast goes on from there."
       </li>
       <li>
         "The grid, the stops that are made and the sets that are fitted can't change. To correct them, or an earlier gap, lower Laps run, which forgets the later laps' gaps."

@@ -1,30 +1,132 @@
-// Fields for the scenario's numbers. Each turns down an entry that's out of range, and says why.
+// The field for every number that's typed. It takes an entry as it's typed, or turns it down and
+// says why. It's a text field, since a browser's number field silently drops the marks that it
+// doesn't know.
+import browser
 import widgets/toasts
+import ../rules/entries { Unit }
 
-type Seconds = Decimal(3)
-
-// The time is given and sent in milliseconds, and is from 0 to `limit`.
-pub view SecondsField(label: Str, time: Int, limit: Int, on.enter: Int) {
-  fn enter(seconds: Seconds) {
-    if 0 <= seconds.units <= limit { return on.enter(seconds.units) }
-    toasts.show("{label} has to be from 0 to {F64(limit) / 1000.0} s.")
-  }
-
-  <input
-    type="number"
-    aria-label={label}
-    min="0"
-    step="0.005"
-    value={Seconds.units(time)}
-    on.change={enter(value)}
-  />
+// An arrow moves a number by `step`, to a multiple of `grain`.
+pub table Quantity | unit: Unit    | step: Int | grain: Int | has_arrows: Bool {
+  laps_run         | :laps         | 1         | 1          | false
+  gap              | :milliseconds | 1000      | 1          | false
+  lap_cost         | :milliseconds | 5         | 5          | true
+  age              | :laps         | 1         | 1          | true
 }
 
-pub view LapsField(label: Str, laps: Int, limit: Int, on.enter: Int) {
-  fn enter(count: Int) {
-    if 0 <= count <= limit { return on.enter(count) }
-    toasts.show("{label} has to be from 0 to {limit} laps.")
+fn Quantity.range(self, limit: Int) -> Text {
+  match self {
+    :laps_run => "a whole number from 0 to {limit}"
+    :gap => "from 0 to {limit / 1000} s, to a thousandth"
+    :lap_cost => "from 0 to {F64(limit) / 1000.0} s"
+    :age => "from 0 to {limit} laps"
+  }
+}
+
+table advice(unit: Unit) -> Str {
+  :milliseconds => "Type plain seconds, with up to three decimals."
+  :laps         => "Type whole laps."
+}
+
+fn Quantity.stepped(self, number: Int, is_up: Bool) -> Int {
+  if is_up { return number.floor_div(@grain) * @grain + @step }
+  max(number.ceil_div(@grain) * @grain - @step, 0)
+}
+
+// `locale` would give the page's mark, and not the browser's.
+fn decimal_mark() -> Text {
+  parts = NumberFormat(navigator.language).format_to_parts(0.5) catch _ { return "." }
+  parts.first_where(part => part.type == "decimal")?.value else "."
+}
+
+// `number` is from 0 to `limit`, in the quantity's unit.
+pub view NumberField(label: Str, quantity: Quantity, number: Int, limit: Int, on.enter: Int) {
+  // What's been typed, until it's handed in.
+  var entry: Text? = none
+  live text = @entry else quantity.unit.show(number)
+
+  task follow_number {
+    restart on number
+
+    @entry = none
   }
 
-  <input type="number" aria-label={label} min="0" value={laps} on.change={enter(value)}/>
+  fn finish() {
+    typed = @entry.take() else return
+    rule = "{label} has to be {quantity.range(limit)}."
+    match quantity.unit.read(typed, decimal_mark()) {
+      some(read) if 0 <= read <= limit => on.enter(read)
+      some(_) => toasts.show(rule)
+      none => toasts.show("{rule} {advice(quantity.unit)}")
+    }
+  }
+
+  fn step(is_up: Bool) {
+    read = quantity.unit.read(@text, decimal_mark()) else return
+    if 0 <= read <= limit { @entry = quantity.unit.show(quantity.stepped(read, is_up)) }
+  }
+
+  fn press_key(event: KeyEvent) {
+    match event.key {
+      "Enter" => finish()
+      "ArrowUp" | "ArrowDown" => {
+        event.prevent_default()
+        step(event.key == "ArrowUp")
+        finish()
+      }
+      else => {}
+    }
+  }
+
+  // An arrow repeats while it's held, and letting go makes that one change.
+  action hold_arrow(is_up: Bool) {
+    restart if running
+
+    step(is_up)
+    await race(
+      () => await Window.wait_for(["pointerup", "pointercancel"]),
+      () => {
+        await sleep(300ms)
+        loop {
+          step(is_up)
+          await sleep(50ms)
+        }
+      },
+    )
+
+    finish()
+  }
+
+  <label class="number-field" class.with-arrows={quantity.has_arrows}>
+    <input
+      role="spinbutton"
+      inputmode={if quantity.unit == :laps { "numeric" } else { "decimal" }}
+      autocomplete="off"
+      spellcheck="false"
+      aria-label={label}
+      aria-valuenow={quantity.unit.show(number)}
+      aria-valuemin="0"
+      aria-valuemax={quantity.unit.show(limit)}
+      value={@text}
+      on.input={@entry = value}
+      on.change={finish()}
+      // Once the page has written in a field, the browser may not count an entry as a change.
+      on.blur={finish()}
+      on.keydown={press_key(event)}
+    />
+    if quantity.has_arrows {
+      for is_up in [true, false] {
+        <span
+          class={if is_up { "up" } else { "down" }}
+          aria-hidden="true"
+          // Losing the focus would hand in the first step by itself.
+          on.mousedown={event.prevent_default()}
+          on.pointerdown={
+            // The row that the field is in may be one that can be dragged.
+            event.stop_propagation()
+            if event.button == 0 { hold_arrow(is_up) }
+          }
+        ></span>
+      }
+    }
+  </label>
 }

@@ -1,4 +1,4 @@
-import test_tabs { BrowserTab }
+import test_tabs { BrowserTab, css, open_blank_tab, wait }
 import ../helpers { enter, open_race, saved_race, take_notice }
 import ../rules/example
 import ../rules/scenario { Change, Scenario }
@@ -99,4 +99,44 @@ test "the up and down keys step a field, as far as 0" {
     tab.press(key)
     expect saved_race(tab) == field.set_to(number) and take_notice(tab) is none
   }
+}
+
+test "a field's arrows step it, and holding one is a single change" {
+  field = each(Field.set_pace, :car_pace)
+  tab = open_field(field)
+  tab.set_frame_rate(2)
+  enter(tab, field.label, "1")
+  arrows = `.number-field:has([aria-label="` + field.label + `"])`
+  tab.click(css("{arrows} .down"))
+  expect saved_race(tab) == field.set_to(995) and tab.is_focused(field.label)
+  tab.hover(css("{arrows} .up"))
+  tab.pointer_down()
+  wait(475ms)
+  tab.pointer_up()
+  expect saved_race(tab) == field.set_to(1020)
+  tab.click("Undo")
+  expect saved_race(tab) == field.set_to(995)
+}
+
+test "a decimal comma is read in a browser whose language has one" {
+  tab = open_blank_tab()
+  tab.set_language("de")
+  tab.visit("/")
+  enter(tab, "Laps run", "24")
+  enter(tab, "Okafor's gap", each("12,5", "12.5"))
+  enter(tab, "Laps run", "2,5")
+  expect take_notice(tab) == "Laps run has to be a whole number from 0 to 43. Type whole laps."
+  expect saved_race(tab) == Field.gap.set_to(12_500)
+}
+
+test "an entry is taken, though it's the number that the field had before a step" {
+  tab = open_field(:laps_run)
+
+  // Measuring moves the test to Chromium, whose change event misses this entry.
+  _ = tab.bounding_box("Laps run")
+  tab.type("Laps run", "30")
+  tab.press("up")
+  tab.type("Laps run", "24")
+  tab.press(each("enter", "tab"))
+  expect saved_race(tab) == under_way()
 }

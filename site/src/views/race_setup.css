@@ -11,7 +11,7 @@ section .hint { margin: 2px 0 8px }
 
 .slot { display: flex; flex: 1; align-items: center; gap: 8px }
 .slot::before { content: "P" counter(slot); width: 26px; color: var(--muted-foreground); font-size: 12px }
-.slot :global(input) { margin-left: auto }
+.slot :global(.number-field) { margin-left: auto }
 
 @media (width < 860px) { .setup { grid-template-columns: minmax(0, 1fr) } }
 @media (width < 540px) { .starting-grid { grid-template-columns: minmax(0, 1fr) } }

@@ -3,7 +3,7 @@ import extra/sortable { Sortable }
 import ../editor
 import ../rules/scenario { Change, Conditions }
 import ./marks { CarMark }
-import ./number_fields { SecondsField }
+import ./number_fields { NumberField }
 import ./words
 
 table Setting    | label: Str          | hint: Str                               | low: Int                       | high: Int                   | step: Int {
@@ -87,9 +87,10 @@ view StartingGrid() {
       view row(car) {
         <span class="slot">
           <CarMark car={car}/>
-          <SecondsField
+          <NumberField
             label="{car.driver}'s pace"
-            time={editor.scenario.deficit(car)}
+            quantity={:lap_cost}
+            number={editor.scenario.deficit(car)}
             limit={scenario.max_deficit}
             on.enter={editor.apply(:deficit(car, value))}
           />

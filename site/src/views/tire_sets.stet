@@ -9,7 +9,7 @@ import ../rules/tires { Rubber, TireSet }
 import ../selection
 import ./axis
 import ./marks { SetMark }
-import ./number_fields { LapsField, SecondsField }
+import ./number_fields { NumberField }
 import ./words
 
 data Line { set: TireSet }
@@ -61,21 +61,24 @@ view Cell(team: Team, set: TireSet, field: Str) {
       <SetMark set={set}/>
       <span class="hint">" {set.compound.label}"</span>
     }
-    "pace" => <SecondsField
+    "pace" => <NumberField
       label="{set.label}'s pace"
-      time={@rubber.pace}
+      quantity={:lap_cost}
+      number={@rubber.pace}
       limit={tires.max_pace}
       on.enter={change(Rubber { ..@rubber, pace: value })}
     />
-    "wear" => <SecondsField
+    "wear" => <NumberField
       label="{set.label}'s wear"
-      time={@rubber.wear_rate}
+      quantity={:lap_cost}
+      number={@rubber.wear_rate}
       limit={forecast.max_planned_wear}
       on.enter={change(Rubber { ..@rubber, wear_rate: value })}
     />
-    "used" => <LapsField
+    "used" => <NumberField
       label="{set.label}'s age"
-      laps={@rubber.used_laps}
+      quantity={:age}
+      number={@rubber.used_laps}
       limit={tires.max_used_laps}
       on.enter={change(Rubber { ..@rubber, used_laps: value })}
     />
