@@ -1,4 +1,5 @@
 // The keyboard's shortcuts, and the dialog that's open.
+import browser
 import widgets/shortcuts { Command }
 import ./editor
 import ./playback
@@ -26,9 +27,31 @@ pub fn open(dialog: Dialog) { @dialog = dialog }
 
 pub fn close() { @dialog = none }
 
+// Undo or Redo, if this is one of their keys.
+pub fn history_command(event: KeyEvent) -> Action? {
+  keys = try shortcuts.keys_of(event)
+  all.first_where(command => command.keys == keys and command.id is :undo | :redo)?.id
+}
+
+// The browser's own undo goes back through the typing in every field of the page, and would put an
+// old number in one that the person isn't in. This stops it, whichever key or menu asks for it.
+task stop_browser_undo {
+  document.on_beforeinput(event => {
+    if event.input_type is "historyUndo" | "historyRedo" { event.prevent_default() }
+  })
+}
+
 pub fn press(event: KeyEvent) {
-  if sliding.is_pressed { return }
-  command = @listener.press(event, all) else return
+  // These work in a field too, where the listener would leave them to the browser.
+  if history_command(event) is some(command) {
+    event.prevent_default()
+    if not sliding.is_dragging_anything() { run(command) }
+  } else if not sliding.is_pressed and @listener.press(event, all) is some(command) {
+    run(command)
+  }
+}
+
+fn run(command: Action) {
   match command {
     :play => playback.toggle()
     :previous_lap => playback.previous_lap()

@@ -21,6 +21,18 @@ live drag = dragging.drag<Handle>(
 
 pub live is_pressed = @drag.is_pressed
 
+// The browser moves a slider by itself, so this only notes that one is being held.
+pub action hold_slider(event: PointerEvent) {
+  restart if running
+
+  if event.button == 0 { await Window.wait_for(["pointerup", "pointercancel"]) }
+}
+
+// That's a handle, a slider, or a car on the starting grid.
+pub fn is_dragging_anything() -> Bool {
+  @is_pressed or hold_slider.running or page.exists(".starting-grid .lifted")
+}
+
 pub fn grab(handle: Handle, event: PointerEvent) {
   if @drag.begin(handle, event.handle, on_handle: true) { @grabbed_at = event.client_x }
 }

@@ -3,7 +3,9 @@
 // doesn't know.
 import browser
 import widgets/toasts
+import ../commands
 import ../rules/entries { Unit }
+import ../sliding
 
 // An arrow moves a number by `step`, to a multiple of `grain`.
 pub table Quantity | unit: Unit    | step: Int | grain: Int | has_arrows: Bool {
@@ -42,7 +44,8 @@ fn decimal_mark() -> Text {
 pub view NumberField(label: Str, quantity: Quantity, number: Int, limit: Int, on.enter: Int) {
   // What's been typed, until it's handed in.
   var entry: Text? = none
-  live text = @entry else quantity.unit.show(number)
+  live saved_text = quantity.unit.show(number)
+  live text = @entry else @saved_text
 
   task follow_number {
     restart on number
@@ -73,8 +76,17 @@ pub view NumberField(label: Str, quantity: Quantity, number: Int, limit: Int, on
         step(event.key == "ArrowUp")
         finish()
       }
-      else => {}
+      else => undo_entry(event)
     }
+  }
+
+  // An unfinished entry keeps Undo's keys from the page. Undo drops it, and it has nothing to redo.
+  fn undo_entry(event: KeyEvent) {
+    command = commands.history_command(event) else return
+    if @text == @saved_text or sliding.is_dragging_anything() { return }
+    if command == :undo { @entry = none }
+    event.prevent_default()
+    event.stop_propagation()
   }
 
   // An arrow repeats while it's held, and letting go makes that one change.
@@ -103,7 +115,7 @@ pub view NumberField(label: Str, quantity: Quantity, number: Int, limit: Int, on
       autocomplete="off"
       spellcheck="false"
       aria-label={label}
-      aria-valuenow={quantity.unit.show(number)}
+      aria-valuenow={@saved_text}
       aria-valuemin="0"
       aria-valuemax={quantity.unit.show(limit)}
       value={@text}

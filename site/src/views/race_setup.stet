@@ -2,6 +2,7 @@
 import extra/sortable { Sortable }
 import ../editor
 import ../rules/scenario { Change, Conditions }
+import ../sliding
 import ./marks { CarMark }
 import ./number_fields { NumberField }
 import ./words
@@ -58,6 +59,7 @@ view Slider(setting: Setting) {
       max={setting.high}
       step={setting.step}
       value={@current}
+      on.pointerdown={sliding.hold_slider(event)}
       on.input={editor.preview(setting.change_to(value))}
       on.change={
         editor.apply(setting.change_to(value))

@@ -1,6 +1,7 @@
 // The ruler above the timeline, which is a slider that moves the field round the circuit.
 import ../editor
 import ../playback
+import ../sliding
 import ./axis
 
 const steps_a_lap = 20.0
@@ -21,6 +22,7 @@ pub view ScrubSlider(...input) {
     min="0"
     max={F64(editor.scenario.laps) * steps_a_lap}
     value={@step}
+    on.pointerdown={sliding.hold_slider(event)}
     on.input={playback.scrub_to(F64(value) / steps_a_lap)}
     ...
   />
