@@ -110,11 +110,13 @@ These must always hold:
 - A number may have a plus sign, and its unit after it, as in 1.5 s or 24 laps. Its decimal mark is a point, or that of the browser's language, so 12,5 is read in German and refused in English. Minutes, "1 LAP" as a gap, and a fourth decimal are refused.
 - The up and down keys step a field, from what's typed in it. A step past its limit is refused, as an entry would be.
 - In a field, Ctrl+Z and Ctrl+Shift+Z are Undo and Redo, unless it has an unfinished entry, which is text other than its saved number. Then Ctrl+Z drops the whole entry, for good, and Ctrl+Shift+Z does nothing. They do nothing in a dialog, or while a stop, the caution, a slider or a car on the grid is held. The browser's own Undo and Redo, in its menus, are turned off.
+- A stop stays selected while its car has a stop on that lap, or while it's only moved, and so does the focus on any of its controls. If it goes, the stop that's now in its place is selected, or else the last, and that one then stays selected, even through Undo. Choosing another car selects its stop in the same place.
 
 These must always hold:
 
 - Undo's keys never change a field that you're not in, except as the Undo and Redo buttons would.
 - A typed number is taken as typed, or is refused with a notice and changes nothing.
+- Adding or removing another stop never changes which stop the keys move, unless you select the new one.
 
 ## The code
 

@@ -1,20 +1,20 @@
 // The car and the stop that the strategist is looking at.
+import page
 import widgets/toasts
 import ./editor
 import ./playback
 import ./preview
+import ./rules/choice { Choice }
 import ./rules/field { Car }
 import ./rules/split
 
 pub var car = Car.okafor
 
-// A stop is known by its place among the car's stops, which stays the same while it's moved.
-var wanted_stop = 1
-
-pub live stops = editor.scenario.stops(@car)
+// This is among the saved race's stops, so a drag that comes back leaves it as it was.
+var choice = Choice { stops: [], place: 1 }
 
 // The lap of the selected stop, unless the car has none.
-pub live stop = @stops.get(min(@wanted_stop, @stops.size - 1))
+pub live stop = @choice.among(editor.scenario.stops(@car)).lap()
 
 // The same, unless it's been made.
 pub live coming_stop = if @stop is some(lap) and editor.scenario.has_run(lap) {
@@ -23,11 +23,27 @@ pub live coming_stop = if @stop is some(lap) and editor.scenario.has_run(lap) {
   @stop
 }
 
-pub fn select_car(car: Car) { @car = car }
+// Undo and another tab add and remove stops too, so this watches the stops and not their controls.
+task follow_stops {
+  restart on Car.all.map(it => editor.committed.stops(it))
+
+  @choice = @choice.among(editor.committed.stops(@car))
+
+  // A stop's controls are drawn by its place, so they keep the focus as it moves, and may be about
+  // to show another stop. Their ids go by its lap, so this finds them again if it's still there.
+  (id, _) = Window.find(".stop:focus, .stint-list :focus", "id").first() else return
+  await next_draw()
+  if page.exists("{page.id_selector(id)}:not(:focus)") { Window.focus(id) }
+}
+
+pub fn select_car(car: Car) {
+  @car = car
+  @choice.stops = editor.committed.stops(car)
+}
 
 pub fn select_stop(car: Car, lap: Int) {
-  @car = car
-  @wanted_stop = editor.scenario.stops(car).count(stop => stop < lap)
+  select_car(car)
+  @choice.place = @choice.stops.count(stop => stop < lap)
   preview.point_at(none)
   playback.follow_selection()
 }

@@ -29,6 +29,7 @@ view StintControls(car: Car, stint: Stint) {
 
   <div class="chip tires" data-compound={stint.set.compound.name}>
     <select
+      id="tires-{car.name}-{stint.first}"
       aria-label="Tires for {@laps}"
       value={stint.set}
       on.change={editor.apply(:change_set(car, stint.first, value))}
@@ -41,21 +42,23 @@ view StintControls(car: Car, stint: Stint) {
       }
     </select>
     if not editor.scenario.has_run(stint.last) {
-      <SplitButton car={car} first={max(stint.first, editor.race.first_lap())} last={stint.last}/>
+      <SplitButton car={car} stint={stint}/>
     }
   </div>
 }
 
 // Halves what's left of a stint.
-view SplitButton(car: Car, first: Int, last: Int) {
-  live laps = words.lap_range(first, last)
+view SplitButton(car: Car, stint: Stint) {
+  live first = max(stint.first, editor.race.first_lap())
+  live laps = words.lap_range(@first, stint.last)
 
   <button
+    id="split-{car.name}-{stint.first}"
     class="ghost icon small"
     aria-label="Split {@laps}"
     data-tip="Split {@laps} in half"
-    disabled={first == last}
-    on.click={selection.stop_on(car, (first + last - 1) / 2)}
+    disabled={@first == stint.last}
+    on.click={selection.stop_on(car, (@first + stint.last - 1) / 2)}
   >
     <Icon name={icons.scissors}/>
   </button>
@@ -77,6 +80,7 @@ fn age_at(car: Car, set: TireSet, lap: Int) -> Text {
 view StopControls(car: Car, lap: Int) {
   <div class="chip pit" class.selected={selection.stop == lap}>
     <button
+      id="select-{car.name}-{lap}"
       class="ghost small"
       aria-pressed={selection.stop == lap}
       on.click={selection.select_stop(car, lap)}
@@ -84,6 +88,7 @@ view StopControls(car: Car, lap: Int) {
       "Lap {lap}"
     </button>
     <button
+      id="remove-{car.name}-{lap}"
       class="ghost icon small"
       aria-label="Remove the stop on lap {lap}"
       data-tip="Remove this stop"
