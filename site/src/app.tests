@@ -1,5 +1,6 @@
 import test_tabs { TabStorageArea, css, open_tab }
-import ./helpers { click_lap, finish_of, open_race, stints_of, stops_of }
+import ./helpers { click_lap, finish_of, open_race, saved_race, stints_of, stops_of }
+import ./rules/example
 import ./rules/examples { Style, procession, random_scenario }
 import ./rules/field { Car }
 
@@ -122,4 +123,35 @@ test "the page survives being used at random" {
   tab = open_tab("/")
   tab.set_frame_rate(2)
   tab.run_random_steps(60)
+}
+
+test "a double click takes one nearby lap, removes one stop, splits once or removes the caution" {
+  set_time_limit(120s)
+  (button, stops, finish, caution) = each(
+    (css(".option.best"), "9 27", "P1 wins", "9–11"),
+    ("Remove the stop on lap 9", "26", "P6 +33.5", "9–11"),
+    ("Split laps 27–44", "9 26 35", "", "9–11"),
+    ("Remove the caution", "9 26", "", ""),
+  )
+
+  tab = open_tab("/")
+  tab.double_click(button)
+  expect stops_of(tab, :okafor).join(" ") == stops and tab.texts(css(".band")).join("") == caution
+  expect finish.is_empty() or finish_of(tab, :okafor) == finish
+  tab.click("Undo")
+  expect saved_race(tab) == example.scenario() and tab.is_disabled("Undo")
+}
+
+test "holding Delete or Backspace removes one stop, and a second press removes another" {
+  key = each("delete", "backspace")
+  tab = open_tab("/")
+  tab.focus("Okafor's stop on lap 9")
+  tab.key_down(key)
+  for _ in 0..3 { tab.key_repeat(key) }
+  tab.key_up(key)
+  expect stops_of(tab, :okafor) == ["26"] and finish_of(tab, :okafor) == "P6 +33.5"
+  tab.press(key)
+  expect stops_of(tab, :okafor).is_empty()
+  for _ in 0..2 { tab.click("Undo") }
+  expect saved_race(tab) == example.scenario() and tab.is_disabled("Undo")
 }
