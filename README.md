@@ -111,6 +111,7 @@ These must always hold:
 - The up and down keys step a field, from what's typed in it. A step past its limit is refused, as an entry would be.
 - In a field, Ctrl+Z and Ctrl+Shift+Z are Undo and Redo, unless it has an unfinished entry, which is text other than its saved number. Then Ctrl+Z drops the whole entry, for good, and Ctrl+Shift+Z does nothing. They do nothing in a dialog, or while a stop, the caution, a slider or a car on the grid is held. The browser's own Undo and Redo, in its menus, are turned off.
 - A stop stays selected while its car has a stop on that lap, or while it's only moved, and so does the focus on any of its controls. If it goes, the stop that's now in its place is selected, or else the last, and that one then stays selected, even through Undo. Choosing another car selects its stop in the same place.
+- A double click, or a held Enter, counts once on a nearby lap, a stop's ×, the scissors, and the caution's Add and Remove. So does a held Delete, Backspace or S. The browser decides which clicks are in a row, and a third in the row doesn't count either. Every click counts on Undo, Redo and the buttons that step a lap, and a held arrow repeats.
 
 These must always hold:
 

@@ -47,7 +47,8 @@ pub fn press(event: KeyEvent) {
     event.prevent_default()
     if not sliding.is_dragging_anything() { run(command) }
   } else if not sliding.is_pressed and @listener.press(event, all) is some(command) {
-    run(command)
+    // A split moves the playhead on, so a held key would add a stop on every lap.
+    if not (event.repeat and command == :split) { run(command) }
   }
 }
 

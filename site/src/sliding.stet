@@ -80,15 +80,17 @@ pub fn press_key(handle: Handle, event: KeyEvent) {
     return
   }
 
+  event.prevent_default()
+  event.stop_propagation()
+
+  // Once a stop has been removed, the next one has the focus.
+  if event.repeat and event.key is "Delete" | "Backspace" { return }
   select(handle)
   match event.key {
     "ArrowLeft" => move(handle, -1)
     "ArrowRight" => move(handle, 1)
     else => remove(handle)
   }
-
-  event.prevent_default()
-  event.stop_propagation()
 }
 
 fn move(handle: Handle, laps: Int) {

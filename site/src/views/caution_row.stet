@@ -53,6 +53,7 @@ pub view CautionRow() {
     </div>
     <button
       class="ghost small toggle"
+      data-once=""
       aria-label={
         if editor.scenario.caution is none { "Add a caution" } else { "Remove the caution" }
       }

@@ -34,6 +34,7 @@ pub view Comparison(car: Car, stop: Int) {
         <button
           class="plain option"
           class.best={option.shift == @best?.shift}
+          data-once=""
           aria-pressed={option.shift == 0}
           aria-label={describe(option, @planned)}
           disabled={option.verdict is :already_run | :out_of_reach}

@@ -55,6 +55,7 @@ view SplitButton(car: Car, stint: Stint) {
   <button
     id="split-{car.name}-{stint.first}"
     class="ghost icon small"
+    data-once=""
     aria-label="Split {@laps}"
     data-tip="Split {@laps} in half"
     disabled={@first == stint.last}
@@ -90,6 +91,7 @@ view StopControls(car: Car, lap: Int) {
     <button
       id="remove-{car.name}-{lap}"
       class="ghost icon small"
+      data-once=""
       aria-label="Remove the stop on lap {lap}"
       data-tip="Remove this stop"
       on.click={editor.apply(:remove_stop(car, lap))}
