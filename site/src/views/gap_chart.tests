@@ -1,5 +1,6 @@
-import test_tabs { css }
+import test_tabs { BrowserTab, css }
 import ../helpers { open_race, point_at_lap }
+import ../rules/example
 import ../rules/examples { procession }
 import ../rules/scenario { Caution }
 
@@ -47,4 +48,26 @@ test "the laps that are run have their kept gaps, and no holdups" {
   expect tab.attribute(css("#trace-duarte"), "points")
     == "0,3.6 1,4.1 2,4.6 3,5.1 4,6.0 5,6.0 6,6.0 7,6.2 8,6.4 9,6.6 10,6.8"
   expect tab.count(css(".held")) == 4
+}
+
+// A line's gap after each lap, in seconds.
+fn line(tab: BrowserTab, selector: Str) -> List<F64> {
+  points = tab.attribute(css(selector), "points") else panic("the line has no points")
+  points.words().list().filter_map(point => point.cut(',').1?.to_float())
+}
+
+fn names(tab: BrowserTab) -> List<Text> { tab.texts(css(".names li")) }
+
+test "a previewed split fits the chart, among the lines and names of the race that it gives" {
+  tab = open_race(example.scenario().after(:caution(Caution { first: 20, last: 22 })))
+  tab.click("Gaps")
+  point_at_lap(tab, :haddad, 17.0, race_laps: 44)
+  expect line(tab, ".if-split")[17] == 53.3 and line(tab, ".if-split")[44] == 7.3
+  expect tab.attribute(css(".plot svg"), "viewBox") == "0 0 44 60"
+  expect line(tab, "#trace-okafor")[44] == 7.7
+  expect names(tab)[..5] == ["NOV", "TAN", "WAL", "HAD", "OKA"]
+
+  tab.hover(css("h1"))
+  expect tab.texts(css(".scale span")).last() == "+40 s"
+  expect line(tab, "#trace-okafor")[44] == 0.8 and names(tab)[2] == "OKA"
 }
