@@ -3,6 +3,7 @@ import json
 import test_tabs { BrowserTab, css, open_blank_tab }
 import ./rules/field { Car }
 import ./rules/scenario { Scenario }
+import ./rules/split
 
 // Only an open page can reach `:unsent`, so the race is left where earlier versions saved it.
 pub fn open_race(scenario: Scenario) -> BrowserTab {
@@ -49,4 +50,15 @@ pub fn stops_of(tab: BrowserTab, car: Car) -> List<Text> { tab.texts(css("#row-{
 
 pub fn finish_of(tab: BrowserTab, car: Car) -> Text {
   tab.texts(css("#row-{car.name} .finish")).join("")
+}
+
+// Every split that's on offer, apart from those so near a stop that its handle is under the
+// pointer.
+pub fn open_splits(planned: Scenario) -> List<(Car, Int)> {
+  Car.all.flat_map(car => {
+    List.filled_by(planned.laps, lap => (car, lap)).filter(((_, lap)) => {
+      split.at(planned, car, lap) is not none
+        and planned.stops(car).all(it => (it - lap).abs() * 40 > planned.laps)
+    })
+  })
 }

@@ -1,5 +1,5 @@
 import test_tabs { BrowserTab, css, role, wait }
-import ./helpers { click_lap, finish_of, open_race, point_at_lap, saved_race, stops_of }
+import ./helpers { click_lap, finish_of, open_race, open_splits, point_at_lap, saved_race, stops_of }
 import ./rules/examples { Stage, Style, place_after, procession, random_race }
 import ./rules/scenario { Scenario }
 import ./rules/tires { TireSet }
@@ -155,17 +155,6 @@ test "a stop that's been made says so, with no preview or comparison" {
   tab.click("Okafor's stop on lap 8")
   expect tab.is_visible("Okafor's stop on lap 8 has been made.")
   expect tab.count(css(".rejoin, .options")) == 0
-}
-
-// Every split that's on offer, apart from those so near a stop that its handle is under the
-// pointer.
-fn open_splits(planned: Scenario) -> List<(Car, Int)> {
-  Car.all.flat_map(car => {
-    List.filled_by(planned.laps, lap => (car, lap)).filter(((_, lap)) => {
-      split.at(planned, car, lap) is not none
-        and planned.stops(car).all(it => (it - lap).abs() * 40 > planned.laps)
-    })
-  })
 }
 
 fn all_of_the_preview(tab: BrowserTab) -> List<Text> {

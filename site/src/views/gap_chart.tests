@@ -1,8 +1,10 @@
 import test_tabs { BrowserTab, css }
-import ../helpers { open_race, point_at_lap }
+import ../helpers { open_race, open_splits, point_at_lap }
 import ../rules/example
-import ../rules/examples { procession }
+import ../rules/examples { Stage, Style, order_after, procession, random_race, time_after }
 import ../rules/scenario { Caution }
+import ../rules/simulation
+import ../rules/split
 
 with test_tabs
 
@@ -70,4 +72,39 @@ test "a previewed split fits the chart, among the lines and names of the race th
   tab.hover(css("h1"))
   expect tab.texts(css(".scale span")).last() == "+40 s"
   expect line(tab, "#trace-okafor")[44] == 0.8 and names(tab)[2] == "OKA"
+}
+
+// Whether a line has a car's gap after every lap of a race, to the nearest tenth.
+fn traces(gaps: [F64], race: Race, car: Car) -> Bool {
+  gaps.size == race.laps() + 1 and List.filled_by(race.laps(), at => at + 1).all(lap => {
+    gap = time_after(race, car, lap) - time_after(race, order_after(race, lap)[0], lap)
+    (gaps[lap] * 1000.0 - F64(gap)).abs() < 50.5
+  })
+}
+
+fn depth(tab: BrowserTab) -> F64 {
+  tab.attribute(css(".plot svg"), "viewBox")?.cut_last(' ').1?.to_float() else panic("no scale")
+}
+
+test "on a random race, the chart previews the race with the split, and has room for every line" {
+  set_time_limit(120s)
+  planned = random_race(u32(each(0..2)), each(Style.all), each(Stage.all))
+  tab = open_race(planned)
+  tab.click("Gaps")
+  (splits, present, present_depth) = (open_splits(planned), simulation.run(planned), depth(tab))
+  for at in 0..min(splits.size, 3) {
+    (car, lap) = splits[at * 101 % splits.size]
+    result = simulation.run(planned.after(split.at(planned, car, lap) else panic("it's on offer")))
+    point_at_lap(tab, car, F64(lap), race_laps: planned.laps)
+    (dotted, scale) = (line(tab, ".if-split"), depth(tab))
+    expect traces(dotted, result, car) and dotted.all(gap => gap <= scale)
+    for other in Car.all {
+      gaps = line(tab, "#trace-{other.name}")
+      expect traces(gaps, if other == car { present } else { result }, other)
+      expect gaps.all(gap => gap <= scale)
+    }
+
+    expect names(tab) == order_after(result, planned.laps).map(it => "{it.code}")
+    expect scale >= present_depth
+  }
 }
