@@ -15,6 +15,7 @@ The page opens on a plan that finishes seventh, and could win.
 - **Earlier or later** reruns the race with that stop up to four laps either way. Press a lap to take it.
 - **Drag the caution,** or either of its ends, and watch the field bunch up.
 - **Pit under caution,** at the head of the caution's row, brings in every car that's nearly due.
+- **Gaps** charts each car's gap to the leader. While you point at a stint, it shows the race with that split, where the car's line is dotted. Its present line stays for comparison, and the scale grows if a line needs room.
 - **Scrub the ruler,** or press Play, to move the field round the circuit.
 - **Tire sets** has each set's pace, wear and age. **Race setup** has the advantage needed to pass, the pit losses, the distance and the grid.
 - **Laps run** follows the real race. Type it or step it, and then type the real gaps beside the cars, in plain seconds: 65.2, and not 1:05.2.

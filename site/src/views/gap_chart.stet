@@ -1,4 +1,5 @@
 // Each car's gap to the leader after every lap. The picture's own units are laps and seconds.
+// While a split is pointed at, it's the race with that split, and the car's present line too.
 import ../editor
 import ../preview
 import ../rules/field { Car }
@@ -15,7 +16,9 @@ const grid_lines = 4
 const label_spacing = 6.0
 
 pub view GapChart() {
-  live step = grid_step(widest_gap(editor.race))
+  live split_car = if preview.is_split and preview.stop is some((car, _)) { car } else { none }
+  live present_widest = widest_gap(editor.race)
+  live step = grid_step(max(@present_widest, widest_gap(preview.race)))
   live depth = @step * grid_lines
 
   <div class="timeline-row chart">
@@ -40,10 +43,10 @@ pub view GapChart() {
             data-team={car.team.name}
             class.second={car.seat == :second}
             class.bold={car.is_ours() or car == selection.car}
-            points={trace_points(editor.race, car)}
+            points={trace_points(if car == @split_car { editor.race } else { preview.race }, car)}
           />
         }
-        if preview.is_split and preview.stop is some((car, _)) {
+        if @split_car is some(car) {
           <polyline class="bold if-split" points={trace_points(preview.race, car)}/>
         }
       </svg>
@@ -53,7 +56,7 @@ pub view GapChart() {
       }
     </div>
     <ol class="names">
-      for (car, top) in label_places(editor.race, @depth) key car {
+      for (car, top) in label_places(preview.race, @depth) key car {
         <li data-team={car.team.name} class.second={car.seat == :second} style.top="{top}%">
           {car.code}
         </li>
