@@ -20,20 +20,21 @@ pub fn Unit.show(self, number: Int) -> Text {
 // The unit's name may follow the number. `decimal_mark` is the person's own, and a point will
 // always do too. It's none for anything else, or a number that would have to be rounded.
 pub fn Unit.read(self, text: Str, decimal_mark: Str) -> Int? {
-  entry = in_ascii(unicode.trim(text).replace(decimal_mark, ".")).lower_ascii()
+  entry = unicode.trim(in_ascii(text.replace(decimal_mark, "."))).lower_ascii().replace("+ ", "+")
   figures = @names.filter_map(name => entry.strip_suffix(name)).first() else entry
   thousandths = (try Thousandths.read(unicode.trim(figures))).units
   if thousandths % @thousandths_each != 0 { return none }
   thousandths / @thousandths_each
 }
 
-// Some keyboards have digits of their own, or type every character at full width.
+// Some keyboards have digits of their own, or type every character at full width, and copied text
+// may have invisible marks.
 fn in_ascii(text: Str) -> Text {
   var plain = ""
   for char in text.chars {
     if unicode.digit_value(char) is some(digit) {
       plain.add("{digit}")
-    } else {
+    } else if not unicode.is_default_ignorable(char) {
       plain.push_char(match char {
         '．' | '。' => '.'
         '＋' => '+'

@@ -10,6 +10,7 @@ expect ["12,5", "12.5", "12,500 S", "１２．５"].all(
 
 expect Unit.milliseconds.read("1.000,5", ",") is none and Unit.laps.read("2,5", ",") is none
 expect Unit.milliseconds.read("١٢٫٥", "٫") == 12_500
+expect ["+ 1.5", "\u{200e}+1.5\u{a0}s\t"].all(text => Unit.milliseconds.read(text, ".") == 1500)
 
 test "a number reads back as it's shown" (unit: Unit, number: u32) {
   expect unit.read(unit.show(number), each(".", ",")) == Int(number)
