@@ -166,3 +166,12 @@ test "during any drag, and in a dialog, Undo's keys do nothing" {
   tab.press("ctrl+z")
   expect state(tab) == states[2]
 }
+
+test "Undo's keys go on working once they've taken away the field that had the focus" {
+  tab = open_tab("/")
+  enter(tab, "Laps run", "24")
+  tab.press_in("Okafor's gap", "ctrl+z")
+  expect tab.count(css(".gap-fields")) == 0
+  tab.press("ctrl+shift+z")
+  expect tab.value("Laps run") == "24"
+}

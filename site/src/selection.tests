@@ -126,3 +126,12 @@ test "another car's selected stop is the one in the same place, or else its last
     expect selected_laps(tab) == ["{lap}", "Lap {lap}"]
   }
 }
+
+test "the focus stays on a car's last stop when Redo's key removes an earlier one" {
+  tab = open_tab("/")
+  tab.click("Remove the stop on lap 9")
+  tab.click("Undo")
+  tab.click("Okafor's stop on lap 26")
+  for key in ["ctrl+shift+z", "right"] { tab.press(key) }
+  expect stops_of(tab, :okafor) == ["27"]
+}
