@@ -19,7 +19,7 @@ The page opens on a plan that finishes seventh, and could win.
 - **Scrub the ruler,** or press Play, to move the field round the circuit.
 - **Tire sets** has each set's pace, wear and age. **Race setup** has the advantage needed to pass, the pit losses, the distance and the grid.
 - **Laps run** follows the real race. Type it or step it, and then type the real gaps beside the cars, in plain seconds: 65.2, and not 1:05.2.
-- **Print plan** gives one sheet with our stints, the gaps after each, and the likely result.
+- **Print plan** gives a sheet with our stints, the gaps after each, and the likely result.
 
 The last 200 changes can be undone, until the page is reloaded or another tab makes one. `?` lists the keys.
 
@@ -48,6 +48,7 @@ It's also proved that:
 - **A nearby lap is called possible** just when moving the stop there would be accepted, and no possible lap has better figures than the one that's called best. The figures themselves are only tested.
 - **The order at the end of a lap** goes by the cars' times, with each car in it once. The circuit, and the running order before the flag, fill in between those times, and aren't proved.
 - **The printed plan's runs with less and more wear** change nothing else about the race.
+- **The selection stays on its lap** while the car has a stop there, whatever other stops come or go, and otherwise keeps its place among the stops. Telling it of each change, following a stop that's moved, and the keyboard's focus are only tested.
 
 Of that list, only edits and Pit under caution are proved never to panic. A saved race is checked against the rules for plans as it's read. If it breaks one, the example is shown, with no notice.
 
@@ -55,7 +56,8 @@ The rest is only tested:
 
 - **On races made at random,** of any length and with any figures, some of them full of dead heats: the rejoin preview's places, neighbors and holdups, the figures for each nearby lap, that a split's set costs least, leaving traffic aside, how far a stop slides, that no result depends on a car's name or row, and that each car goes only forward on the circuit, and is at the line when the race says so.
 - **On such races, run to a random lap:** that raising Laps run from 0 changes no position or gap, if teammates are within 80 s. With gaps typed as well, some level and some up to 999 s, the rejoin preview, the nearby laps and the circuit get the same checks as from the grid, and the circuit begins at those gaps.
-- **On the page, with a few dozen such races:** that the previewed split and each nearby lap's figures are what happens once they're pressed, that the printed plan has the race's gaps before and after a stop is moved, and that the timeline draws every stint. The split and the printed plan are also checked on races that are under way, as are the circuit and the running order at their first moment and at the flag.
+- **On the page, with a few dozen such races:** that the previewed split and each nearby lap's figures are what happens once they're pressed, that the printed plan has the race's gaps before and after a stop is moved, that the gap chart's preview has the race with the split and room for every line, and that the timeline draws every stint. The split, the chart and the printed plan are also checked on races that are under way, as are the circuit and the running order at their first moment and at the flag.
+- **On each kind of field, drag and button:** that an entry is taken as typed or refused, that Undo's keys do what its buttons do, and that a double click makes one edit.
 - **On races made by hand,** with answers worked out by hand: all else that the page draws or handles, such as dragging, the keyboard, undo, saving and the gap chart. That a save outlasts a killed browser has only been tried by hand.
 
 ## What the brief left open
@@ -92,11 +94,9 @@ These must always hold:
 
 ## Pit under caution
 
-**A question for the owner:** what should a due car do if its teammate still needs the set that it planned to take? A set is never on two cars, so for now it stays out and keeps its stop, the others come in, and a second notice says who was left out and for which set.
-
 - The pit lap is the caution's first lap that has yet to be run. The button is disabled if there's none.
 - A car is due if it has no stop on any of the caution's laps, run or not, and its first stop after the caution is at most ten laps after the pit lap. That goes for ours and rivals alike.
-- A press moves each due car's stop to the pit lap, for the same set, unless its teammate has that set at any time from the pit lap until the planned stop. A teammate that comes in too can't hand it over, since a set needs a lap in the garage.
+- A press moves each due car's stop to the pit lap, for the same set, unless its teammate has that set at any time from the pit lap until the planned stop. A teammate that comes in too can't hand it over, since a set needs a lap in the garage. Such a car stays out and keeps its stop, the others come in, and a second notice says who was left out and for which set.
 - A notice gives the lap, and names the cars that were brought in, or says that nobody was. Then there's nothing to undo.
 - Afterward these are ordinary stops, which don't follow the caution.
 
@@ -120,8 +120,18 @@ These must always hold:
 - A typed number is taken as typed, or is refused with a notice and changes nothing.
 - Adding or removing another stop never changes which stop the keys move, unless you select the new one.
 
+## Known limits
+
+- There's only one caution, and an earlier one isn't remembered. So lowering Laps run past an earlier caution, and raising it again, reruns those laps under green.
+- The printed plan takes a second sheet at about eight stops a car.
+- On the circuit, the leaders can be drawn driving past the safety car. The forecast's figures aren't affected.
+- On a phone, dragging the middle of a one-lap caution stretches it. Dragging the number beside it does move it.
+- At the very start, the running order can disagree with the grid, if a car is far slower than the one ahead.
+
+REVIEWS.md has inputs for the last three.
+
 ## The code
 
 site/src/rules/ is the model, with no vars or views. Start with plan.stet, garage.stet and traffic.stet, which keep the rules, and simulation.stet, which runs a race through them. cheap_stops.stet has Pit under caution, and entries.stet reads typed numbers. regulations.stet states the rules of a whole race for its claims, and rules/proofs/ has their proofs. The proofs/ at the top has those that `stet prove` saved. The files in site/src/ hold the page's state, and site/src/views/ draws it.
 
-The page uses Stet's look, data tables, sortable list and its dragging, undo, dialogs, tabs, toasts, tooltips, shortcuts and icons. It leaves out widgets/range_slider for the caution, since that can't move both ends at once. The comparison is a row of buttons with bars in them, and not a data table, because each of its columns is something to press. Nor are the gap fields, which sit on the timeline's rows.
+The page uses Stet's look, data tables, sortable list and its dragging, undo, dialogs, tabs, toasts, tooltips, shortcuts and icons. It leaves out widgets/range_slider for the caution, since that can't move both ends at once. The comparison is a row of buttons with bars in them, and not a data table, because each of its columns is something to press. Nor are the gap fields, which sit on the timeline's rows. Numbers are typed in a text field with arrows of its own, since the browser's number field drops a colon or a comma without a word.

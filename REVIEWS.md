@@ -1,5 +1,7 @@
 # Reviews
 
+Only the first review's three bugs are still open, and README.md lists them as limits. The second's three are fixed. Of the questions, the owner had the double clicks, the chart's preview and the misread gaps changed, and left the rest as built.
+
 ## 2027-01-09, after Pit under caution
 
 I found no wrong forecast and no lost save. There are three small bugs, all in what's drawn or dragged. Each case below starts from the example race.
