@@ -1,5 +1,7 @@
 import test_tabs { BrowserTab, css, role, wait }
-import ./helpers { click_lap, finish_of, open_race, open_splits, point_at_lap, saved_race, stops_of }
+import ./helpers {
+  click_lap, finish_of, open_race, open_splits, point_at_lap, saved_race, stops_of,
+}
 import ./rules/examples { Stage, Style, place_after, procession, random_race }
 import ./rules/scenario { Scenario }
 import ./rules/tires { TireSet }
