@@ -1,6 +1,6 @@
-import test_tabs { BrowserTab, css, role, wait }
+import test_tabs { BrowserTab, css, open_tab, role, wait }
 import ./helpers {
-  click_lap, finish_of, open_race, open_splits, point_at_lap, saved_race, stops_of,
+  click_lap, enter, finish_of, open_race, open_splits, point_at_lap, saved_race, stops_of,
 }
 import ./rules/examples { Stage, Style, place_after, procession, random_race }
 import ./rules/scenario { Scenario }
@@ -38,6 +38,29 @@ test "the road has each nearby car, as far from the exit as its gap" {
   expect tab.name_of(css(".road li")) == "Duarte: 1.4 s ahead, on M2, 8 laps old"
   (road, car) = (tab.bounding_box(css(".road")), tab.bounding_box(css(".road li")))
   expect ((car.x + car.width / 2.0 - road.x) / road.width - (0.5 + 0.47 * 1.4 / 5.0)).abs() < 0.005
+}
+
+test "a lapped car is on the road, but isn't the one that's given as ahead" {
+  tab = open_tab("/")
+  enter(tab, "Laps run", "24")
+  enter(tab, "Walsh's gap", "102")
+  tab.click("Okafor's stop on lap 26")
+  expect tab.texts(css(".headline > b:last-child")) == ["P8"]
+  expect tab.texts(css(".road li")) == ["NOV", "HAD", "TAN", "WAL"]
+  expect tab.name_of(css(".road li:last-child"))
+    == "Walsh: 1.2 s ahead, 1 lap down, on H1, 16 laps old"
+  expect tab.texts(css(".rejoin dd"))[0].starts_with("Tanaka by 1.7 s,")
+}
+
+test "the preview tells of a better lap that's earlier, a car that can be passed, and a clear road" {
+  tab = open_tab("/")
+  tab.click("Moreau's stop on lap 31")
+  expect tab.texts(css(".advice")) == ["Best is 3 laps earlier: P1, 7.0 s faster."]
+  tab.click("Reyes's stop on lap 28")
+  expect tab.texts(css(".rejoin dd"))[0]
+    == "Lindqvist by 0.4 s, on M2 · 1.38 s slower · can be passed"
+  tab.click("Lindqvist's stop on lap 34")
+  expect tab.texts(css(".road .clear")) == ["Clear road"]
 }
 
 test "the keyboard can bring up a nearby car's gap and tires" {

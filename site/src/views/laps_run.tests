@@ -77,6 +77,14 @@ test "a finished caution can be moved forward or removed, and the past keeps its
   expect finishes(tab) == before and saved_race(tab).past == past
 }
 
+test "going back past an earlier caution, and forward again, reruns its laps under green" {
+  tab = example_after(24)
+  for button in ["Remove the caution", "Add a caution"] { tab.click(button) }
+  expect finish_of(tab, :okafor) == "P5 +1.6"
+  for laps in ["8", "24"] { enter(tab, "Laps run", laps) }
+  expect tab.value("Okafor's gap") == "4.400" and finish_of(tab, :okafor) == "P2 +0.4"
+}
+
 test "teammates who are brought together by a typed gap queue for their box" {
   set_time_limit(120s)
   tab = example_after(25)

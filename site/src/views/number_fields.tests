@@ -1,4 +1,4 @@
-import test_tabs { BrowserTab, css, open_blank_tab, wait }
+import test_tabs { BrowserTab, css, open_blank_tab, open_tab, wait }
 import ../helpers { enter, open_race, saved_race, take_notice }
 import ../rules/example
 import ../rules/scenario { Change, Scenario }
@@ -99,6 +99,19 @@ test "the up and down keys step a field, as far as 0" {
     tab.press(key)
     expect saved_race(tab) == field.set_to(number) and take_notice(tab) is none
   }
+}
+
+test "a step past the limit is refused as an entry is, and a whole number may have a point" {
+  tab = open_tab("/")
+  enter(tab, "Laps run", "43")
+  tab.press("up")
+  expect take_notice(tab) == "Laps run has to be a whole number from 0 to 43."
+  expect tab.value("Laps run") == "43"
+  enter(tab, "Laps run", "2.0")
+  expect tab.value("Laps run") == "2" and take_notice(tab) is none
+  enter(tab, "Laps run", "Lap 24")
+  expect take_notice(tab) == "Laps run has to be a whole number from 0 to 43. Type whole laps."
+  expect tab.value("Laps run") == "2"
 }
 
 test "a field's arrows step it, and holding one is a single change" {

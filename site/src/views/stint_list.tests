@@ -1,5 +1,5 @@
-import test_tabs { css }
-import ../helpers { open_race, stints_of, stops_of }
+import test_tabs { css, open_tab }
+import ../helpers { enter, finish_of, open_race, stints_of, stops_of, take_notice }
 import ../rules/examples { procession }
 import ../rules/scenario { Scenario }
 
@@ -44,4 +44,36 @@ test "our second car's tires can be reached with the keyboard alone" {
   while tab.count(css(".stint-list :focus")) == 0 { tab.press("tab") }
   expect tab.texts(css(".stint-list .car-mark")) == ["Lindqvist"]
   expect tab.is_focused("Tires for laps 1–12")
+}
+
+test "a stint that has begun keeps its set, and its menu goes back to that" {
+  tab = open_tab("/")
+  enter(tab, "Laps run", "24")
+  tab.type("Tires for laps 10–26", "H1 · new")
+  expect take_notice(tab) == "That stint has begun on M1, so its set can't change."
+  expect tab.value("Tires for laps 10–26") == "m1" and finish_of(tab, :okafor) == "P7 +30.0"
+}
+
+test "the next stop can't be removed if a later one needs the set that's on the car" {
+  tab = open_tab("/")
+  tab.click("Lindqvist")
+  tab.type("Tires for laps 35–44", "M1 · 17 laps old")
+  enter(tab, "Laps run", "24")
+  tab.click("Okafor")
+  tab.click("Remove the stop on lap 26")
+  expect take_notice(tab)
+    == "M1 is already on the car, and can't stay on, since a later stop needs it."
+  expect stops_of(tab, :okafor) == ["9", "26"]
+}
+
+test "a stop can't be removed if either set would then follow itself" {
+  tab = open_tab("/")
+  tab.click("Tanaka")
+  tab.click("Split laps 21–44")
+  tab.type("Tires for laps 33–44", "M2 · 20 laps old")
+  tab.click("Split laps 33–44")
+  tab.type("Tires for laps 39–44", "H2 · 12 laps old")
+  tab.click("Remove the stop on lap 32")
+  expect take_notice(tab) == "That would take M2 off and put it straight back on."
+  expect stops_of(tab, :tanaka) == ["20", "32", "38"]
 }
