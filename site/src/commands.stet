@@ -1,10 +1,10 @@
 // The keyboard's shortcuts, and the dialog that's open.
 import browser
 import widgets/shortcuts { Command }
+import ./drags
 import ./editor
 import ./playback
 import ./selection
-import ./sliding
 
 pub type Dialog = plan | help
 pub type Action = play | previous_lap | next_lap | split | undo | redo | open(Dialog)
@@ -28,7 +28,7 @@ pub fn open(dialog: Dialog) { @dialog = dialog }
 pub fn close() { @dialog = none }
 
 // Undo or Redo, if this is one of their keys.
-pub fn history_command(event: KeyEvent) -> Action? {
+fn history_command(event: KeyEvent) -> Action? {
   keys = try shortcuts.keys_of(event)
   all.first_where(command => command.keys == keys and command.id is :undo | :redo)?.id
 }
@@ -41,15 +41,27 @@ task stop_browser_undo {
   })
 }
 
+// No shortcut works in a dialog, Undo's included, since Stet keeps a dialog's keys from the page's
+// handler that calls this. So the race can't change behind one.
 pub fn press(event: KeyEvent) {
   // These work in a field too, where the listener would leave them to the browser.
   if history_command(event) is some(command) {
     event.prevent_default()
-    if not sliding.is_dragging_anything() { run(command) }
-  } else if not sliding.is_pressed and @listener.press(event, all) is some(command) {
+    if not drags.blocks_undo_keys() { run(command) }
+  } else if not drags.blocks_other_keys() and @listener.press(event, all) is some(command) {
     // A split moves the playhead on, so a held key would add a stop on every lap.
     if not (event.repeat and command == :split) { run(command) }
   }
+}
+
+// A field's unfinished entry keeps Undo's keys from the page, since what was done last is the
+// typing. Undo drops it, and it has nothing to redo. Returns true if the entry is to be dropped.
+pub fn press_in_entry(event: KeyEvent) -> Bool {
+  command = history_command(event) else return false
+  if drags.blocks_undo_keys() { return false }
+  event.prevent_default()
+  event.stop_propagation()
+  command == :undo
 }
 
 fn run(command: Action) {

@@ -65,28 +65,6 @@ test "Ctrl+Z undoes a move from a gap's field, and does nothing during a drag" {
   expect stops_of(tab, :okafor) == ["9", "30"] and saved_race(tab).laps_run() == 24
 }
 
-test "the other shortcuts do nothing while a stop is dragged" {
-  tab = open_tab("/")
-  tab.hover("Okafor's stop on lap 26")
-  tab.pointer_down()
-  point_at_lap(tab, :okafor, 30.0, race_laps: 44)
-  for key in ["s", "p", "."] { tab.press(key) }
-  tab.pointer_up()
-  expect stops_of(tab, :okafor) == ["9", "30"] and tab.is_visible("Play")
-  expect tab.texts(css(".circuit .lap")) == ["Lap 31 of 44"]
-}
-
-test "the other shortcuts do work while a slider is held" {
-  tab = open_tab("/")
-  tab.click("Race setup")
-  expect tab.texts(css(".circuit .lap")) == ["Lap 27 of 44"]
-  slider = tab.bounding_box("Tire change")
-  tab.point_at("Tire change", slider.width * 0.12, slider.height / 2.0)
-  tab.pointer_down()
-  tab.press(".")
-  expect tab.texts(css(".circuit .lap")) == ["Lap 28 of 44"]
-}
-
 const typed_fields: List<Text> = ["Laps run", "Okafor's gap", "Walsh's pace"]
 
 // The saved race, and what the fields show.

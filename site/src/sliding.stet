@@ -2,6 +2,7 @@
 // and becomes one change when it's dropped.
 import page
 import extra/sortable/dragging
+import ./drags
 import ./editor
 import ./playback
 import ./rules/handles { Handle }
@@ -20,18 +21,6 @@ live drag = dragging.drag<Handle>(
 )
 
 pub live is_pressed = @drag.is_pressed
-
-// The browser moves a slider by itself, so this only notes that one is being held.
-pub action hold_slider(event: PointerEvent) {
-  restart if running
-
-  if event.button == 0 { await Window.wait_for(["pointerup", "pointercancel"]) }
-}
-
-// That's a handle, a slider, or a car on the starting grid.
-pub fn is_dragging_anything() -> Bool {
-  @is_pressed or hold_slider.running or page.exists(".starting-grid .lifted")
-}
 
 pub fn grab(handle: Handle, event: PointerEvent) {
   if @drag.begin(handle, event.handle, on_handle: true) { @grabbed_at = event.client_x }
@@ -76,9 +65,8 @@ task cancel_on_escape {
 }
 
 pub fn press_key(handle: Handle, event: KeyEvent) {
-  if @is_pressed or event.key is not ("ArrowLeft" | "ArrowRight" | "Delete" | "Backspace") {
-    return
-  }
+  if event.key is not ("ArrowLeft" | "ArrowRight" | "Delete" | "Backspace") { return }
+  if drags.blocks_other_keys() { return }
 
   event.prevent_default()
   event.stop_propagation()

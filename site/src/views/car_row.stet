@@ -1,4 +1,5 @@
 // One car's row of the timeline.
+import ../drags
 import ../editor
 import ../preview
 import ../rules/field { Car }
@@ -31,7 +32,8 @@ pub view CarRow(car: Car) {
         class="stints"
         role="presentation"
         on.pointermove={
-          if not event.touch and not sliding.is_pressed {
+          // A dragged handle passes over the stints, and the preview has to stay on its stop.
+          if not event.touch and not drags.is_held(:handle) {
             preview.point_at((car, axis.stop_lap(event)))
           }
         }

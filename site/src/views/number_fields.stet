@@ -5,7 +5,6 @@ import browser
 import widgets/toasts
 import ../commands
 import ../rules/entries { Unit }
-import ../sliding
 
 // An arrow moves a number by `step`, to a multiple of `grain`.
 pub table Quantity | unit: Unit    | step: Int | grain: Int | has_arrows: Bool {
@@ -76,17 +75,8 @@ pub view NumberField(label: Str, quantity: Quantity, number: Int, limit: Int, on
         step(event.key == "ArrowUp")
         finish()
       }
-      else => undo_entry(event)
+      else => if @text != @saved_text and commands.press_in_entry(event) { @entry = none }
     }
-  }
-
-  // An unfinished entry keeps Undo's keys from the page. Undo drops it, and it has nothing to redo.
-  fn undo_entry(event: KeyEvent) {
-    command = commands.history_command(event) else return
-    if @text == @saved_text or sliding.is_dragging_anything() { return }
-    if command == :undo { @entry = none }
-    event.prevent_default()
-    event.stop_propagation()
   }
 
   // An arrow repeats while it's held, and letting go makes that one change.

@@ -1,8 +1,8 @@
 // What's assumed about the race: its length, its pit lane, how hard it is to pass, and the grid.
 import extra/sortable { Sortable }
+import ../drags
 import ../editor
 import ../rules/scenario { Change, Conditions }
-import ../sliding
 import ./marks { CarMark }
 import ./number_fields { NumberField }
 import ./words
@@ -59,7 +59,7 @@ view Slider(setting: Setting) {
       max={setting.high}
       step={setting.step}
       value={@current}
-      on.pointerdown={sliding.hold_slider(event)}
+      on.pointerdown={drags.hold_slider(event)}
       on.input={editor.preview(setting.change_to(value))}
       on.change={
         editor.apply(setting.change_to(value))
@@ -72,7 +72,7 @@ view Slider(setting: Setting) {
 }
 
 view StartingGrid() {
-  <section aria-label="Grid and pace">
+  <section id={drags.grid_id} aria-label="Grid and pace">
     <h3>"Grid and pace"</h3>
     <p class="hint">
       "Drag a car to another slot. Its pace is the seconds that it adds to a lap of {words.seconds(scenario.best_lap)}."

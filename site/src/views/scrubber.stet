@@ -1,7 +1,7 @@
 // The ruler above the timeline, which is a slider that moves the field round the circuit.
+import ../drags
 import ../editor
 import ../playback
-import ../sliding
 import ./axis
 
 const steps_a_lap = 20.0
@@ -22,7 +22,7 @@ pub view ScrubSlider(...input) {
     min="0"
     max={F64(editor.scenario.laps) * steps_a_lap}
     value={@step}
-    on.pointerdown={sliding.hold_slider(event)}
+    on.pointerdown={drags.hold_slider(event)}
     on.input={playback.scrub_to(F64(value) / steps_a_lap)}
     ...
   />
