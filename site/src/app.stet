@@ -4,7 +4,6 @@ import widgets/toasts
 import widgets/tooltips
 import ./commands
 import ./editor
-import ./presses  // Its task listens to the whole page.
 import ./views/circuit { Circuit }
 import ./views/help { Help }
 import ./views/plan_sheet { PlanSheet }

@@ -4,6 +4,7 @@ import widgets/shortcuts { Command }
 import ./drags
 import ./editor
 import ./playback
+import ./presses
 import ./selection
 
 pub type Dialog = plan | help
@@ -27,10 +28,16 @@ pub fn open(dialog: Dialog) { @dialog = dialog }
 
 pub fn close() { @dialog = none }
 
+// The command that has this key, whether or not it may run now.
+pub fn for_key(event: KeyEvent) -> Action? {
+  keys = try shortcuts.keys_of(event)
+  all.first_where(command => command.keys == keys)?.id
+}
+
 // Undo or Redo, if this is one of their keys.
 fn history_command(event: KeyEvent) -> Action? {
-  keys = try shortcuts.keys_of(event)
-  all.first_where(command => command.keys == keys and command.id is :undo | :redo)?.id
+  command = try for_key(event)
+  if command is :undo | :redo { command } else { none }
 }
 
 // The browser's own undo goes back through the typing in every field of the page, and would put an
@@ -49,8 +56,7 @@ pub fn press(event: KeyEvent) {
     event.prevent_default()
     if not drags.blocks_undo_keys() { run(command) }
   } else if not drags.blocks_other_keys() and @listener.press(event, all) is some(command) {
-    // A split moves the playhead on, so a held key would add a stop on every lap.
-    if not (event.repeat and command == :split) { run(command) }
+    if not presses.is_extra_key(event) { run(command) }
   }
 }
 

@@ -5,6 +5,7 @@ import extra/sortable/dragging
 import ./drags
 import ./editor
 import ./playback
+import ./presses
 import ./rules/handles { Handle }
 import ./selection
 
@@ -70,9 +71,8 @@ pub fn press_key(handle: Handle, event: KeyEvent) {
 
   event.prevent_default()
   event.stop_propagation()
+  if presses.is_extra_key(event) { return }
 
-  // Once a stop has been removed, the next one has the focus.
-  if event.repeat and event.key is "Delete" | "Backspace" { return }
   select(handle)
   match event.key {
     "ArrowLeft" => move(handle, -1)
