@@ -5,6 +5,7 @@ import extra/undo
 import widgets/toasts
 import ./rules/cheap_stops
 import ./rules/example
+import ./rules/field { Car }
 import ./rules/plan { Clash }
 import ./rules/scenario { Change, Scenario }
 import ./rules/simulation
@@ -27,6 +28,10 @@ live saved = storage.slot("scenario", @first_race, area: :unsent, on.outside_cha
 })
 
 pub live committed = @saved.value
+
+// Undo and another tab add and remove stops too, so code that follows the stops watches this, and
+// not their controls.
+pub live committed_stops = Car.all.map(car => @committed.stops(car))
 
 pub live scenario = if @draft is some(change) {
   @committed.after(change) catch _ { @committed }

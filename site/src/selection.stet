@@ -1,5 +1,4 @@
 // The car and the stop that the strategist is looking at.
-import page
 import widgets/toasts
 import ./editor
 import ./playback
@@ -23,17 +22,10 @@ pub live coming_stop = if @stop is some(lap) and editor.scenario.has_run(lap) {
   @stop
 }
 
-// Undo and another tab add and remove stops too, so this watches the stops and not their controls.
 task follow_stops {
-  restart on Car.all.map(it => editor.committed.stops(it))
+  restart on editor.committed_stops
 
   @choice = @choice.among(editor.committed.stops(@car))
-
-  // A stop's controls are drawn by its place, so they keep the focus as it moves, and may be about
-  // to show another stop. Their ids go by its lap, so this finds them again if it's still there.
-  (id, _) = Window.find(".stop:focus, .stint-list :focus", "id").first() else return
-  await next_draw()
-  if page.exists("{page.id_selector(id)}:not(:focus)") { Window.focus(id) }
 }
 
 pub fn select_car(car: Car) {

@@ -1,6 +1,7 @@
 // One car's row of the timeline.
 import ../drags
 import ../editor
+import ../focus
 import ../preview
 import ../rules/field { Car }
 import ../rules/plan { Stint }
@@ -81,7 +82,7 @@ fn clicked_lap(car: Car, event: PointerEvent) -> Int {
 // The new stop gets the focus, so that the keys can move it straight away.
 fn split(car: Car, lap: Int) {
   selection.stop_on(car, lap)
-  if editor.scenario.stops(car).has(lap) { Window.focus("stop-{car.name}-{lap}") }
+  if editor.scenario.stops(car).has(lap) { Window.focus(focus.id(:handle, car, lap)) }
 }
 
 // Marking every car would clutter the timeline.
@@ -118,7 +119,7 @@ fn shade(wear: Int) -> Int { min(wear / 45, 55) }
 
 view StopHandle(car: Car, lap: Int) {
   <button
-    id="stop-{car.name}-{lap}"
+    id={focus.id(:handle, car, lap)}
     class="plain stop"
     class.selected={selection.car == car and selection.stop == lap}
     aria-label="{car.driver}'s stop on lap {lap}"
@@ -127,7 +128,7 @@ view StopHandle(car: Car, lap: Int) {
     on.pointerdown={
       // Selecting the stop may take a field away, so that waits for the click or the drag. By then
       // the field has lost the focus, and handed in its entry.
-      Window.focus("stop-{car.name}-{lap}")
+      Window.focus(focus.id(:handle, car, lap))
       sliding.grab(:stop(car, lap), event)
     }
     on.keydown={sliding.press_key(:stop(car, lap), event)}

@@ -1,6 +1,7 @@
 // The selected car's plan as plain controls, for choosing tires and for use without a mouse.
 import icons { Icon }
 import ../editor
+import ../focus
 import ../rules/field { Car }
 import ../rules/plan { Stint }
 import ../rules/tires { TireSet }
@@ -29,7 +30,7 @@ view StintControls(car: Car, stint: Stint) {
 
   <div class="chip tires" data-compound={stint.set.compound.name}>
     <select
-      id="tires-{car.name}-{stint.first}"
+      id={focus.id(:tires, car, stint.first)}
       aria-label="Tires for {@laps}"
       value={stint.set}
       on.change={editor.apply(:change_set(car, stint.first, value))}
@@ -53,7 +54,7 @@ view SplitButton(car: Car, stint: Stint) {
   live laps = words.lap_range(@first, stint.last)
 
   <button
-    id="split-{car.name}-{stint.first}"
+    id={focus.id(:split, car, stint.first)}
     class="ghost icon small"
     data-once=""
     aria-label="Split {@laps}"
@@ -81,7 +82,7 @@ fn age_at(car: Car, set: TireSet, lap: Int) -> Text {
 view StopControls(car: Car, lap: Int) {
   <div class="chip pit" class.selected={selection.stop == lap}>
     <button
-      id="select-{car.name}-{lap}"
+      id={focus.id(:select, car, lap)}
       class="ghost small"
       aria-pressed={selection.stop == lap}
       on.click={selection.select_stop(car, lap)}
@@ -89,7 +90,7 @@ view StopControls(car: Car, lap: Int) {
       "Lap {lap}"
     </button>
     <button
-      id="remove-{car.name}-{lap}"
+      id={focus.id(:remove, car, lap)}
       class="ghost icon small"
       data-once=""
       aria-label="Remove the stop on lap {lap}"
