@@ -1,10 +1,7 @@
-import json
 import test_tabs { BrowserTab, TabStorageArea, css, open_tab }
 import ./helpers { click_lap, finish_of, open_race, saved_race, stints_of, stops_of }
-import ./rules/example
 import ./rules/examples { Style, procession, random_scenario }
 import ./rules/field { Car }
-import ./rules/scenario { Scenario }
 
 with test_tabs
 

@@ -6,8 +6,7 @@ import widgets/toasts
 import ./rules/cheap_stops
 import ./rules/example
 import ./rules/field { Car }
-import ./rules/plan { Clash }
-import ./rules/scenario { Change, Scenario }
+import ./rules/scenario { Change, Refusal, Scenario }
 import ./rules/simulation
 import ./views/words
 
@@ -45,8 +44,8 @@ pub live can_redo = @history.can_redo()
 
 // Makes a change, or says why it can't be made and returns false.
 pub fn apply(change: Change) -> ignorable Bool {
-  changed = @saved.value.after(change) catch clash {
-    explain(clash)
+  changed = @saved.value.after(change) catch refusal {
+    explain(refusal)
     return false
   }
 
@@ -72,7 +71,7 @@ pub fn start_over() {
 pub fn preview(change: Change?) { @draft = change }
 
 // A warning would never be replaced, so holding down a key would pile them up.
-pub fn explain(clash: Clash) { toasts.show(words.clash(clash)) }
+pub fn explain(refusal: Refusal) { toasts.show(words.refusal(refusal)) }
 
 fn replace_with(scenario: Scenario) {
   if scenario != @saved.value { @history.record(@saved.value) }

@@ -85,7 +85,7 @@ fn move(handle: Handle, laps: Int) {
   slide = handles.slide(editor.committed, handle, laps) else return
   editor.apply(slide.change)
   if handle is not :stop(_, _) { playback.follow_caution() }
-  if slide.blocked_by is some(clash) { editor.explain(clash) }
+  if slide.blocked_by is some(refusal) { editor.explain(refusal) }
 }
 
 fn remove(handle: Handle) {

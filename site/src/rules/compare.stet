@@ -1,7 +1,6 @@
 // What would happen if one stop were made a few laps earlier or later, with all else the same.
 import ./field { Car }
-import ./plan { Clash }
-import ./scenario { Scenario }
+import ./scenario { Refusal, Scenario }
 import ./simulation
 import ./stops
 
@@ -11,7 +10,7 @@ pub const spread = 4
 // The car's positions on rejoining and at the flag, and its time for the race in milliseconds.
 pub data Outcome { rejoins: Int, finishes: Int, race_time: Int }
 
-pub type Verdict = possible(Outcome) | already_run | out_of_reach | blocked(Clash)
+pub type Verdict = possible(Outcome) | already_run | out_of_reach | blocked(Refusal)
 pub data Alternative { key shift: Int, lap: Int, verdict: Verdict }
 
 pub fn Alternative.outcome(self) -> Outcome? {
@@ -40,7 +39,7 @@ fn try_lap(scenario: Scenario, car: Car, stop: Int, lap: Int) -> Verdict {
   if scenario.has_run(lap) { return :already_run }
   (earliest, latest) = stops.reach(scenario.plan(car.team), car.seat, stop)
   if lap < earliest or lap > latest { return :out_of_reach }
-  moved = scenario.after(:move_stop(car, stop, lap)) catch clash { return :blocked(clash) }
+  moved = scenario.after(:move_stop(car, stop, lap)) catch refusal { return :blocked(refusal) }
   race = simulation.run(moved)
   :possible(Outcome {
     rejoins: race.position(car, lap),

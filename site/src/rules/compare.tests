@@ -69,7 +69,8 @@ test "each nearby lap's figures are what happens once the stop is moved there" (
     expect (option.verdict != :out_of_reach) == (is_run or previous < option.lap < next)
     match option.verdict {
       :already_run | :out_of_reach => {}
-      :blocked(_) => expect nudged(scenario, car, stop, option.lap) fails Clash.on_teammate(_, _)
+      :blocked(_) =>
+        expect nudged(scenario, car, stop, option.lap) fails Refusal.clash(:on_teammate(_, _))
       :possible(outcome) => {
         race = simulation.run(nudged(scenario, car, stop, option.lap))
         expect outcome == Outcome {

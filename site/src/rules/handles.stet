@@ -1,14 +1,13 @@
 // The things on the timeline that slide, and how far each can go.
 import ./field { Car }
-import ./plan { Clash }
-import ./scenario { Caution, Change, Scenario }
+import ./scenario { Caution, Change, Refusal, Scenario }
 import ./stops
 
 pub type Handle = stop(car: Car, lap: Int) | caution | caution_start | caution_end
 
 // `blocked_by` is set if the tires, or a lap that's been run, kept a stop from going as far as it
 // was pulled.
-pub data Slide { change: Change, blocked_by: Clash? = none }
+pub data Slide { change: Change, blocked_by: Refusal? = none }
 
 // Slides a handle by a number of laps, or as many of them as it can go. It's none if the handle has
 // gone, as it may have if the scenario changed during a drag.
@@ -28,16 +27,16 @@ fn slide_stop(scenario: Scenario, car: Car, from: Int, wanted: Int) -> Slide? {
   plan = scenario.plan(car.team)
   if not plan.stops_on(car.seat, from) { return none }
   (earliest, latest) = stops.reach(plan, car.seat, from)
-  var to = wanted.clamp(earliest, latest), blocked_by: Clash? = none
-  while clash_of(scenario, :move_stop(car, from, to)) is some(clash) {
-    blocked_by = clash
+  var to = wanted.clamp(earliest, latest), blocked_by: Refusal? = none
+  while refusal_of(scenario, :move_stop(car, from, to)) is some(refusal) {
+    blocked_by = refusal
     to += if to > from { -1 } else { 1 }
   }
 
   Slide { change: :move_stop(car, from, to), blocked_by }
 }
 
-fn clash_of(scenario: Scenario, change: Change) -> Clash? {
-  _ = scenario.after(change) catch clash { return clash }
+fn refusal_of(scenario: Scenario, change: Change) -> Refusal? {
+  _ = scenario.after(change) catch refusal { return refusal }
   none
 }

@@ -6,7 +6,7 @@ test "a stop slides no further than the next stop, or the teammate's need for it
   expect slide(scenario, :stop(:okafor, 5), -30) == Slide { change: :move_stop(:okafor, 5, 1) }
   scenario.apply(:add_stop(:lindqvist, 10, :m1))
   expect slide(scenario, :stop(:okafor, 5), 30)
-    == Slide { change: :move_stop(:okafor, 5, 9), blocked_by: :on_teammate(:m1, 11) }
+    == Slide { change: :move_stop(:okafor, 5, 9), blocked_by: :clash(:on_teammate(:m1, 11)) }
 }
 
 fn caution_after(handle: Handle, laps: Int) -> (Int, Int)? {
@@ -31,10 +31,10 @@ test "a stop slides as far as it can toward where it's pulled, and no further" (
   laps = scenario.stops(car)
   step = if pull < 0 { -1 } else { 1 }
   for from in laps {
-    var to = from, blocked_by: Clash? = none
+    var to = from, blocked_by: Refusal? = none
     while to != from + pull and 1 <= to + step < scenario.laps and not laps.has(to + step) {
-      _ = scenario.after(:move_stop(car, from, to + step)) catch clash {
-        blocked_by = clash
+      _ = scenario.after(:move_stop(car, from, to + step)) catch refusal {
+        blocked_by = refusal
         break
       }
 

@@ -14,17 +14,8 @@ pub data Stint { first: Int, last: Int, set: TireSet }
 
 pub fn Stint.laps(self) -> Int { @last - @first + 1 }
 
-// Why a change is refused. It's `outdated` if it names a lap or a stop that's no longer there.
-// The cases after that would change what has already happened in the race.
-pub type Clash =
-  | on_teammate(set: TireSet, lap: Int)
-  | no_change(set: TireSet)
-  | outdated
-  | too_short(laps_run: Int)
-  | already_run(lap: Int)
-  | already_fitted(set: TireSet)
-  | cannot_keep(set: TireSet)
-  | already_started
+// Why a car can't have a stint's set.
+pub type Clash = on_teammate(set: TireSet, lap: Int) | no_change(set: TireSet)
 
 pub type Plan { first: List<TireSet>, second: List<TireSet> }
   claim @first.size == @second.size >= 1

@@ -196,8 +196,19 @@ pub type Change =
   | laps_run(Int)
   | gap(car: Car, gap: TypedGap)
 
-// Fails with a `Clash` if the tires aren't free, if the change would rewrite the past, or if it was
-// meant for another scenario.
+// Why a change isn't made. It's `outdated` if it names a lap or a stop that's no longer there. The
+// cases after that would change what has already happened in the race.
+pub type Refusal =
+  | clash(Clash)
+  | outdated
+  | too_short(laps_run: Int)
+  | already_run(lap: Int)
+  | already_fitted(set: TireSet)
+  | cannot_keep(set: TireSet)
+  | already_started
+
+// Fails with a `Refusal` if the tires aren't free, if the change would rewrite the past, or if it
+// was meant for another scenario.
 pub fn Scenario.apply(edit self, change: Change) {
   claim never panics
   claim succeeds == (old self).allows(change)
@@ -227,8 +238,8 @@ pub fn Scenario.apply(edit self, change: Change) {
       or (@has_run(lap) and identical(@standing(lap), (old self).standing(lap)))
   }
 
-  if @is_outdated(change) { fail Clash.outdated }
-  if @clash_with_the_past(change) is some(clash) { fail clash }
+  if @is_outdated(change) { fail Refusal.outdated }
+  if @refusal_for_the_past(change) is some(refusal) { fail refusal }
   match change {
     :add_stop(car, lap, set) => stops.add(edit @plans[Int(car.team)], car.seat, lap, set)
     // allow(slow-guard): checking the move only reads the two stints beside the stop.
@@ -243,6 +254,8 @@ pub fn Scenario.apply(edit self, change: Change) {
     :grid_slot(car, slot) => @move_on_grid(car, slot)
     :laps_run(laps) => @past = @standings_to(laps)
     :gap(car, gap) => @past[@laps_run() - 1].gaps[Int(car)] = gap
+  } catch clash {
+    fail Refusal.clash(clash)
   }
 }
 
@@ -263,7 +276,7 @@ fn Scenario.is_outdated(self, change: Change) -> Bool {
   }
 }
 
-fn Scenario.clash_with_the_past(self, change: Change) -> Clash? {
+fn Scenario.refusal_for_the_past(self, change: Change) -> Refusal? {
   proved require @has_place_for(change)
   claim never panics
 
@@ -274,7 +287,7 @@ fn Scenario.clash_with_the_past(self, change: Change) -> Clash? {
     :move_stop(_, from, to) if from != to and @has_run(to) => :already_run(to)
     :remove_stop(car, lap) if @has_begun_stint(car, lap) => {
       stint = stops.staying_out(@plan(car.team), car.seat, lap)
-      @plan(car.team).clash(car.seat, stint).map(_ => Clash.cannot_keep(stint.set))
+      @plan(car.team).clash(car.seat, stint).map(_ => Refusal.cannot_keep(stint.set))
     }
     :change_set(car, lap, set) if @has_begun_stint(car, lap) and set != @set_on(car, lap) =>
       :already_fitted(@set_on(car, lap))

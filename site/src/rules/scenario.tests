@@ -1,5 +1,4 @@
 import ./examples { Style, random_scenario }
-import ./plan { Clash }
 import ./race { Lap }
 import ./rejoin
 import ./simulation
@@ -21,7 +20,7 @@ test "a lap is slowed by the car, the set's pace and all the laps that the set h
 
 test "only teammates compete for a set" {
   scenario = Scenario(20)
-  expect scenario.after(:add_stop(:okafor, 6, :m2)) fails Clash.on_teammate(:m2, 6)
+  expect scenario.after(:add_stop(:okafor, 6, :m2)) fails Refusal.clash(:on_teammate(:m2, 6))
   both = scenario.after(:add_stop(:okafor, 6, :h1)).after(:add_stop(:moreau, 6, :h1))
   expect both.stops(:moreau) == [6]
 }

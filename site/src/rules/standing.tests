@@ -1,9 +1,8 @@
 // A race that's under way: what its laps keep, and the forecast that goes on from them.
 import ./example
 import ./examples { Style, procession, random_scenario }
-import ./plan { Clash }
 import ./race { Race }
-import ./scenario { Change, Scenario }
+import ./scenario { Change, Refusal, Scenario }
 import ./simulation
 import ./tires { Rubber }
 
@@ -82,9 +81,9 @@ test "a forecast's gap is kept and saved, though it's too wide to type" {
 }
 
 test "there's always a lap left to run, and no gap to type on the grid" {
-  expect after_lap(each(-1, 44)) fails Clash.outdated
-  expect after_lap(0).after(:gap(:okafor, 0)) fails Clash.outdated
-  expect after_lap(24).after(:laps(24)) fails Clash.too_short(24)
+  expect after_lap(each(-1, 44)) fails Refusal.outdated
+  expect after_lap(0).after(:gap(:okafor, 0)) fails Refusal.outdated
+  expect after_lap(24).after(:laps(24)) fails Refusal.too_short(24)
   expect simulation.run(after_lap(24).after(:laps(25))).laps() == 25
 }
 
@@ -98,21 +97,21 @@ test "an old save has no laps run, and one with impossible gaps isn't read" {
 
 test "the grid, the stops that are made and the sets that are fitted can't be changed" {
   scenario = after_lap(24)
-  expect scenario.after(:move_stop(:okafor, 9, 25)) fails Clash.already_run(9)
-  expect scenario.after(:remove_stop(:okafor, 9)) fails Clash.already_run(9)
-  expect scenario.after(:change_set(:okafor, 26, :h1)) fails Clash.already_fitted(:m1)
-  expect scenario.after(:add_stop(:moreau, 24, :h1)) fails Clash.already_run(24)
-  expect scenario.after(:grid_slot(:okafor, 0)) fails Clash.already_started
-  expect scenario.after(:move_stop(:okafor, 26, 24)) fails Clash.already_run(24)
+  expect scenario.after(:move_stop(:okafor, 9, 25)) fails Refusal.already_run(9)
+  expect scenario.after(:remove_stop(:okafor, 9)) fails Refusal.already_run(9)
+  expect scenario.after(:change_set(:okafor, 26, :h1)) fails Refusal.already_fitted(:m1)
+  expect scenario.after(:add_stop(:moreau, 24, :h1)) fails Refusal.already_run(24)
+  expect scenario.after(:grid_slot(:okafor, 0)) fails Refusal.already_started
+  expect scenario.after(:move_stop(:okafor, 26, 24)) fails Refusal.already_run(24)
   expect scenario.after(:move_stop(:okafor, 26, 25)).stops(:okafor) == [9, 25]
   expect scenario.after(:add_stop(:moreau, 25, :h1)).stops(:moreau) == [9, 25, 31]
 }
 
 test "a stop on the last lap that's run has been made, and its set is on" {
   expect after_lap(25).after(:change_set(:okafor, 27, :h1)).set_on(:okafor, 27) == :h1
-  expect after_lap(26).after(:change_set(:okafor, 27, :h1)) fails Clash.already_fitted(:s2)
-  expect after_lap(26).after(:move_stop(:okafor, 26, 27)) fails Clash.already_run(26)
-  expect after_lap(26).after(:remove_stop(:okafor, 26)) fails Clash.already_run(26)
+  expect after_lap(26).after(:change_set(:okafor, 27, :h1)) fails Refusal.already_fitted(:s2)
+  expect after_lap(26).after(:move_stop(:okafor, 26, 27)) fails Refusal.already_run(26)
+  expect after_lap(26).after(:remove_stop(:okafor, 26)) fails Refusal.already_run(26)
 }
 
 test "removing a stop keeps the set that's on the car, or is refused" {
@@ -126,7 +125,7 @@ test "removing a stop keeps the set that's on the car, or is refused" {
   }
 
   for laps in [9, 24] {
-    expect needed.after(:laps_run(laps)).after(:remove_stop(:okafor, 26)) fails Clash.cannot_keep(
+    expect needed.after(:laps_run(laps)).after(:remove_stop(:okafor, 26)) fails Refusal.cannot_keep(
       :m1
     )
   }

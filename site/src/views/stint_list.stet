@@ -70,7 +70,6 @@ fn obstacle_to(car: Car, stint: Stint) -> Text? {
   match try editor.scenario.plan(car.team).clash(car.seat, stint) {
     :on_teammate(_, _) => "on {car.teammate().code}"
     :no_change(_) => "no change"
-    else => panic("a plan only clashes over its sets")
   }
 }
 

@@ -1,6 +1,6 @@
 // How the page writes times and laps, and explains what was done or refused.
 import ../rules/field { Car }
-import ../rules/plan { Clash }
+import ../rules/scenario { Refusal }
 import ../rules/tires { TireSet }
 
 // Milliseconds as seconds, to the nearest tenth.
@@ -50,10 +50,10 @@ pub fn left_out(cars: [(Car, TireSet)]) -> Text {
   "Due but left out, since a teammate still needs the set: {names}."
 }
 
-pub fn clash(clash: Clash) -> Text {
-  match clash {
-    :on_teammate(set, lap) => "{set.label} is on the team's other car on lap {lap}, and needs a lap in the garage between cars."
-    :no_change(set) => "That would take {set.label} off and put it straight back on."
+pub fn refusal(refusal: Refusal) -> Text {
+  match refusal {
+    :clash(:on_teammate(set, lap)) => "{set.label} is on the team's other car on lap {lap}, and needs a lap in the garage between cars."
+    :clash(:no_change(set)) => "That would take {set.label} off and put it straight back on."
     :outdated => "The race has just changed, so that wasn't done."
     :too_short(laps) => "The race has to be longer than the {laps} laps that have been run."
     :already_run(lap) => "Lap {lap} has been run, so its stops can't change."
