@@ -1,7 +1,8 @@
 import test_tabs { BrowserTab, css, open_tab, role }
 import ./helpers { enter, finish_of, open_race, point_at_lap, saved_race, stops_of }
+import ./rules/caution { Caution }
 import ./rules/examples { procession }
-import ./rules/scenario { Caution, Scenario }
+import ./rules/scenario { Scenario }
 
 with test_tabs
 

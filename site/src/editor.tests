@@ -2,8 +2,8 @@
 import json
 import test_tabs { BrowserTab, css, open_blank_tab }
 import ./helpers { open_race, saved_race, stints_of, stops_of }
+import ./rules/caution { Caution }
 import ./rules/examples { procession }
-import ./rules/scenario { Caution }
 
 with test_tabs
 

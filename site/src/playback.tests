@@ -1,8 +1,8 @@
 import test_tabs { BrowserTab, css, wait }
 import ./helpers { open_race }
+import ./rules/caution { Caution }
 import ./rules/examples { Style, order_after, procession, random_race }
 import ./rules/field { Car }
-import ./rules/scenario { Caution }
 import ./rules/simulation
 import ./views/track { Point }
 import ./views/words

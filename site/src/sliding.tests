@@ -1,8 +1,9 @@
 import json
 import test_tabs { BrowserTab, css }
 import ./helpers { finish_of, open_race, point_at_lap, stints_of, stops_of }
+import ./rules/caution { Caution }
 import ./rules/examples { procession }
-import ./rules/scenario { Caution, Scenario }
+import ./rules/scenario { Scenario }
 
 with test_tabs
 

@@ -1,6 +1,6 @@
+import ./caution { Caution }
 import ./example
 import ./examples { Style, procession, random_scenario }
-import ./scenario { Caution }
 
 fn with_caution(scenario: Scenario, first: Int, last: Int) -> Scenario {
   scenario.after(:caution(Caution { first, last }))

@@ -1,7 +1,9 @@
 // The race that the page opens with. Our plan is poor on purpose: both cars stop together, and
 // then one rejoins behind a train that it could have cleared.
+import ./caution { Caution }
 import ./field { Car }
-import ./scenario { Caution, Deficit, Scenario }
+import ./scenario { Scenario }
+import ./setup { Deficit }
 import ./tires { Rubber, TireSet }
 
 data Entry { car: Car, deficit: Deficit, starts_on: TireSet, stops: List<(Int, TireSet)> }

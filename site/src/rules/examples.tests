@@ -1,17 +1,19 @@
 // Scenarios for the tests of several modules.
 import random
+import ./caution { Caution }
 import ./field { Car, Team }
 import ./race { Race }
-import ./scenario {
-  Caution, Conditions, Scenario, min_laps, max_laps, max_passing_margin, min_lane_loss,
-  max_lane_loss, min_stop_time, max_stop_time, max_deficit,
+import ./scenario { Scenario }
+import ./setup {
+  Conditions, RaceLaps, max_deficit, max_lane_loss, max_laps, max_passing_margin, max_stop_time,
+  min_lane_loss, min_laps, min_stop_time,
 }
 import ./standing { max_typed_gap }
 import ./tires { Rubber, TireSet }
 
 // Ten equal cars on tires that cost nothing, so that they lap in 80 s, 0.4 s apart, in the order of
 // `Car.all`. A stop costs 21 s.
-pub fn procession(laps: scenario.RaceLaps) -> Scenario {
+pub fn procession(laps: RaceLaps) -> Scenario {
   var scenario = Scenario(laps)
   for team in Team.all {
     for set in TireSet.all {

@@ -1,6 +1,7 @@
 // The things on the timeline that slide, and how far each can go.
+import ./caution { Caution }
 import ./field { Car }
-import ./scenario { Caution, Change, Refusal, Scenario }
+import ./scenario { Change, Refusal, Scenario }
 import ./stops
 
 pub type Handle = stop(car: Car, lap: Int) | caution | caution_start | caution_end

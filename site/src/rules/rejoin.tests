@@ -1,5 +1,5 @@
+import ./caution { Caution }
 import ./examples { Stage, Style, procession, random_race, stops_to_come, tie_break }
-import ./scenario { Caution }
 import ./simulation
 
 fn rejoin(scenario: Scenario, car: Car, lap: Int) -> Rejoin {

@@ -1,51 +1,17 @@
 // Everything that the strategist has decided or assumed about a race. It's what the page saves,
 // and what Undo brings back. Times are in milliseconds.
 import json { Json }
+import ./caution { Caution }
 import ./field { Car, Team }
 import ./plan { Clash, Plan, Stint }
+import ./setup { Conditions, Deficit, RaceLaps }
 import ./simulation
 import ./standing { Standing, TypedGap, max_gap_a_lap }
 import ./stops
 import ./tires { Rubber, TireSet }
 
-pub const min_laps = 10
-pub const max_laps = 78
-pub const max_deficit = 5000
-pub const max_passing_margin = 3000
-pub const min_lane_loss = 10_000
-pub const max_lane_loss = 35_000
-pub const min_stop_time = 2000
-pub const max_stop_time = 12_000
-
 // The lap of a car that has no deficit, on tires that cost nothing.
 pub const best_lap = 80_000
-
-pub type RaceLaps = Int where min_laps <= it <= max_laps
-pub type Deficit = Int where 0 <= it <= max_deficit
-pub type PassingMargin = Int where 0 <= it <= max_passing_margin
-pub type LaneLoss = Int where min_lane_loss <= it <= max_lane_loss
-pub type StopTime = Int where min_stop_time <= it <= max_stop_time
-
-// To pass, a car has to be `passing_margin` a lap faster. A stop costs `lane_loss` for the slow
-// drive down the pit lane, and `stop_time` standing in the box.
-pub data Conditions {
-  passing_margin: PassingMargin = 800,
-  lane_loss: LaneLoss = 18_000,
-  stop_time: StopTime = 3000,
-}
-
-pub data Caution { first: Int, last: Int } where 1 <= first <= last
-
-pub fn Caution.laps(self) -> Int { @last - @first + 1 }
-
-// The same period from another lap, or as near to that as fits in a race of `race_laps`.
-pub fn Caution.moved_to(self, first: Int, race_laps: RaceLaps) -> Caution {
-  claim result.last <= race_laps and result.laps() == min(@laps(), race_laps)
-
-  laps = min(@laps(), race_laps)
-  start = first.clamp(1, race_laps - laps + 1)
-  Caution { first: start, last: start + laps - 1 }
-}
 
 // `past` has a standing for each lap that has been run. The private lists are in the order of
 // `Team.all`, `Car.all` and `TireSet.all`.
@@ -69,8 +35,6 @@ pub type Scenario {
     every gap in kept.gaps { 0 <= gap <= max_gap_a_lap * (at + 1) }
   }
 
-Conditions is Json
-Caution is Json
 pub Scenario is Json
 
 // Equal cars, which all run to the flag on mediums.

@@ -7,7 +7,8 @@ import ./garage { Garage }
 import ./plan { Stint }
 import ./race { Lap, Race, Stop, Turn }
 import ./regulations
-import ./scenario { Scenario, max_laps }
+import ./scenario { Scenario }
+import ./setup { max_laps }
 import ./standing
 import ./traffic { Run, Traffic, following_gap }
 

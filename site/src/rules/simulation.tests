@@ -1,5 +1,6 @@
+import ./caution { Caution }
 import ./examples { procession, random_scenario, Style }
-import ./scenario { Caution, Conditions }
+import ./setup { Conditions }
 import ./tires
 
 test "a stop costs the lane and the box, and less of the lane under caution" {

@@ -4,7 +4,7 @@ import extra/data_table
 import ../editor
 import ../rules/field { Car }
 import ../rules/rejoin
-import ../rules/scenario
+import ../rules/setup
 import ./marks { SetMark }
 import ./words
 
@@ -73,7 +73,7 @@ pub view CarPlan(car: Car) {
     stint_lines(car),
     line => line.laps,
     @columns,
-    query: data_table.Query { page_size: scenario.max_laps },
+    query: data_table.Query { page_size: setup.max_laps },
   )
 
   <section class="car-plan" id="plan-{car.name}">

@@ -2,9 +2,9 @@
 // button that brings the field in under it.
 import icons { Icon }
 import ../editor
+import ../rules/caution { Caution }
 import ../rules/cheap_stops
 import ../rules/handles { Handle }
-import ../rules/scenario { Caution }
 import ../sliding
 import ./axis
 import ./words

@@ -1,8 +1,8 @@
 import test_tabs { BrowserTab, css }
 import ../helpers { open_race, open_splits, point_at_lap }
+import ../rules/caution { Caution }
 import ../rules/example
 import ../rules/examples { Stage, Style, order_after, procession, random_race, time_after }
-import ../rules/scenario { Caution }
 import ../rules/simulation
 import ../rules/split
 

@@ -1,5 +1,6 @@
 import test_tabs { BrowserTab, css }
 import ../helpers { open_race }
+import ../rules/caution { Caution }
 import ../rules/example
 import ../rules/examples {
   Stage, Style, order_after, place_after, procession, random_race, time_after,
@@ -7,7 +8,7 @@ import ../rules/examples {
 import ../rules/field { Team }
 import ../rules/plan { Stint }
 import ../rules/race { Race }
-import ../rules/scenario { Caution, Scenario }
+import ../rules/scenario { Scenario }
 import ../rules/simulation
 import ../rules/tires { Rubber, TireSet }
 

@@ -2,16 +2,17 @@
 import extra/sortable { Sortable }
 import ../drags
 import ../editor
-import ../rules/scenario { Change, Conditions }
+import ../rules/scenario { Change }
+import ../rules/setup { Conditions }
 import ./marks { CarMark }
 import ./number_fields { NumberField }
 import ./words
 
-table Setting    | label: Str          | hint: Str                               | low: Int                       | high: Int                   | step: Int {
-  passing_margin | "Advantage to pass" | "A car that isn't this much faster a lap stays behind." | 0              | scenario.max_passing_margin | 100
-  lane_loss      | "Pit lane loss"     | "It's halved under caution."            | scenario.min_lane_loss         | scenario.max_lane_loss      | 500
-  stop_time      | "Tire change"       | "A team has one box for both its cars." | scenario.min_stop_time         | scenario.max_stop_time      | 100
-  laps           | "Race distance"     | "Each car's last stint stretches or shrinks to fit." | scenario.min_laps | scenario.max_laps           | 1
+table Setting    | label: Str          | hint: Str                               | low: Int                    | high: Int                | step: Int {
+  passing_margin | "Advantage to pass" | "A car that isn't this much faster a lap stays behind." | 0           | setup.max_passing_margin | 100
+  lane_loss      | "Pit lane loss"     | "It's halved under caution."            | setup.min_lane_loss         | setup.max_lane_loss      | 500
+  stop_time      | "Tire change"       | "A team has one box for both its cars." | setup.min_stop_time         | setup.max_stop_time      | 100
+  laps           | "Race distance"     | "Each car's last stint stretches or shrinks to fit." | setup.min_laps | setup.max_laps           | 1
 }
 
 fn Setting.current(self) -> Int {
@@ -93,7 +94,7 @@ view StartingGrid() {
             label="{car.driver}'s pace"
             quantity={:lap_cost}
             number={editor.scenario.deficit(car)}
-            limit={scenario.max_deficit}
+            limit={setup.max_deficit}
             on.enter={editor.apply(:deficit(car, value))}
           />
         </span>
