@@ -1,5 +1,5 @@
 // Pit under caution: every car that's nearly due brings its stop forward, while stops are cheap.
-import ./field { Car }
+import ./field { Car, Team }
 import ./scenario { Scenario }
 import ./tires { TireSet }
 
@@ -28,7 +28,7 @@ pub data Reaction { brought_in: List<Car> = [], left_out: List<(Car, TireSet)> =
 pub fn bring_in(edit scenario: Scenario, lap: Int) -> Reaction {
   require pit_lap(scenario) == lap
   claim never panics
-  claim scenario.has_only_other_stints(old scenario)
+  claim has_only_other_stints(scenario, old scenario)
   claim every car: Car { has_reacted(scenario, old scenario, result, car, lap) }
 
   // No car's tires change on a lap that has begun.
@@ -40,7 +40,7 @@ pub fn bring_in(edit scenario: Scenario, lap: Int) -> Reaction {
 
   var reaction = Reaction {}
   for at, car in Car.all {
-    invariant scenario.has_only_other_stints(old scenario)
+    invariant has_only_other_stints(scenario, old scenario)
     invariant every it: Car {
       if Int(it) < at {
         has_reacted(scenario, old scenario, reaction, it, lap)
@@ -68,7 +68,7 @@ fn bring_forward(edit scenario: Scenario, car: Car, stop: Int, lap: Int) -> Bool
   proved require pit_lap(scenario) == lap and is_due(scenario, car, lap, stop)
   claim never panics
   claim result == is_set_free(old scenario, car, lap, stop)
-  claim scenario.has_only_other_stints(old scenario)
+  claim has_only_other_stints(scenario, old scenario)
   claim every it: Car {
     if result and it == car {
       stops_sooner(scenario, old scenario, car, lap, stop)
@@ -93,6 +93,13 @@ fn due_stop(scenario: Scenario, car: Car, lap: Int) -> Int? {
 }
 
 // The rest are for the claims.
+
+// The two are the same race, apart from the cars' stints.
+spec fn has_only_other_stints(after: Scenario, before: Scenario) -> Bool {
+  after.is_same_apart_from_tires(before) and every team: Team {
+    every set: TireSet { after.rubber(team, set) == before.rubber(team, set) }
+  }
+}
 
 // The car has no stop under the caution, and `stop` is its first after it, at most ten laps after
 // the pit lap.
@@ -156,7 +163,7 @@ proof fn is_judged_the_same(
   car: Car,
   lap: Int,
 ) {
-  require pit_lap(before) == lap and after.has_only_other_stints(before)
+  require pit_lap(before) == lap and has_only_other_stints(after, before)
   require keeps_its_plan(after, before, car)
   require keeps_its_plan(after, before, car.teammate())
     or has_reacted(after, before, reaction, car.teammate(), lap)
@@ -176,7 +183,7 @@ pub proof fn a_second_press_does_nothing(
   lap: Int,
 ) {
   require pit_lap(before) == lap
-  require once.has_only_other_stints(before) and twice.has_only_other_stints(once)
+  require has_only_other_stints(once, before) and has_only_other_stints(twice, once)
   require every car: Car { has_reacted(once, before, first, car, lap) }
   require every car: Car { has_reacted(twice, once, second, car, lap) }
   claim every car: Car {

@@ -1,6 +1,6 @@
 // How far the result can be trusted. Wear is the least certain thing in a scenario, so the race is
 // also run with less and more of it.
-import ./field { Team }
+import ./field { Car, Team }
 import ./race { Race }
 import ./scenario { Scenario }
 import ./simulation
@@ -22,7 +22,11 @@ pub fn of(scenario: Scenario) -> Forecast {
 
 fn with_wear(take scenario: Scenario, percent: Size) -> Scenario {
   // Every set's wear is scaled, and nothing else is changed.
-  claim result.has_only_other_tires(old scenario)
+  claim result.is_same_apart_from_tires(old scenario)
+  claim every car: Car {
+    every lap in 1..=result.laps { result.set_on(car, lap) == (old scenario).set_on(car, lap) }
+  }
+
   claim every team: Team {
     every set: TireSet {
       spec was = (old scenario).rubber(team, set)

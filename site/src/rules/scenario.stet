@@ -85,3 +85,13 @@ pub fn Scenario.is_caution(self, lap: Int) -> Bool {
 
   @caution is some(caution) and caution.first <= lap <= caution.last
 }
+
+// The two are the same race, apart from the cars' stints and the figures of the tire sets.
+pub spec fn Scenario.is_same_apart_from_tires(self, other: Scenario) -> Bool {
+  @laps == other.laps
+    and @caution == other.caution
+    and @grid == other.grid
+    and identical(@past, other.past)
+    and @conditions == other.conditions
+    and every car: Car { @deficit(car) == other.deficit(car) }
+}

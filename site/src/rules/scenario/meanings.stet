@@ -141,29 +141,3 @@ spec fn Scenario.has_past_from(self, before: Scenario, change: Change) -> Bool {
     else => identical(@past, before.past)
   }
 }
-
-// The two are the same race, apart from the figures of the tire sets.
-pub spec fn Scenario.has_only_other_tires(self, other: Scenario) -> Bool {
-  @laps == other.laps
-    and @caution == other.caution
-    and @grid == other.grid
-    and identical(@past, other.past)
-    and @conditions == other.conditions
-    and every car: Car {
-      @deficit(car) == other.deficit(car)
-        and every lap in 1..=@laps { @set_on(car, lap) == other.set_on(car, lap) }
-    }
-}
-
-// The two are the same race, apart from the cars' stints.
-pub spec fn Scenario.has_only_other_stints(self, other: Scenario) -> Bool {
-  @laps == other.laps
-    and @caution == other.caution
-    and @grid == other.grid
-    and identical(@past, other.past)
-    and @conditions == other.conditions
-    and (every car: Car { @deficit(car) == other.deficit(car) })
-    and every team: Team {
-      every set: TireSet { @rubber(team, set) == other.rubber(team, set) }
-    }
-}
