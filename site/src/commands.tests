@@ -1,5 +1,7 @@
 import test_tabs { BrowserTab, css, open_tab, role }
-import ./helpers { enter, finish_of, open_race, point_at_lap, saved_race, stops_of }
+import ./helpers {
+  enter, finish_of, open_example_after, open_race, point_at_lap, saved_race, stops_of,
+}
 import ./rules/caution { Caution }
 import ./rules/examples { procession }
 import ./rules/scenario { Scenario }
@@ -32,8 +34,7 @@ test "the help and the plan open by their keys, and close by Escape" {
 
 test "Undo's keys go back through a typed gap and a press, and the laps stay run" {
   set_time_limit(120s)
-  tab = open_tab("/")
-  enter(tab, "Laps run", "24")
+  tab = open_example_after(24)
   for button in ["Remove the caution", "Add a caution", "Pit under caution"] { tab.click(button) }
   enter(tab, "Okafor's gap", "12.5")
   tab.press("ctrl+z")
@@ -49,8 +50,7 @@ test "Undo's keys go back through a typed gap and a press, and the laps stay run
 
 test "Ctrl+Z undoes a move from a gap's field, and does nothing during a drag" {
   set_time_limit(120s)
-  tab = open_tab("/")
-  enter(tab, "Laps run", "24")
+  tab = open_example_after(24)
   tab.press_in("Okafor's stop on lap 26", "right")
   tab.click("Okafor's gap")
   tab.press("ctrl+z")
@@ -169,8 +169,7 @@ test "during any drag, and in a dialog, Undo's keys do nothing" {
 }
 
 test "Undo's keys go on working once they've taken away the field that had the focus" {
-  tab = open_tab("/")
-  enter(tab, "Laps run", "24")
+  tab = open_example_after(24)
   tab.press_in("Okafor's gap", "ctrl+z")
   expect tab.count(css(".gap-fields")) == 0
   tab.press("ctrl+shift+z")

@@ -1,6 +1,6 @@
 // Steps and questions that the page tests share.
 import json
-import test_tabs { BrowserTab, css, open_blank_tab }
+import test_tabs { BrowserTab, css, open_blank_tab, open_tab }
 import ./rules/field { Car }
 import ./rules/scenario { Scenario }
 import ./rules/split
@@ -21,6 +21,13 @@ pub fn saved_race(tab: BrowserTab) -> Scenario {
 pub fn enter(tab: BrowserTab, label: Str, text: Str) {
   tab.type(label, text)
   tab.press("enter")
+}
+
+// The example race on a new page, with Laps run typed in. That's one step of Undo.
+pub fn open_example_after(laps: Int) -> BrowserTab {
+  tab = open_tab("/")
+  enter(tab, "Laps run", "{laps}")
+  tab
 }
 
 // Reads the notice that's showing, and dismisses it, so that it can't be mistaken for the next.

@@ -1,6 +1,7 @@
 import test_tabs { BrowserTab, css, open_tab, role, wait }
 import ./helpers {
-  click_lap, enter, finish_of, open_race, open_splits, point_at_lap, saved_race, stops_of,
+  click_lap, enter, finish_of, open_example_after, open_race, open_splits, point_at_lap, saved_race,
+  stops_of,
 }
 import ./rules/examples { Stage, Style, place_after, procession, random_race }
 import ./rules/scenario { Scenario }
@@ -41,8 +42,7 @@ test "the road has each nearby car, as far from the exit as its gap" {
 }
 
 test "a lapped car is on the road, but isn't the one that's given as ahead" {
-  tab = open_tab("/")
-  enter(tab, "Laps run", "24")
+  tab = open_example_after(24)
   enter(tab, "Walsh's gap", "102")
   tab.click("Okafor's stop on lap 26")
   expect tab.texts(css(".headline > b:last-child")) == ["P8"]

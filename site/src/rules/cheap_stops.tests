@@ -1,10 +1,4 @@
-import ./caution { Caution }
-import ./example
-import ./examples { Style, procession, random_scenario }
-
-fn with_caution(scenario: Scenario, first: Int, last: Int) -> Scenario {
-  scenario.after(:caution(Caution { first, last }))
-}
+import ./examples { Style, example_after, procession, random_scenario, with_caution }
 
 fn press(edit scenario: Scenario) -> Reaction {
   lap = pit_lap(scenario) else panic("the button is disabled")
@@ -12,7 +6,7 @@ fn press(edit scenario: Scenario) -> Reaction {
 }
 
 test "the pit lap is the caution's first that has yet to be run" {
-  expect [0, 8, 9, 10, 11, 43].map(laps => pit_lap(example.scenario().after(:laps_run(laps))))
+  expect [0, 8, 9, 10, 11, 43].map(laps => pit_lap(example_after(laps)))
     == [9, 9, 10, 11, none, none]
   expect pit_lap(procession(20)) is none
 }

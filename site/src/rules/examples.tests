@@ -1,6 +1,7 @@
 // Scenarios for the tests of several modules.
 import random
 import ./caution { Caution }
+import ./example
 import ./field { Car, Team }
 import ./race { Race }
 import ./scenario { Scenario }
@@ -10,6 +11,13 @@ import ./setup {
 }
 import ./standing { max_typed_gap }
 import ./tires { Rubber, TireSet }
+
+// The example race, once this many laps have been run.
+pub fn example_after(laps: Int) -> Scenario { example.scenario().after(:laps_run(laps)) }
+
+pub fn with_caution(scenario: Scenario, first: Int, last: Int) -> Scenario {
+  scenario.after(:caution(Caution { first, last }))
+}
 
 // Ten equal cars on tires that cost nothing, so that they lap in 80 s, 0.4 s apart, in the order of
 // `Car.all`. A stop costs 21 s.

@@ -1,12 +1,10 @@
 // A race that's under way: what its laps keep, and the forecast that goes on from them.
 import ./example
-import ./examples { Style, procession, random_scenario }
+import ./examples { Style, example_after, procession, random_scenario }
 import ./race { Race }
 import ./scenario { Change, Refusal, Scenario }
 import ./simulation
 import ./tires { Rubber }
-
-fn after_lap(laps: Int) -> Scenario { example.scenario().after(:laps_run(laps)) }
 
 // Each car and its gap, from the leader back.
 fn board(race: Race, lap: Int) -> List<(Car, Int)> {
@@ -14,7 +12,7 @@ fn board(race: Race, lap: Int) -> List<(Car, Int)> {
 }
 
 test "a lap that's run keeps the forecast's gaps, unrounded" {
-  expect after_lap(24).standing(24).gaps
+  expect example_after(24).standing(24).gaps
     == [1400, 16_965, 0, 20_990, 1000, 17_365, 8615, 17_765, 16_565, 16_165]
 }
 
@@ -35,19 +33,19 @@ test "raising the laps run changes no position or gap, if teammates are within 8
 }
 
 test "lowering the laps run goes on from the gaps that the earlier lap kept" {
-  typed = after_lap(24).after(:gap(:okafor, 4000))
+  typed = example_after(24).after(:gap(:okafor, 4000))
   expect typed.after(:laps_run(25)).standing(25).gap(:okafor) == 4100
   expect typed.after(:laps_run(30)).after(:gap(:okafor, 0)).after(:laps_run(24)) == typed
   expect typed.after(:laps_run(0)) == example.scenario()
 }
 
 test "only the differences between gaps matter" {
-  var shifted = after_lap(24)
+  var shifted = example_after(24)
   for car in Car.all {
     shifted.apply(:gap(car, shifted.standing(24).gap(car) + 900_000))
   }
 
-  (plain, other) = (simulation.run(after_lap(24)), simulation.run(shifted))
+  (plain, other) = (simulation.run(example_after(24)), simulation.run(shifted))
   for lap in 0..=44 { expect board(other, lap) == board(plain, lap) }
 }
 
@@ -81,22 +79,22 @@ test "a forecast's gap is kept and saved, though it's too wide to type" {
 }
 
 test "there's always a lap left to run, and no gap to type on the grid" {
-  expect after_lap(each(-1, 44)) fails Refusal.outdated
-  expect after_lap(0).after(:gap(:okafor, 0)) fails Refusal.outdated
-  expect after_lap(24).after(:laps(24)) fails Refusal.too_short(24)
-  expect simulation.run(after_lap(24).after(:laps(25))).laps() == 25
+  expect example_after(each(-1, 44)) fails Refusal.outdated
+  expect example_after(0).after(:gap(:okafor, 0)) fails Refusal.outdated
+  expect example_after(24).after(:laps(24)) fails Refusal.too_short(24)
+  expect simulation.run(example_after(24).after(:laps(25))).laps() == 25
 }
 
 test "an old save has no laps run, and one with impossible gaps isn't read" {
   old_save = json.encode(example.scenario()).replace(`"past":[],`, "")
-  expect not old_save.contains("past") and json.try_decode<Scenario>(old_save) == after_lap(0)
+  expect not old_save.contains("past") and json.try_decode<Scenario>(old_save) == example_after(0)
 
-  damaged = json.encode(after_lap(24)).replace("[1400,16965,", each("[-1,16965,", "[16965,"))
+  damaged = json.encode(example_after(24)).replace("[1400,16965,", each("[-1,16965,", "[16965,"))
   expect json.try_decode<Scenario>(damaged) is none
 }
 
 test "the grid, the stops that are made and the sets that are fitted can't be changed" {
-  scenario = after_lap(24)
+  scenario = example_after(24)
   expect scenario.after(:move_stop(:okafor, 9, 25)) fails Refusal.already_run(9)
   expect scenario.after(:remove_stop(:okafor, 9)) fails Refusal.already_run(9)
   expect scenario.after(:change_set(:okafor, 26, :h1)) fails Refusal.already_fitted(:m1)
@@ -108,14 +106,14 @@ test "the grid, the stops that are made and the sets that are fitted can't be ch
 }
 
 test "a stop on the last lap that's run has been made, and its set is on" {
-  expect after_lap(25).after(:change_set(:okafor, 27, :h1)).set_on(:okafor, 27) == :h1
-  expect after_lap(26).after(:change_set(:okafor, 27, :h1)) fails Refusal.already_fitted(:s2)
-  expect after_lap(26).after(:move_stop(:okafor, 26, 27)) fails Refusal.already_run(26)
-  expect after_lap(26).after(:remove_stop(:okafor, 26)) fails Refusal.already_run(26)
+  expect example_after(25).after(:change_set(:okafor, 27, :h1)).set_on(:okafor, 27) == :h1
+  expect example_after(26).after(:change_set(:okafor, 27, :h1)) fails Refusal.already_fitted(:s2)
+  expect example_after(26).after(:move_stop(:okafor, 26, 27)) fails Refusal.already_run(26)
+  expect example_after(26).after(:remove_stop(:okafor, 26)) fails Refusal.already_run(26)
 }
 
 test "removing a stop keeps the set that's on the car, or is refused" {
-  expect after_lap(24).after(:remove_stop(:okafor, 26)).set_on(:okafor, 44) == :m1
+  expect example_after(24).after(:remove_stop(:okafor, 26)).set_on(:okafor, 44) == :m1
 
   // M1 is needed again, by the teammate or by the car's own next stop.
   needed = example.scenario()

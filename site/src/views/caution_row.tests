@@ -1,19 +1,13 @@
 import test_tabs { BrowserTab, css, open_tab }
 import ../helpers { enter, finish_of, open_race, saved_race, stints_of, stops_of }
 import ../rules/example
-import ../rules/examples { procession }
+import ../rules/examples { example_after, procession, with_caution }
 import ../rules/field { Car }
-import ../rules/scenario { Scenario }
 import ../rules/tires { TireSet }
 
 with test_tabs
 
 const button = "Pit under caution"
-
-// The example race, with its three laps of caution from `first`.
-fn example_with(laps_run: Int, first: Int) -> Scenario {
-  example.scenario().after(:laps_run(laps_run)).after(:caution(Caution { first, last: first + 2 }))
-}
 
 // The newest is first, and each ends with the button that dismisses it.
 fn notices(tab: BrowserTab) -> List<Text> {
@@ -29,7 +23,8 @@ fn last_stops(tab: BrowserTab) -> Text {
 
 test "a press brings in the cars that are due, is saved, and is one step of Undo" {
   set_time_limit(120s)
-  tab = open_race(example_with(24, 25))
+  planned = with_caution(example_after(24), 25, 27)
+  tab = open_race(planned)
   expect finish_of(tab, :okafor) == "P5 +1.6"
   tab.click(button)
   expect notice(tab) == "Lindqvist, Moreau, Reyes and Bianchi were brought in on lap 25."
@@ -44,7 +39,7 @@ test "a press brings in the cars that are due, is saved, and is one step of Undo
   expect notice(tab) == "Nobody was brought in on lap 25." and saved_race(tab) == pressed
 
   tab.click("Undo")
-  expect saved_race(tab) == example_with(24, 25) and tab.is_disabled("Undo")
+  expect saved_race(tab) == planned and tab.is_disabled("Undo")
   expect finish_of(tab, :okafor) == "P5 +1.6"
   tab.click("Redo")
   tab.reload()
@@ -52,7 +47,7 @@ test "a press brings in the cars that are due, is saved, and is one step of Undo
 }
 
 test "teammates who are brought together queue, and their stops outlast the caution" {
-  tab = open_race(example_with(24, 26))
+  tab = open_race(with_caution(example_after(24), 26, 28))
   tab.click(button)
   expect notice(tab) == "Lindqvist, Moreau and Bianchi were brought in on lap 26."
   expect last_stops(tab) == "26 26 26 20 28 10 26 10 9 26"
@@ -71,14 +66,14 @@ test "from the grid, a stop that's ten laps off is due, and one that's eleven of
     (16, "Okafor, Tanaka and Duarte were", "16 34 31 16 28 10 29 10 9 16", "P6 +23.0"),
   )
 
-  tab = open_race(example_with(0, first))
+  tab = open_race(with_caution(example.scenario(), first, first + 2))
   tab.click(button)
   expect notice(tab) == "{names} brought in on lap {first}."
   expect last_stops(tab) == stops and finish_of(tab, :okafor) == finish
 }
 
 test "once the caution has begun, the cars come in on its next lap" {
-  tab = open_race(example_with(22, 23))
+  tab = open_race(with_caution(example_after(22), 23, 25))
   tab.click("One more lap run")
   tab.click(button)
   expect notice(tab)
@@ -152,7 +147,7 @@ test "a new caution is at half distance, or once the race is under way on the ne
   (laps_run, laps) =
     each((0, "laps 22–24"), (5, "laps 6–8"), (24, "laps 25–27"), (42, "laps 43–44"), (43, "lap 44"))
 
-  tab = open_race(example.scenario().after(:laps_run(laps_run)))
+  tab = open_race(example_after(laps_run))
   tab.click("Remove the caution")
   tab.click("Add a caution")
   expect tab.name_of(css(".band")) == "Caution on {laps}"

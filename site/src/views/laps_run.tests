@@ -1,15 +1,12 @@
 import json
 import test_tabs { BrowserTab, css, open_tab }
-import ../helpers { enter, finish_of, open_race, saved_race, stints_of, take_notice }
+import ../helpers {
+  enter, finish_of, open_example_after, open_race, saved_race, stints_of, take_notice,
+}
 import ../rules/example
+import ../rules/examples { example_after }
 
 with test_tabs
-
-fn example_after(laps: Int) -> BrowserTab {
-  tab = open_tab("/")
-  enter(tab, "Laps run", "{laps}")
-  tab
-}
 
 fn gap_of(tab: BrowserTab, car: Car) -> F64 {
   tab.value("{car.driver}'s gap").to_float() else panic("the field has no number")
@@ -33,7 +30,7 @@ test "setting the laps run fills in their gaps, and changes no finish" {
 }
 
 test "a typed gap changes the advice" {
-  tab = example_after(24)
+  tab = open_example_after(24)
   enter(tab, "Okafor's gap", "4")
   expect tab.texts(css(".option .finishes"))[..4] == ["P7", "P7", "P7", "P3"]
   expect tab.texts(css(".option .rejoins"))[3] == "P9"
@@ -42,7 +39,7 @@ test "a typed gap changes the advice" {
 
 test "stepping back finds the gaps that were kept, and each change is saved and can be undone" {
   set_time_limit(120s)
-  tab = example_after(24)
+  tab = open_example_after(24)
   enter(tab, "Okafor's gap", "4")
   before = finishes(tab)
   tab.click("One more lap run")
@@ -59,7 +56,7 @@ test "stepping back finds the gaps that were kept, and each change is saved and 
 }
 
 test "a gap that was just typed belongs to its own lap, though a step is pressed next" {
-  tab = example_after(24)
+  tab = open_example_after(24)
   tab.type("Okafor's gap", "4")
   tab.click("One more lap run")
   expect [24, 25].map(lap => saved_race(tab).standing(lap).gap(:okafor)) == [4000, 4100]
@@ -67,7 +64,7 @@ test "a gap that was just typed belongs to its own lap, though a step is pressed
 
 test "a finished caution can be moved forward or removed, and the past keeps its gaps" {
   set_time_limit(120s)
-  tab = example_after(24)
+  tab = open_example_after(24)
   (past, before) = (saved_race(tab).past, finishes(tab))
   tab.focus("Caution on laps 9–11")
   for _ in 9..26 { tab.press("right") }
@@ -78,7 +75,7 @@ test "a finished caution can be moved forward or removed, and the past keeps its
 }
 
 test "going back past an earlier caution, and forward again, reruns its laps under green" {
-  tab = example_after(24)
+  tab = open_example_after(24)
   for button in ["Remove the caution", "Add a caution"] { tab.click(button) }
   expect finish_of(tab, :okafor) == "P5 +1.6"
   for laps in ["8", "24"] { enter(tab, "Laps run", laps) }
@@ -87,7 +84,7 @@ test "going back past an earlier caution, and forward again, reruns its laps und
 
 test "teammates who are brought together by a typed gap queue for their box" {
   set_time_limit(120s)
-  tab = example_after(25)
+  tab = open_example_after(25)
   enter(tab, "Lindqvist's gap", "2.5")
   tab.focus("Lindqvist's stop on lap 34")
   for _ in 26..34 { tab.press("left") }
@@ -98,7 +95,7 @@ test "teammates who are brought together by a typed gap queue for their box" {
 }
 
 test "typing the leader's gap changes no other field, and the smallest leads" {
-  tab = example_after(24)
+  tab = open_example_after(24)
   enter(tab, "Moreau's gap", "3")
   expect gaps(tab) == [1.4, 16.965, 3.0, 20.99, 1.0, 17.365, 8.615, 17.765, 16.565, 16.165]
   expect tab.texts(css(".order tbody tr"))[..3] == [
@@ -110,7 +107,7 @@ test "typing the leader's gap changes no other field, and the smallest leads" {
 
 test "a gap or a number of laps that can't be is refused with a notice" {
   set_time_limit(120s)
-  scenario = example.scenario().after(:laps_run(24)).after(:gap(:moreau, 3000))
+  scenario = example_after(24).after(:gap(:moreau, 3000))
   tab = open_race(scenario)
   (label, text) = each(
     ("Moreau's gap", "-1"),
@@ -134,7 +131,7 @@ test "a gap or a number of laps that can't be is refused with a notice" {
 
 test "minutes, a comma or a lap down is refused, and isn't a step of Undo" {
   set_time_limit(120s)
-  tab = example_after(24)
+  tab = open_example_after(24)
   key = each("enter", "tab")
   for (label, text) in [
     ("Okafor's gap", "1:05.2"),
@@ -154,7 +151,7 @@ test "minutes, a comma or a lap down is refused, and isn't a step of Undo" {
 }
 
 test "a gap in plain seconds is taken, with or without its sign" {
-  tab = example_after(24)
+  tab = open_example_after(24)
   enter(tab, "Okafor's gap", "65.2")
   expect finish_of(tab, :okafor) == "P10 +66.9"
   enter(tab, "Okafor's gap", "+1.5")
@@ -163,7 +160,7 @@ test "a gap in plain seconds is taken, with or without its sign" {
 
 test "Tab goes down the cars' gaps, which stay on their rows" {
   set_time_limit(120s)
-  tab = example_after(24)
+  tab = open_example_after(24)
   tab.resize(each(390, 1280), 800)
   tab.focus("Okafor's gap")
   for at, car in Car.all {
@@ -184,14 +181,14 @@ test "Tab goes down the cars' gaps, which stay on their rows" {
 }
 
 test "the timeline shades just the laps that are run" {
-  tab = example_after(11)
+  tab = open_example_after(11)
   (shade, lane) = (tab.bounding_box(css(".run-shade")), tab.bounding_box(css("#row-okafor .lane")))
   expect (shade.x - lane.x).abs() < 1.0 and (shade.width - lane.width / 4.0).abs() < 1.0
 }
 
 test "the playhead goes to the end of the laps that are run, however they change" {
   set_time_limit(120s)
-  tab = example_after(43)
+  tab = open_example_after(43)
   playhead = "Scrub through the race"
   expect tab.value(playhead) == "860" and tab.is_disabled("One more lap run")
   enter(tab, "Laps run", "10")
@@ -201,6 +198,6 @@ test "the playhead goes to the end of the laps that are run, however they change
   expect tab.value(playhead) == "500"
   for _ in 0..3 { tab.click("Undo") }
   expect tab.value(playhead) == "0"
-  tab.store(:unsent, "scenario", json.encode(example.scenario().after(:laps_run(5))))
+  tab.store(:unsent, "scenario", json.encode(example_after(5)))
   expect tab.value(playhead) == "100"
 }

@@ -1,6 +1,6 @@
 import test_tabs { BrowserTab, css, open_blank_tab, open_tab, wait }
-import ../helpers { enter, open_race, saved_race, take_notice }
-import ../rules/example
+import ../helpers { enter, open_example_after, open_race, saved_race, take_notice }
+import ../rules/examples { example_after }
 import ../rules/scenario { Change, Scenario }
 import ../rules/tires { Rubber }
 
@@ -16,17 +16,15 @@ table Field | label: Str      | panel: Str   | counts_laps: Bool {
   age       | "M1's age"      | "Tire sets"  | true
 }
 
-fn under_way() -> Scenario { example.scenario().after(:laps_run(24)) }
-
 fn open_field(field: Field) -> BrowserTab {
-  tab = open_race(under_way())
+  tab = open_race(example_after(24))
   tab.click(field.panel)
   tab
 }
 
 // The race with a number in a field, which is laps or milliseconds.
 fn Field.set_to(self, number: Int) -> Scenario {
-  m1 = under_way().rubber(:kestrel, :m1)
+  m1 = example_after(24).rubber(:kestrel, :m1)
   change: Change = match self {
     :laps_run => :laps_run(number)
     :gap => :gap(:okafor, number)
@@ -36,7 +34,7 @@ fn Field.set_to(self, number: Int) -> Scenario {
     :age => :rubber(:kestrel, :m1, Rubber { ..m1, used_laps: number })
   }
 
-  under_way().after(change)
+  example_after(24).after(change)
 }
 
 test "in every field, an entry that isn't a plain number is refused with a notice" {
@@ -65,7 +63,7 @@ test "in every field, an entry that isn't a plain number is refused with a notic
     expect (text, is_told, tab.value(field.label)) == (text, true, before)
   }
 
-  expect saved_race(tab) == under_way() and tab.is_disabled("Undo")
+  expect saved_race(tab) == example_after(24) and tab.is_disabled("Undo")
 }
 
 test "in every field, a number is taken as typed, however it's spelled" {
@@ -102,8 +100,7 @@ test "the up and down keys step a field, as far as 0" {
 }
 
 test "a step past the limit is refused as an entry is, and a whole number may have a point" {
-  tab = open_tab("/")
-  enter(tab, "Laps run", "43")
+  tab = open_example_after(43)
   tab.press("up")
   expect take_notice(tab) == "Laps run has to be a whole number from 0 to 43."
   expect tab.value("Laps run") == "43"
@@ -151,5 +148,5 @@ test "an entry is taken, though it's the number that the field had before a step
   tab.press("up")
   tab.type("Laps run", "24")
   tab.press(each("enter", "tab"))
-  expect saved_race(tab) == under_way()
+  expect saved_race(tab) == example_after(24)
 }

@@ -1,9 +1,8 @@
 import test_tabs { BrowserTab, css }
 import ../helpers { open_race }
 import ../rules/caution { Caution }
-import ../rules/example
 import ../rules/examples {
-  Stage, Style, order_after, place_after, procession, random_race, time_after,
+  Stage, Style, example_after, order_after, place_after, procession, random_race, time_after,
 }
 import ../rules/field { Team }
 import ../rules/plan { Stint }
@@ -64,7 +63,7 @@ test "a plan with a stop on every lap is printed whole, without the editor or th
 }
 
 test "a race that's under way is printed from its gaps, with the finished stints marked" {
-  late = example.scenario().after(:laps_run(24)).after(:gap(:okafor, 4000))
+  late = example_after(24).after(:gap(:okafor, 4000))
   tab = open_race(late.after(:move_stop(:okafor, 26, 28)))
   tab.click("Print plan")
   tab.set_printing(true)

@@ -1,5 +1,7 @@
 import test_tabs { css, open_tab }
-import ../helpers { enter, finish_of, open_race, stints_of, stops_of, take_notice }
+import ../helpers {
+  enter, finish_of, open_example_after, open_race, stints_of, stops_of, take_notice,
+}
 import ../rules/examples { procession }
 import ../rules/scenario { Scenario }
 
@@ -47,8 +49,7 @@ test "our second car's tires can be reached with the keyboard alone" {
 }
 
 test "a stint that has begun keeps its set, and its menu goes back to that" {
-  tab = open_tab("/")
-  enter(tab, "Laps run", "24")
+  tab = open_example_after(24)
   tab.type("Tires for laps 10–26", "H1 · new")
   expect take_notice(tab) == "That stint has begun on M1, so its set can't change."
   expect tab.value("Tires for laps 10–26") == "m1" and finish_of(tab, :okafor) == "P7 +30.0"
