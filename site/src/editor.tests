@@ -1,7 +1,7 @@
 // What's shown, what's edited and what's saved have to be the same race.
 import json
 import test_tabs { BrowserTab, css, open_blank_tab }
-import ./helpers { open_race, saved_race, stints_of, stops_of }
+import ./helpers { open_race, saved_race, stints_of, stops_of, take_notices }
 import ./rules/caution { Caution }
 import ./rules/examples { procession }
 
@@ -15,7 +15,7 @@ test "a stop that's past the saved race's flag is turned down while the distance
   tab.point_at("Race distance", slider.width - 1.0, slider.height / 2.0)
   tab.pointer_down()
   tab.press("s")
-  expect tab.is_visible("The race has just changed, so that wasn't done.")
+  expect take_notices(tab) == ["The race has just changed, so that wasn't done."]
   tab.pointer_up()
   expect stints_of(tab, :okafor) == ["M1 78 laps"] and saved_race(tab) == procession(78)
 }

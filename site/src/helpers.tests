@@ -18,6 +18,10 @@ pub fn saved_race(tab: BrowserTab) -> Scenario {
   json.decode<Scenario>(saved else panic("nothing is saved"))
 }
 
+pub fn save_from_another_tab(tab: BrowserTab, scenario: Scenario) {
+  tab.store(:unsent, "scenario", json.encode(scenario))
+}
+
 pub fn enter(tab: BrowserTab, label: Str, text: Str) {
   tab.type(label, text)
   tab.press("enter")
@@ -30,11 +34,12 @@ pub fn open_example_after(laps: Int) -> BrowserTab {
   tab
 }
 
-// Reads the notice that's showing, and dismisses it, so that it can't be mistaken for the next.
-pub fn take_notice(tab: BrowserTab) -> Text? {
-  notice = try tab.texts(css(".toast")).first()
-  tab.fire_event(css(".toast button"), "click")
-  notice.replace(" ×", "")
+// Reads the notices that are showing, from the newest, and dismisses them, so that none can be
+// mistaken for the next.
+pub fn take_notices(tab: BrowserTab) -> List<Text> {
+  notices = tab.texts(css(".toast")).map(it => it.replace(" ×", ""))
+  for _ in notices { tab.fire_event(css(".toast:last-child button"), "click") }
+  notices
 }
 
 // Moves the pointer to a place on a car's row, measured in laps.

@@ -1,6 +1,5 @@
-import json
 import test_tabs { BrowserTab, css, open_tab }
-import ./helpers { finish_of, open_race, saved_race, stops_of }
+import ./helpers { finish_of, open_race, save_from_another_tab, saved_race, stops_of }
 import ./rules/example
 import ./rules/examples { procession }
 import ./rules/scenario { Scenario }
@@ -40,7 +39,7 @@ test "holding Delete or Backspace removes one stop, and a second press removes a
 
 // What a press leaves behind, from this race with Okafor's stop on lap 26 selected.
 fn outcome(tab: BrowserTab, race: Scenario, press: fn()) -> (Scenario, List<Text>) {
-  tab.store(:unsent, "scenario", json.encode(race))
+  save_from_another_tab(tab, race)
   tab.press_in("Okafor's stop on lap 26", "enter")
   press()
   (saved_race(tab), tab.texts(css(".selected, :is(button, select):focus")))

@@ -1,7 +1,7 @@
 import test_tabs { BrowserTab, css, open_tab, role, wait }
 import ./helpers {
   click_lap, enter, finish_of, open_example_after, open_race, open_splits, point_at_lap, saved_race,
-  stops_of,
+  stops_of, take_notices,
 }
 import ./rules/examples { Stage, Style, place_after, procession, random_race }
 import ./rules/scenario { Scenario }
@@ -155,7 +155,7 @@ test "a split that no set is free for isn't previewed, and a click says why" {
   point_at_lap(tab, :okafor, 5.0)
   expect tab.count(css(".cut")) == 0
   click_lap(tab, :okafor, 5.0)
-  expect tab.is_visible("No tire set is free for Okafor after lap 5.")
+  expect take_notices(tab) == ["No tire set is free for Okafor after lap 5."]
   expect stops_of(tab, :okafor).is_empty()
 }
 
@@ -166,7 +166,7 @@ test "no split is previewed on a lap that's been run, and a click says why" {
   point_at_lap(tab, :okafor, 8.0)
   expect tab.count(css(".cut")) == 0
   click_lap(tab, :okafor, 8.0)
-  expect tab.is_visible("Lap 8 has been run, so its stops can't change.")
+  expect take_notices(tab) == ["Lap 8 has been run, so its stops can't change."]
   expect stops_of(tab, :okafor).is_empty()
 
   tab.click("Split laps 9–20")

@@ -1,7 +1,6 @@
-import json
 import random
 import test_tabs { BrowserTab, css, open_tab }
-import ./helpers { finish_of, open_race, saved_race, stops_of }
+import ./helpers { finish_of, open_race, save_from_another_tab, saved_race, stops_of }
 import ./rules/examples { procession }
 import ./rules/scenario { Scenario }
 import ./rules/tires { TireSet }
@@ -64,7 +63,7 @@ test "whichever other stops come and go, the selection and the focus stay with t
   tab.focus(control(kind, [4, 8, 12], focused))
   for _ in 0..8 {
     laps = [2, 4, 6, 8, 10, 12, 14, 16].filter(lap => lap is 8 | 12 or rng.below(2) == 0)
-    tab.store(:unsent, "scenario", json.encode(stopping_on(laps)))
+    save_from_another_tab(tab, stopping_on(laps))
     expect selected_laps(tab) == ["{selected}", "Lap {selected}"]
     expect tab.is_focused(control(kind, laps, focused))
   }

@@ -1,6 +1,7 @@
-import json
 import test_tabs { BrowserTab, css }
-import ./helpers { finish_of, open_race, point_at_lap, stints_of, stops_of }
+import ./helpers {
+  finish_of, open_race, point_at_lap, save_from_another_tab, stints_of, stops_of, take_notices,
+}
 import ./rules/caution { Caution }
 import ./rules/examples { procession }
 import ./rules/scenario { Scenario }
@@ -48,7 +49,7 @@ test "an interrupted touch puts it back too" {
 test "a drag ends harmlessly if another tab takes its stop away" {
   tab = open_race(one_stop())
   pull(tab, "Okafor's stop on lap 5", 3.0)
-  tab.store(:unsent, "scenario", json.encode(procession(20)))
+  save_from_another_tab(tab, procession(20))
   point_at_lap(tab, :okafor, 11.0)
   tab.pointer_up()
   expect stints_of(tab, :okafor) == ["M1 20 laps"]
@@ -59,9 +60,8 @@ test "a stop is held back by the teammate's need for its set, and the page says 
   pull(tab, "Okafor's stop on lap 5", 10.0)
   tab.pointer_up()
   expect stops_of(tab, :okafor) == ["9"]
-  expect tab.is_visible(
-    "M1 is on the team's other car on lap 11, and needs a lap in the garage between cars."
-  )
+  expect take_notices(tab)
+    == ["M1 is on the team's other car on lap 11, and needs a lap in the garage between cars."]
   expect stints_of(tab, :lindqvist) == ["M2 10 laps", "M1 10 laps · 9 old"]
 }
 

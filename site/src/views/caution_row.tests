@@ -1,5 +1,5 @@
 import test_tabs { BrowserTab, css, open_tab }
-import ../helpers { enter, finish_of, open_race, saved_race, stints_of, stops_of }
+import ../helpers { enter, finish_of, open_race, saved_race, stints_of, stops_of, take_notices }
 import ../rules/example
 import ../rules/examples { example_after, procession, with_caution }
 import ../rules/field { Car }
@@ -8,13 +8,6 @@ import ../rules/tires { TireSet }
 with test_tabs
 
 const button = "Pit under caution"
-
-// The newest is first, and each ends with the button that dismisses it.
-fn notices(tab: BrowserTab) -> List<Text> {
-  tab.texts(css(".toast")).map(it => it.replace(" ×", ""))
-}
-
-fn notice(tab: BrowserTab) -> Text? { notices(tab).first() }
 
 // The lap of each car's last stop, down the timeline.
 fn last_stops(tab: BrowserTab) -> Text {
@@ -27,7 +20,7 @@ test "a press brings in the cars that are due, is saved, and is one step of Undo
   tab = open_race(planned)
   expect finish_of(tab, :okafor) == "P5 +1.6"
   tab.click(button)
-  expect notice(tab) == "Lindqvist, Moreau, Reyes and Bianchi were brought in on lap 25."
+  expect take_notices(tab) == ["Lindqvist, Moreau, Reyes and Bianchi were brought in on lap 25."]
   expect last_stops(tab) == "26 25 25 20 25 10 25 10 9 26"
   expect [Car.lindqvist, :moreau, :reyes, :bianchi].map(car => stints_of(tab, car).last())
     == ["S1 19 laps · 9 old", "S2 19 laps", "M2 19 laps", "S1 19 laps"]
@@ -36,7 +29,7 @@ test "a press brings in the cars that are due, is saved, and is one step of Undo
 
   pressed = saved_race(tab)
   tab.click(button)
-  expect notice(tab) == "Nobody was brought in on lap 25." and saved_race(tab) == pressed
+  expect take_notices(tab) == ["Nobody was brought in on lap 25."] and saved_race(tab) == pressed
 
   tab.click("Undo")
   expect saved_race(tab) == planned and tab.is_disabled("Undo")
@@ -49,7 +42,7 @@ test "a press brings in the cars that are due, is saved, and is one step of Undo
 test "teammates who are brought together queue, and their stops outlast the caution" {
   tab = open_race(with_caution(example_after(24), 26, 28))
   tab.click(button)
-  expect notice(tab) == "Lindqvist, Moreau and Bianchi were brought in on lap 26."
+  expect take_notices(tab) == ["Lindqvist, Moreau and Bianchi were brought in on lap 26."]
   expect last_stops(tab) == "26 26 26 20 28 10 26 10 9 26"
   expect finish_of(tab, :lindqvist) == "P10 +32.2" and finish_of(tab, :okafor) == "P6 +30.6"
   tab.click("Lindqvist's stop on lap 26")
@@ -68,7 +61,7 @@ test "from the grid, a stop that's ten laps off is due, and one that's eleven of
 
   tab = open_race(with_caution(example.scenario(), first, first + 2))
   tab.click(button)
-  expect notice(tab) == "{names} brought in on lap {first}."
+  expect take_notices(tab) == ["{names} brought in on lap {first}."]
   expect last_stops(tab) == stops and finish_of(tab, :okafor) == finish
 }
 
@@ -76,8 +69,8 @@ test "once the caution has begun, the cars come in on its next lap" {
   tab = open_race(with_caution(example_after(22), 23, 25))
   tab.click("One more lap run")
   tab.click(button)
-  expect notice(tab)
-    == "Okafor, Lindqvist, Moreau, Reyes, Bianchi and Duarte were brought in on lap 24."
+  expect take_notices(tab)
+    == ["Okafor, Lindqvist, Moreau, Reyes, Bianchi and Duarte were brought in on lap 24."]
   expect last_stops(tab) == "24 24 24 20 24 10 24 10 9 24"
   expect finish_of(tab, :okafor) == "P7 +34.6" and finish_of(tab, :lindqvist) == "P10 +36.0"
 }
@@ -88,14 +81,14 @@ test "a car that has stopped under this caution already keeps its next stop" {
   // The press is what makes the field hand in its entry.
   tab.type("Laps run", "9")
   tab.click(button)
-  expect notice(tab) == "Tanaka was brought in on lap 10."
+  expect take_notices(tab) == ["Tanaka was brought in on lap 10."]
   expect last_stops(tab) == "18 34 31 10 28 10 29 10 9 26"
 }
 
 test "a press that brings nobody in leaves nothing to undo, and needs a lap of caution to come" {
   tab = open_tab("/")
   tab.click(button)
-  expect notice(tab) == "Nobody was brought in on lap 9." and tab.is_disabled("Undo")
+  expect take_notices(tab) == ["Nobody was brought in on lap 9."] and tab.is_disabled("Undo")
   enter(tab, "Laps run", "10")
   expect not tab.is_disabled(button)
   if each(true, false) { tab.click("One more lap run") } else { tab.click("Remove the caution") }
@@ -108,7 +101,7 @@ test "a due car whose teammate needs its set is left out, and a second notice sa
   scenario.apply(:add_stop(:lindqvist, 12, :m1))
   tab = open_race(scenario)
   tab.click(button)
-  expect notices(tab) == [
+  expect take_notices(tab) == [
     "Due but left out, since a teammate still needs the set: Lindqvist (M1).",
     "Okafor was brought in on lap 5.",
   ]
@@ -127,8 +120,9 @@ test "the whole field comes in at once, late in the longest race with the most s
   scenario.apply(:laps_run(75))
   tab = open_race(scenario)
   tab.click(button)
-  expect notice(tab)
-    == "Okafor, Lindqvist, Moreau, Tanaka, Reyes, Novak, Bianchi, Haddad, Walsh and Duarte were brought in on lap 76."
+  expect take_notices(tab) == [
+    "Okafor, Lindqvist, Moreau, Tanaka, Reyes, Novak, Bianchi, Haddad, Walsh and Duarte were brought in on lap 76.",
+  ]
   expect Car.all.all(car => saved_race(tab).stops(car) == List.filled_by(76, at => at + 1))
   tab.click("Undo")
   expect saved_race(tab) == scenario and tab.is_disabled("Undo")

@@ -1,6 +1,7 @@
-import json
 import test_tabs { css }
-import ../helpers { finish_of, open_race, saved_race, stops_of }
+import ../helpers {
+  finish_of, open_race, save_from_another_tab, saved_race, stops_of, take_notices,
+}
 import ../rules/examples { Style, place_after, procession, random_scenario }
 import ../rules/scenario { Scenario }
 import ../rules/simulation
@@ -45,7 +46,7 @@ test "each lap has its own positions on rejoining and at the flag" {
     == ["P10", "P10", "P10", "P10", "P10", "P9", "P9", "P9", "P9"]
 
   scenario.conditions.passing_margin = 800
-  tab.store(:unsent, "scenario", json.encode(scenario.after(:add_stop(:okafor, 8, :h1))))
+  save_from_another_tab(tab, scenario.after(:add_stop(:okafor, 8, :h1)))
   expect tab.texts(css(".option .rejoins"))[4] == "P10"
     and tab.texts(css(".option .finishes"))[4] == "P8"
 }
@@ -55,7 +56,8 @@ test "a lap that can't be used says why" {
   expect tab.texts(css(".option small")) == ["No room", "No room", "Set in use", "Set in use"]
   tab.click("Stop on lap 6: the set is in use")
   expect stops_of(tab, :okafor) == ["3"]
-  expect tab.has_text(css(".toast"), "M1 is on the team's other car on lap 7")
+  expect take_notices(tab)
+    == ["M1 is on the team's other car on lap 7, and needs a lap in the garage between cars."]
 }
 
 test "the labels on laps that are run stay in their own columns" {

@@ -1,7 +1,7 @@
-import json
 import test_tabs { BrowserTab, css, open_tab }
 import ../helpers {
-  enter, finish_of, open_example_after, open_race, saved_race, stints_of, take_notice,
+  enter, finish_of, open_example_after, open_race, save_from_another_tab, saved_race, stints_of,
+  take_notices,
 }
 import ../rules/example
 import ../rules/examples { example_after }
@@ -124,7 +124,7 @@ test "a gap or a number of laps that can't be is refused with a notice" {
 
   tab.type(label, text)
   tab.press(each("tab", "enter"))
-  expect tab.has_text(css(".toast"), "{label} has to be")
+  expect take_notices(tab).first()?.starts_with("{label} has to be") == true
   expect gap_of(tab, :moreau) == 3.0 and tab.value("Laps run") == "24"
   expect saved_race(tab) == scenario and tab.is_disabled("Undo")
 }
@@ -142,7 +142,7 @@ test "minutes, a comma or a lap down is refused, and isn't a step of Undo" {
     tab.type(label, text)
     tab.press(key)
     expect tab.value("Okafor's gap") == "1.400" and tab.value("Laps run") == "24"
-    expect take_notice(tab)?.starts_with("{label} has to be") == true
+    expect take_notices(tab).first()?.starts_with("{label} has to be") == true
     expect finish_of(tab, :okafor) == "P7 +30.0"
   }
 
@@ -198,6 +198,6 @@ test "the playhead goes to the end of the laps that are run, however they change
   expect tab.value(playhead) == "500"
   for _ in 0..3 { tab.click("Undo") }
   expect tab.value(playhead) == "0"
-  tab.store(:unsent, "scenario", json.encode(example_after(5)))
+  save_from_another_tab(tab, example_after(5))
   expect tab.value(playhead) == "100"
 }

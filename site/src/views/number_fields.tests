@@ -1,5 +1,5 @@
 import test_tabs { BrowserTab, css, open_blank_tab, open_tab, wait }
-import ../helpers { enter, open_example_after, open_race, saved_race, take_notice }
+import ../helpers { enter, open_example_after, open_race, saved_race, take_notices }
 import ../rules/examples { example_after }
 import ../rules/scenario { Change, Scenario }
 import ../rules/tires { Rubber }
@@ -59,7 +59,7 @@ test "in every field, an entry that isn't a plain number is refused with a notic
     }
 
     tab.press(if at % 2 == 0 { "enter" } else { "tab" })
-    is_told = take_notice(tab)?.starts_with("{field.label} has to be") == true
+    is_told = take_notices(tab).first()?.starts_with("{field.label} has to be") == true
     expect (text, is_told, tab.value(field.label)) == (text, true, before)
   }
 
@@ -78,7 +78,7 @@ test "in every field, a number is taken as typed, however it's spelled" {
 
   for (text, number) in entries {
     enter(tab, field.label, text)
-    expect saved_race(tab) == field.set_to(number) and take_notice(tab) is none
+    expect saved_race(tab) == field.set_to(number) and take_notices(tab).is_empty()
   }
 }
 
@@ -95,19 +95,19 @@ test "the up and down keys step a field, as far as 0" {
   tab.type(field.label, typed)
   for (key, number) in [("up", up), ("down", down), ("down", 0), ("down", 0)] {
     tab.press(key)
-    expect saved_race(tab) == field.set_to(number) and take_notice(tab) is none
+    expect saved_race(tab) == field.set_to(number) and take_notices(tab).is_empty()
   }
 }
 
 test "a step past the limit is refused as an entry is, and a whole number may have a point" {
   tab = open_example_after(43)
   tab.press("up")
-  expect take_notice(tab) == "Laps run has to be a whole number from 0 to 43."
+  expect take_notices(tab) == ["Laps run has to be a whole number from 0 to 43."]
   expect tab.value("Laps run") == "43"
   enter(tab, "Laps run", "2.0")
-  expect tab.value("Laps run") == "2" and take_notice(tab) is none
+  expect tab.value("Laps run") == "2" and take_notices(tab).is_empty()
   enter(tab, "Laps run", "Lap 24")
-  expect take_notice(tab) == "Laps run has to be a whole number from 0 to 43. Type whole laps."
+  expect take_notices(tab) == ["Laps run has to be a whole number from 0 to 43. Type whole laps."]
   expect tab.value("Laps run") == "2"
 }
 
@@ -135,7 +135,7 @@ test "a decimal comma is read in a browser whose language has one" {
   enter(tab, "Laps run", "24")
   enter(tab, "Okafor's gap", each("12,5", "12.5"))
   enter(tab, "Laps run", "2,5")
-  expect take_notice(tab) == "Laps run has to be a whole number from 0 to 43. Type whole laps."
+  expect take_notices(tab) == ["Laps run has to be a whole number from 0 to 43. Type whole laps."]
   expect saved_race(tab) == Field.gap.set_to(12_500)
 }
 

@@ -1,5 +1,5 @@
 import test_tabs { css }
-import ../helpers { finish_of, open_race, stints_of, stops_of }
+import ../helpers { finish_of, open_race, stints_of, stops_of, take_notices }
 import ../rules/examples { procession }
 
 with test_tabs
@@ -58,11 +58,12 @@ test "a race can't be shortened to the laps that are run, nor its grid reordered
   tab.point_at("Race distance", 1.0, tab.bounding_box("Race distance").height / 2.0)
   tab.pointer_down()
   tab.pointer_up()
-  expect tab.is_visible("The race has to be longer than the 24 laps that have been run.")
+  expect take_notices(tab) == ["The race has to be longer than the 24 laps that have been run."]
   tab.type("Race distance", "24")
+  expect take_notices(tab) == ["The race has to be longer than the 24 laps that have been run."]
   expect tab.value("Race distance") == "44"
   tab.drag(css(".slot b", text: "Moreau"), css(".slot b", text: "Okafor"))
-  expect tab.is_visible("The race has started, so the grid can't change.")
+  expect take_notices(tab) == ["The race has started, so the grid can't change."]
   expect tab.is_disabled("Undo")
   tab.type("Race distance", "25")
   expect stints_of(tab, :okafor) == ["M1 25 laps"]

@@ -1,6 +1,6 @@
 import test_tabs { css, open_tab }
 import ../helpers {
-  enter, finish_of, open_example_after, open_race, stints_of, stops_of, take_notice,
+  enter, finish_of, open_example_after, open_race, stints_of, stops_of, take_notices,
 }
 import ../rules/examples { procession }
 import ../rules/scenario { Scenario }
@@ -51,7 +51,7 @@ test "our second car's tires can be reached with the keyboard alone" {
 test "a stint that has begun keeps its set, and its menu goes back to that" {
   tab = open_example_after(24)
   tab.type("Tires for laps 10–26", "H1 · new")
-  expect take_notice(tab) == "That stint has begun on M1, so its set can't change."
+  expect take_notices(tab) == ["That stint has begun on M1, so its set can't change."]
   expect tab.value("Tires for laps 10–26") == "m1" and finish_of(tab, :okafor) == "P7 +30.0"
 }
 
@@ -62,8 +62,8 @@ test "the next stop can't be removed if a later one needs the set that's on the 
   enter(tab, "Laps run", "24")
   tab.click("Okafor")
   tab.click("Remove the stop on lap 26")
-  expect take_notice(tab)
-    == "M1 is already on the car, and can't stay on, since a later stop needs it."
+  expect take_notices(tab)
+    == ["M1 is already on the car, and can't stay on, since a later stop needs it."]
   expect stops_of(tab, :okafor) == ["9", "26"]
 }
 
@@ -75,6 +75,6 @@ test "a stop can't be removed if either set would then follow itself" {
   tab.click("Split laps 33–44")
   tab.type("Tires for laps 39–44", "H2 · 12 laps old")
   tab.click("Remove the stop on lap 32")
-  expect take_notice(tab) == "That would take M2 off and put it straight back on."
+  expect take_notices(tab) == ["That would take M2 off and put it straight back on."]
   expect stops_of(tab, :tanaka) == ["20", "32", "38"]
 }
