@@ -1,7 +1,6 @@
 import test_tabs { BrowserTab, css, open_tab }
 import ../helpers {
-  enter, finish_of, open_example_after, open_race, save_from_another_tab, saved_race, stints_of,
-  take_notices,
+  enter, finish_of, open_example_after, save_from_another_tab, saved_race, stints_of,
 }
 import ../rules/example
 import ../rules/examples { example_after }
@@ -103,51 +102,6 @@ test "typing the leader's gap changes no other field, and the smallest leads" {
     "2 Okafor M1 15 laps old +0.4",
     "3 Moreau M1 15 laps old +2.0",
   ]
-}
-
-test "a gap or a number of laps that can't be is refused with a notice" {
-  set_time_limit(120s)
-  scenario = example_after(24).after(:gap(:moreau, 3000))
-  tab = open_race(scenario)
-  (label, text) = each(
-    ("Moreau's gap", "-1"),
-    ("Moreau's gap", "1000"),
-    ("Moreau's gap", "999.001"),
-    ("Moreau's gap", "1.2345"),
-    ("Moreau's gap", "abc"),
-    ("Moreau's gap", ""),
-    ("Laps run", "44"),
-    ("Laps run", "-1"),
-    ("Laps run", "2.5"),
-    ("Laps run", ""),
-  )
-
-  tab.type(label, text)
-  tab.press(each("tab", "enter"))
-  expect take_notices(tab).first()?.starts_with("{label} has to be") == true
-  expect gap_of(tab, :moreau) == 3.0 and tab.value("Laps run") == "24"
-  expect saved_race(tab) == scenario and tab.is_disabled("Undo")
-}
-
-test "minutes, a comma or a lap down is refused, and isn't a step of Undo" {
-  set_time_limit(120s)
-  tab = open_example_after(24)
-  key = each("enter", "tab")
-  for (label, text) in [
-    ("Okafor's gap", "1:05.2"),
-    ("Okafor's gap", "12,5"),
-    ("Okafor's gap", "1 LAP"),
-    ("Laps run", "2,5"),
-  ] {
-    tab.type(label, text)
-    tab.press(key)
-    expect tab.value("Okafor's gap") == "1.400" and tab.value("Laps run") == "24"
-    expect take_notices(tab).first()?.starts_with("{label} has to be") == true
-    expect finish_of(tab, :okafor) == "P7 +30.0"
-  }
-
-  tab.click("Undo")
-  expect tab.value("Laps run") == "0"
 }
 
 test "a gap in plain seconds is taken, with or without its sign" {

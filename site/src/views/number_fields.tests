@@ -1,5 +1,5 @@
 import test_tabs { BrowserTab, css, open_blank_tab, open_tab, wait }
-import ../helpers { enter, open_example_after, open_race, saved_race, take_notices }
+import ../helpers { enter, finish_of, open_example_after, open_race, saved_race, take_notices }
 import ../rules/examples { example_after }
 import ../rules/scenario { Change, Scenario }
 import ../rules/tires { Rubber }
@@ -7,13 +7,13 @@ import ../rules/tires { Rubber }
 with test_tabs
 
 // One of each kind of field on the page.
-table Field | label: Str      | panel: Str   | counts_laps: Bool {
-  laps_run  | "Laps run"      | "Gaps"       | true
-  gap       | "Okafor's gap"  | "Gaps"       | false
-  car_pace  | "Okafor's pace" | "Race setup" | false
-  set_pace  | "M1's pace"     | "Tire sets"  | false
-  wear      | "M1's wear"     | "Tire sets"  | false
-  age       | "M1's age"      | "Tire sets"  | true
+table Field | label: Str      | panel: Str   | counts_laps: Bool | range: Str {
+  laps_run  | "Laps run"      | "Gaps"       | true              | "a whole number from 0 to 43"
+  gap       | "Okafor's gap"  | "Gaps"       | false             | "from 0 to 999 s, to a thousandth"
+  car_pace  | "Okafor's pace" | "Race setup" | false             | "from 0 to 5 s"
+  set_pace  | "M1's pace"     | "Tire sets"  | false             | "from 0 to 5 s"
+  wear      | "M1's wear"     | "Tire sets"  | false             | "from 0 to 0.5 s"
+  age       | "M1's age"      | "Tire sets"  | true              | "from 0 to 30 laps"
 }
 
 fn open_field(field: Field) -> BrowserTab {
@@ -37,33 +37,73 @@ fn Field.set_to(self, number: Int) -> Scenario {
   example_after(24).after(change)
 }
 
-test "in every field, an entry that isn't a plain number is refused with a notice" {
-  set_time_limit(120s)
-  field = each(Field.all)
-  tab = open_field(field)
-  before = tab.value(field.label)
+fn Field.too_large(self) -> List<Text> {
+  match self {
+    :laps_run => ["44"]
+    :gap => ["999.001", "1000"]
+    :car_pace | :set_pace => ["5.001"]
+    :wear => ["0.501", "0.6"]
+    :age => ["31"]
+  }
+}
 
-  // Without its odd part, each of these would be in the field's range.
-  (left, right, other_unit) = if field.counts_laps { ("1", "2", " s") } else { ("0", ".2", " LAP") }
+fn Field.unreadable(self) -> List<Text> {
+  // Without its odd part, each of the first three kinds would be in the field's range.
+  (left, right, other_unit) = if @counts_laps { ("1", "2", " s") } else { ("0", ".2", " LAP") }
   marks = [":", ",", " ", "'", "/", "_", "-", "+", "m", "x", "½"]
-  entries = marks.map(mark => "{left}{mark}{right}")
-    + ["−", "P", "<", "1:"].map(mark => "{mark}{left}{right}")
-    + [other_unit, " ms", "%", "k", ".3.4", "345.6"].map(mark => "{left}{right}{mark}")
-    + ["", "DNF"]
-  for at, text in entries {
-    if at % 3 == 2 {
-      tab.type(field.label, "")
-      tab.paste(field.label, text)
-    } else {
-      tab.type(field.label, text)
-    }
-
-    tab.press(if at % 2 == 0 { "enter" } else { "tab" })
-    is_told = take_notices(tab).first()?.starts_with("{field.label} has to be") == true
-    expect (text, is_told, tab.value(field.label)) == (text, true, before)
+  likely_slips: List<Text> = if @counts_laps {
+    ["2.5", "2,5"]
+  } else {
+    ["1.2345", "12,5", "1:05.2", "1 LAP"]
   }
 
-  expect saved_race(tab) == example_after(24) and tab.is_disabled("Undo")
+  marks.map(mark => "{left}{mark}{right}")
+    + ["−", "P", "<", "1:"].map(mark => "{mark}{left}{right}")
+    + [other_unit, " ms", "%", "k", ".3.4", "345.6"].map(mark => "{left}{right}{mark}")
+    + ["", "DNF", "abc"]
+    + likely_slips
+}
+
+// Hands in every entry that this kind of field refuses, by `key`.
+fn expect_refusals(tab: BrowserTab, field: Field, label: Str, key: Str) {
+  rule = "{label} has to be {field.range}."
+  advice = if field.counts_laps { "whole laps" } else { "plain seconds, with up to three decimals" }
+  entries = field.unreadable().map(text => (text, "{rule} Type {advice}."))
+    + (field.too_large() + ["-1"]).map(text => (text, rule))
+  before = tab.value(label)
+  for at, (text, notice) in entries {
+    if at % 3 == 2 {
+      tab.type(label, "")
+      tab.paste(label, text)
+    } else {
+      tab.type(label, text)
+    }
+
+    tab.press(key)
+    expect (text, take_notices(tab), tab.value(label)) == (text, [notice], before)
+  }
+}
+
+test "in every field, an entry that's out of range or no plain number is refused with a notice" {
+  set_time_limit(120s)
+  field = each(Field.all)
+  tab = open_example_after(24)
+  tab.click(field.panel)
+  expect_refusals(tab, field, field.label, each("enter", "tab"))
+  expect saved_race(tab) == example_after(24) and finish_of(tab, :okafor) == "P7 +30.0"
+
+  // None of them was a step of Undo.
+  tab.click("Undo")
+  expect tab.value("Laps run") == "0" and tab.is_disabled("Undo")
+}
+
+test "a refused entry leaves a gap that was typed before it" {
+  set_time_limit(120s)
+  typed = example_after(24).after(:gap(:moreau, 3000))
+  tab = open_race(typed)
+  expect_refusals(tab, :gap, "Moreau's gap", each("enter", "tab"))
+  expect tab.value("Moreau's gap") == "3.000" and tab.value("Laps run") == "24"
+  expect saved_race(tab) == typed and tab.is_disabled("Undo")
 }
 
 test "in every field, a number is taken as typed, however it's spelled" {

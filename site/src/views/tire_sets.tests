@@ -1,5 +1,5 @@
 import test_tabs { BrowserTab, css }
-import ../helpers { enter, finish_of, open_race, saved_race, stints_of, take_notices }
+import ../helpers { enter, finish_of, open_race, saved_race, stints_of }
 import ../rules/examples { procession }
 import ../rules/field { Team }
 
@@ -34,19 +34,6 @@ test "the table shows who has each set, and how old it ends up" {
     and (bar.width - lane.width * 0.4).abs() < 1.0
   expect tab.texts(css(".sets .age"))
     == ["0 laps", "0 laps", "0 laps", "14 laps", "12 laps", "0 laps", "14 laps", "0 laps"]
-}
-
-test "an entry that's out of range or blank changes nothing" {
-  tab = open_race(procession(20))
-  tab.click("Tire sets")
-  enter(tab, "M1's wear", "0.6")
-  expect take_notices(tab) == ["M1's wear has to be from 0 to 0.5 s."]
-  expect tab.value("M1's wear").to_float() == 0.0
-  enter(tab, "M1's age", "-1")
-  expect take_notices(tab) == ["M1's age has to be from 0 to 30 laps."]
-  enter(tab, "M1's pace", "")
-  tab.click("Gaps")
-  expect tab.is_disabled("Undo")
 }
 
 test "an entry that's still in its field is kept when a rival's stop is pressed" {
