@@ -1,4 +1,4 @@
-import test_tabs { BrowserTab, css, open_tab, role }
+import test_tabs { BrowserTab, css, role }
 import ./helpers {
   enter, finish_of, open_example_after, open_race, point_at_lap, saved_race, stops_of,
 }

@@ -1,11 +1,48 @@
 // What's shown, what's edited and what's saved have to be the same race.
 import json
-import test_tabs { BrowserTab, css, open_blank_tab }
-import ./helpers { open_race, saved_race, stints_of, stops_of, take_notices }
+import test_tabs { BrowserTab, TabStorageArea, css, open_blank_tab, open_tab }
+import ./helpers { click_lap, open_race, saved_race, stints_of, stops_of, take_notices }
 import ./rules/caution { Caution }
 import ./rules/examples { procession }
 
 with test_tabs
+
+test "changes can be undone and redone, and are there after a reload" {
+  tab = open_race(procession(20))
+  expect tab.is_disabled("Undo")
+  click_lap(tab, :okafor, 5.0)
+  click_lap(tab, :okafor, 12.0)
+  tab.click("Undo")
+  expect stops_of(tab, :okafor) == ["5"]
+  tab.click("Redo")
+  expect tab.is_disabled("Redo")
+  tab.reload()
+  expect stops_of(tab, :okafor) == ["5", "12"]
+}
+
+test "another tab's change shows here, and Undo can't erase it" {
+  tab = open_race(procession(20))
+  click_lap(tab, :okafor, 5.0)
+  other = open_tab("/")
+  click_lap(other, :okafor, 12.0)
+  expect stops_of(tab, :okafor) == ["5", "12"]
+  expect tab.is_disabled("Undo")
+}
+
+test "a damaged save gives the example race" {
+  tab = open_tab("/")
+  tab.store(each(TabStorageArea.unsent, :local), "scenario", `{"laps":3}`)
+  tab.reload()
+  expect stops_of(tab, :okafor) == ["9", "26"]
+}
+
+test "starting over brings back the example, and can be undone" {
+  tab = open_race(procession(20).after(:add_stop(:okafor, 15, :h1)))
+  tab.click("Start over")
+  expect stops_of(tab, :okafor) == ["9", "26"]
+  tab.click("Undo")
+  expect stops_of(tab, :okafor) == ["15"]
+}
 
 test "a stop that's past the saved race's flag is turned down while the distance is being slid" {
   tab = open_race(procession(20))

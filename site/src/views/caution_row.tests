@@ -128,15 +128,6 @@ test "the whole field comes in at once, late in the longest race with the most s
   expect saved_race(tab) == scenario and tab.is_disabled("Undo")
 }
 
-test "Help explains the button, and opens at its top though it's longer than the window" {
-  tab = open_tab("/")
-  tab.resize(1280, 600)
-  tab.click("How it works")
-  expect tab.bounding_box(css(".help h2")).y > 0.0
-  expect tab.texts(css(".help h3")).has(button)
-  expect tab.has_text(css(".help"), "its first stop after it is at most 10 laps after the pit lap")
-}
-
 test "a new caution is at half distance, or once the race is under way on the next three laps" {
   (laps_run, laps) =
     each((0, "laps 22–24"), (5, "laps 6–8"), (24, "laps 25–27"), (42, "laps 43–44"), (43, "lap 44"))

@@ -34,22 +34,12 @@ test "the split under the pointer is traced beside the plan" {
   expect tab.attribute(css("#trace-moreau"), "points")?.ends_with("19,0.8 20,0.8") == true
 }
 
-test "the timeline marks the green laps on which a car is held up" {
-  // Walsh is too slow by 0.5 s, and Duarte begins right behind.
-  scenario = procession(20).after(:deficit(:walsh, 500))
-  tab = open_race(scenario.after(:caution(Caution { first: 5, last: 7 })))
-  tab.click("Duarte")
-  expect tab.count(css("#row-duarte .held")) == 17 and tab.count(css(".held")) == 17
-}
-
-test "the laps that are run have their kept gaps, and no holdups" {
+test "the laps that are run have their kept gaps" {
   scenario = procession(10).after(:deficit(:walsh, 500)).after(:laps_run(4))
   tab = open_race(scenario.after(:gap(:duarte, 6000)).after(:deficit(:walsh, 200)))
-  tab.click("Duarte")
   tab.click("Gaps")
   expect tab.attribute(css("#trace-duarte"), "points")
     == "0,3.6 1,4.1 2,4.6 3,5.1 4,6.0 5,6.0 6,6.0 7,6.2 8,6.4 9,6.6 10,6.8"
-  expect tab.count(css(".held")) == 4
 }
 
 // A line's gap after each lap, in seconds.

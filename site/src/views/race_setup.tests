@@ -1,5 +1,5 @@
 import test_tabs { css }
-import ../helpers { finish_of, open_race, stints_of, stops_of, take_notices }
+import ../helpers { finish_of, open_race, stints_of, take_notices }
 import ../rules/examples { procession }
 
 with test_tabs
@@ -42,14 +42,6 @@ test "a car that's moved up the grid starts from there" {
   tab.click("Race setup")
   tab.drag(css(".slot b", text: "Moreau"), css(".slot b", text: "Okafor"))
   expect finish_of(tab, :moreau) == "P1 wins" and finish_of(tab, :lindqvist) == "P3 +0.8"
-}
-
-test "starting over brings back the example, and can be undone" {
-  tab = open_race(procession(20).after(:add_stop(:okafor, 15, :h1)))
-  tab.click("Start over")
-  expect stops_of(tab, :okafor) == ["9", "26"]
-  tab.click("Undo")
-  expect stops_of(tab, :okafor) == ["15"]
 }
 
 test "a race can't be shortened to the laps that are run, nor its grid reordered" {

@@ -1,4 +1,4 @@
-import test_tabs { BrowserTab, css }
+import test_tabs { css }
 import ../helpers { enter, finish_of, open_race, saved_race, stints_of }
 import ../rules/examples { procession }
 import ../rules/field { Team }
