@@ -1,6 +1,6 @@
 import test_tabs { css, open_tab }
 import ./helpers { open_race, stints_of }
-import ./rules/examples { procession }
+import ./rules/fixtures { procession }
 
 with test_tabs
 

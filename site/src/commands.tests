@@ -3,7 +3,7 @@ import ./helpers {
   enter, finish_of, open_example_after, open_race, point_at_lap, saved_race, stops_of,
 }
 import ./rules/caution { Caution }
-import ./rules/examples { procession }
+import ./rules/fixtures { procession }
 import ./rules/scenario { Scenario }
 
 with test_tabs

@@ -3,7 +3,7 @@ import json
 import test_tabs { BrowserTab, TabStorageArea, css, open_blank_tab, open_tab }
 import ./helpers { click_lap, open_race, saved_race, stints_of, stops_of, take_notices }
 import ./rules/caution { Caution }
-import ./rules/examples { procession }
+import ./rules/fixtures { procession }
 
 with test_tabs
 

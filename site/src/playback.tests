@@ -1,8 +1,8 @@
 import test_tabs { BrowserTab, css, wait }
 import ./helpers { open_race }
 import ./rules/caution { Caution }
-import ./rules/examples { Style, order_after, procession, random_race }
 import ./rules/field { Car }
+import ./rules/fixtures { Style, order_after, procession, random_scenario }
 import ./rules/simulation
 import ./views/track { Point }
 import ./views/words
@@ -93,7 +93,7 @@ test "scrubbing and playing go back no further than the laps that are run" {
 
 test "on a random race that's under way, the circuit goes from the gaps that were kept to the flag" {
   set_time_limit(120s)
-  scenario = random_race(u32(each(0..4)), each(Style.all), :under_way)
+  scenario = random_scenario(u32(each(0..4)), each(Style.all), stage: :under_way)
   (race, last_run) = (simulation.run(scenario), scenario.laps_run())
   (order, kept) = (order_after(race, last_run), scenario.standing(last_run))
   tab = open_race(scenario)

@@ -1,7 +1,7 @@
 import test_tabs { BrowserTab, css, open_tab }
 import ./helpers { finish_of, open_race, save_from_another_tab, saved_race, stops_of }
 import ./rules/example
-import ./rules/examples { procession }
+import ./rules/fixtures { procession }
 import ./rules/scenario { Scenario }
 
 with test_tabs

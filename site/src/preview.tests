@@ -3,7 +3,7 @@ import ./helpers {
   click_lap, enter, finish_of, open_example_after, open_race, open_splits, point_at_lap, saved_race,
   stops_of, take_notices,
 }
-import ./rules/examples { Stage, Style, place_after, procession, random_race }
+import ./rules/fixtures { Stage, Style, place_after, procession, random_scenario }
 import ./rules/scenario { Scenario }
 import ./rules/tires { TireSet }
 
@@ -189,7 +189,7 @@ fn all_of_the_preview(tab: BrowserTab) -> List<Text> {
 test "on a random race, the previewed split is what happens once it's clicked" {
   set_time_limit(120s)
   seed = each(0..8)
-  planned = random_race(u32(seed), each(Style.all), each(Stage.all))
+  planned = random_scenario(u32(seed), each(Style.all), stage: each(Stage.all))
   splits = open_splits(planned)
   tab = open_race(planned)
 

@@ -3,7 +3,7 @@ import ./helpers {
   finish_of, open_race, point_at_lap, save_from_another_tab, stints_of, stops_of, take_notices,
 }
 import ./rules/caution { Caution }
-import ./rules/examples { procession }
+import ./rules/fixtures { procession }
 import ./rules/scenario { Scenario }
 
 with test_tabs

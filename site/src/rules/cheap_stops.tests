@@ -1,4 +1,4 @@
-import ./examples { Style, example_after, procession, random_scenario, with_caution }
+import ./fixtures { Style, example_after, procession, random_scenario, with_caution }
 
 fn press(edit scenario: Scenario) -> Reaction {
   lap = pit_lap(scenario) else panic("the button is disabled")

@@ -1,4 +1,4 @@
-import ./examples { Stage, Style, place_after, procession, random_race, stops_to_come }
+import ./fixtures { Stage, Style, place_after, procession, random_scenario, stops_to_come }
 import ./tires { Rubber }
 
 // Duarte runs alone at the back, on two sets that each wear by 0.1 s a lap.
@@ -55,7 +55,7 @@ test "each nearby lap's figures are what happens once the stop is moved there" (
   car: Car,
   choice: u8,
 ) {
-  scenario = random_race(seed, each(Style.all), each(Stage.all))
+  scenario = random_scenario(seed, each(Style.all), stage: each(Stage.all))
   laps = stops_to_come(scenario, car)
   if laps.is_empty() { return }
   at = Int(choice) % laps.size

@@ -1,4 +1,4 @@
-import ./examples { Style, random_scenario }
+import ./fixtures { Style, random_scenario }
 
 test "a stop slides no further than the next stop, or the teammate's need for its set" {
   var scenario = Scenario(20).after(:add_stop(:okafor, 5, :h1)).after(:add_stop(:okafor, 15, :s1))

@@ -1,5 +1,5 @@
 import ./caution { Caution }
-import ./examples { Stage, Style, procession, random_race, stops_to_come, tie_break }
+import ./fixtures { Stage, Style, procession, random_scenario, stops_to_come, tie_break }
 import ./simulation
 
 fn rejoin(scenario: Scenario, car: Car, lap: Int) -> Rejoin {
@@ -92,7 +92,7 @@ fn ranked(race: Race, lap: Int, time_of: fn(Car) -> Int) -> List<Car> {
 }
 
 test "the places before and after a stop, and the cars next to it, are the race's" (seed: u32) {
-  scenario = random_race(seed, each(Style.all), each(Stage.all))
+  scenario = random_scenario(seed, each(Style.all), stage: each(Stage.all))
   race = simulation.run(scenario)
   for car in Car.all {
     for lap in stops_to_come(scenario, car) {
@@ -109,7 +109,7 @@ test "the places before and after a stop, and the cars next to it, are the race'
 test "a neighbor has the gap, tires and pace that are shown, and passes only if it's said to be able" (
   seed: u32,
 ) {
-  scenario = random_race(seed, each(Style.all), each(Stage.all))
+  scenario = random_scenario(seed, each(Style.all), stage: each(Stage.all))
   race = simulation.run(scenario)
   for car in Car.all {
     for lap in stops_to_come(scenario, car) {
@@ -133,7 +133,7 @@ test "a neighbor has the gap, tires and pace that are shown, and passes only if 
 }
 
 test "the road has every car that begins a lap within five seconds, and no other" (seed: u32) {
-  scenario = random_race(seed, each(Style.all), each(Stage.all))
+  scenario = random_scenario(seed, each(Style.all), stage: each(Stage.all))
   race = simulation.run(scenario)
   for car in Car.all {
     for lap in stops_to_come(scenario, car) {
@@ -155,7 +155,7 @@ test "the road has every car that begins a lap within five seconds, and no other
 }
 
 test "the holdups are all the time that the new stint loses under green, worst first" (seed: u32) {
-  scenario = random_race(seed, each(Style.all), each(Stage.all))
+  scenario = random_scenario(seed, each(Style.all), stage: each(Stage.all))
   race = simulation.run(scenario)
   for car in Car.all {
     for stint in scenario.stints(car).filter(it => it.first > race.first_lap()) {

@@ -1,4 +1,4 @@
-import ./examples { Stage, Style, order_after, procession, random_race }
+import ./fixtures { Stage, Style, order_after, procession, random_scenario }
 import ./scenario { Scenario }
 import ./simulation
 
@@ -25,7 +25,7 @@ test "the second teammate stands behind the box until the first has left" {
 }
 
 test "no car ever goes backward, and the gaps grow down the order" (seed: u32) {
-  scenario = random_race(seed, each(Style.all), each(Stage.all))
+  scenario = random_scenario(seed, each(Style.all), stage: each(Stage.all))
   replay = Replay(simulation.run(scenario))
 
   // No car starts a whole lap behind the grid, but a gap can be any number of laps.
@@ -43,7 +43,7 @@ test "no car ever goes backward, and the gaps grow down the order" (seed: u32) {
 }
 
 test "a race that's under way begins in the order of its gaps, 80 s to the lap" (seed: u32) {
-  scenario = random_race(seed, each(Style.all), :under_way)
+  scenario = random_scenario(seed, each(Style.all), stage: :under_way)
   (race, laps_run) = (simulation.run(scenario), scenario.laps_run())
   (replay, kept) = (Replay(race), scenario.standing(laps_run))
   places = replay.places(replay.time_after(F64(laps_run)))
@@ -58,7 +58,7 @@ test "each car is at the line as it ends a lap, or in its box as its stop ends" 
   seed: u32,
   car: Car,
 ) {
-  race = simulation.run(random_race(seed, each(Style.all), each(Stage.all)))
+  race = simulation.run(random_scenario(seed, each(Style.all), stage: each(Stage.all)))
   replay = Replay(race)
   for number in race.first_lap()..=race.laps() {
     lap = race.lap(car, number)

@@ -1,4 +1,4 @@
-import ./examples { Style, random_scenario }
+import ./fixtures { Style, random_scenario }
 import ./race { Lap }
 import ./rejoin
 import ./simulation

@@ -1,5 +1,5 @@
 import ./caution { Caution }
-import ./examples { procession, random_scenario, Style }
+import ./fixtures { Style, procession, random_scenario }
 import ./setup { Conditions }
 import ./tires
 

@@ -1,4 +1,4 @@
-import ./examples { procession, random_scenario, Style }
+import ./fixtures { Style, procession, random_scenario }
 import ./simulation
 import ./tires { Rubber }
 

@@ -1,6 +1,6 @@
 // A race that's under way: what its laps keep, and the forecast that goes on from them.
 import ./example
-import ./examples { Style, example_after, procession, random_scenario }
+import ./fixtures { Style, example_after, procession, random_scenario }
 import ./race { Race }
 import ./scenario { Change, Refusal, Scenario }
 import ./simulation

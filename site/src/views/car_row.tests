@@ -1,7 +1,7 @@
 import test_tabs { css }
 import ../helpers { click_lap, finish_of, open_race, stints_of, stops_of }
 import ../rules/caution { Caution }
-import ../rules/examples { Style, procession, random_scenario }
+import ../rules/fixtures { Style, procession, random_scenario }
 
 with test_tabs
 

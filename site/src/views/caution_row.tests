@@ -1,8 +1,8 @@
 import test_tabs { BrowserTab, css, open_tab }
 import ../helpers { enter, finish_of, open_race, saved_race, stints_of, stops_of, take_notices }
 import ../rules/example
-import ../rules/examples { example_after, procession, with_caution }
 import ../rules/field { Car }
+import ../rules/fixtures { example_after, procession, with_caution }
 import ../rules/tires { TireSet }
 
 with test_tabs

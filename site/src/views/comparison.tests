@@ -2,7 +2,7 @@ import test_tabs { css }
 import ../helpers {
   finish_of, open_race, save_from_another_tab, saved_race, stops_of, take_notices,
 }
-import ../rules/examples { Style, place_after, procession, random_scenario }
+import ../rules/fixtures { Style, place_after, procession, random_scenario }
 import ../rules/scenario { Scenario }
 import ../rules/simulation
 import ../rules/tires { Rubber }

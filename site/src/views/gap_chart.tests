@@ -2,7 +2,7 @@ import test_tabs { BrowserTab, css }
 import ../helpers { open_race, open_splits, point_at_lap }
 import ../rules/caution { Caution }
 import ../rules/example
-import ../rules/examples { Stage, Style, order_after, procession, random_race, time_after }
+import ../rules/fixtures { Stage, Style, order_after, procession, random_scenario, time_after }
 import ../rules/simulation
 import ../rules/split
 
@@ -78,7 +78,7 @@ fn depth(tab: BrowserTab) -> F64 {
 
 test "on a random race, the chart previews the race with the split, and has room for every line" {
   set_time_limit(120s)
-  planned = random_race(u32(each(0..2)), each(Style.all), each(Stage.all))
+  planned = random_scenario(u32(each(0..2)), each(Style.all), stage: each(Stage.all))
   tab = open_race(planned)
   tab.click("Gaps")
   (splits, present, present_depth) = (open_splits(planned), simulation.run(planned), depth(tab))

@@ -3,7 +3,7 @@ import ../helpers {
   enter, finish_of, open_example_after, save_from_another_tab, saved_race, stints_of,
 }
 import ../rules/example
-import ../rules/examples { example_after }
+import ../rules/fixtures { example_after }
 
 with test_tabs
 

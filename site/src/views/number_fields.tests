@@ -1,6 +1,6 @@
 import test_tabs { BrowserTab, css, open_blank_tab, wait }
 import ../helpers { enter, finish_of, open_example_after, open_race, saved_race, take_notices }
-import ../rules/examples { example_after }
+import ../rules/fixtures { example_after }
 import ../rules/scenario { Change, Scenario }
 import ../rules/tires { Rubber }
 

@@ -1,10 +1,10 @@
 import test_tabs { BrowserTab, css }
 import ../helpers { open_race }
 import ../rules/caution { Caution }
-import ../rules/examples {
-  Stage, Style, example_after, order_after, place_after, procession, random_race, time_after,
-}
 import ../rules/field { Team }
+import ../rules/fixtures {
+  Stage, Style, example_after, order_after, place_after, procession, random_scenario, time_after,
+}
 import ../rules/plan { Stint }
 import ../rules/race { Race }
 import ../rules/scenario { Scenario }
@@ -174,7 +174,7 @@ fn expect_sheet_for(tab: BrowserTab, scenario: Scenario) {
 
 test "on a random race, the sheet has the race's gaps, and the new ones once a stop is moved" {
   set_time_limit(120s)
-  scenario = random_race(u32(each(0..6)), each(Style.all), each(Stage.all))
+  scenario = random_scenario(u32(each(0..6)), each(Style.all), stage: each(Stage.all))
   tab = open_race(scenario)
   expect_sheet_for(tab, scenario)
 

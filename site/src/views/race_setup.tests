@@ -1,6 +1,6 @@
 import test_tabs { css }
 import ../helpers { finish_of, open_race, stints_of, take_notices }
-import ../rules/examples { procession }
+import ../rules/fixtures { procession }
 
 with test_tabs
 

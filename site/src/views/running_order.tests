@@ -1,6 +1,6 @@
 import test_tabs { BrowserTab, css }
 import ../helpers { open_race }
-import ../rules/examples { procession }
+import ../rules/fixtures { procession }
 
 with test_tabs
 

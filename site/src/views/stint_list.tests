@@ -2,7 +2,7 @@ import test_tabs { css, open_tab }
 import ../helpers {
   enter, finish_of, open_example_after, open_race, stints_of, stops_of, take_notices,
 }
-import ../rules/examples { procession }
+import ../rules/fixtures { procession }
 import ../rules/scenario { Scenario }
 
 with test_tabs

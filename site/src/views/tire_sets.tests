@@ -1,7 +1,7 @@
 import test_tabs { css }
 import ../helpers { enter, finish_of, open_race, saved_race, stints_of }
-import ../rules/examples { procession }
 import ../rules/field { Team }
+import ../rules/fixtures { procession }
 
 with test_tabs
 

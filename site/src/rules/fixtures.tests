@@ -1,4 +1,4 @@
-// Scenarios for the tests of several modules.
+// Scenarios for the tests of several modules, and plain models of a race's order to check against.
 import random
 import ./caution { Caution }
 import ./example
@@ -36,8 +36,28 @@ pub fn procession(laps: RaceLaps) -> Scenario {
 // different figures that cars are often in a dead heat. A `varied` one has any figures at all.
 pub type Style = crowded | level | varied
 
-// A scenario that someone could make.
-pub fn random_scenario(seed: u32, style: Style) -> Scenario {
+pub type Stage = on_the_grid | under_way
+
+// A scenario that someone could make. If it's under way, gaps have been typed, once or twice, and
+// a pace and the caution may have changed since.
+pub fn random_scenario(seed: u32, style: Style, stage: Stage = :on_the_grid) -> Scenario {
+  var scenario = random_start(seed, style), rng = random.new(~seed)
+  if stage == :on_the_grid { return scenario }
+  laps_run = figure(edit rng, 1, scenario.laps - 1)
+  for laps in [figure(edit rng, 1, laps_run), laps_run] {
+    scenario.apply(:laps_run(laps))
+    type_gaps(edit scenario, edit rng)
+  }
+
+  scenario.apply(:deficit(Car.all[rng.below(10)], rng.below(4) * 400))
+  if rng.below(2) == 0 {
+    scenario.apply(:caution(Caution { first: laps_run + 1, last: laps_run + 1 + rng.below(3) }))
+  }
+
+  scenario
+}
+
+fn random_start(seed: u32, style: Style) -> Scenario {
   var rng = random.new(seed)
   var scenario = match style {
     :crowded => crowded_setup(edit rng)
@@ -54,27 +74,6 @@ pub fn random_scenario(seed: u32, style: Style) -> Scenario {
         scenario.apply(:add_stop(car, lap, set)) catch _ {}
       }
     }
-  }
-
-  scenario
-}
-
-pub type Stage = on_the_grid | under_way
-
-// The same, before its start or with some laps run. Then gaps have been typed, once or twice, and
-// a pace and the caution may have changed since.
-pub fn random_race(seed: u32, style: Style, stage: Stage) -> Scenario {
-  var scenario = random_scenario(seed, style), rng = random.new(~seed)
-  if stage == :on_the_grid { return scenario }
-  laps_run = figure(edit rng, 1, scenario.laps - 1)
-  for laps in [figure(edit rng, 1, laps_run), laps_run] {
-    scenario.apply(:laps_run(laps))
-    type_gaps(edit scenario, edit rng)
-  }
-
-  scenario.apply(:deficit(Car.all[rng.below(10)], rng.below(4) * 400))
-  if rng.below(2) == 0 {
-    scenario.apply(:caution(Caution { first: laps_run + 1, last: laps_run + 1 + rng.below(3) }))
   }
 
   scenario
