@@ -68,7 +68,7 @@ pub fn start_over() {
   toasts.show("This is the example race again. Undo brings yours back.")
 }
 
-pub fn preview(change: Change?) { @draft = change }
+pub fn set_draft(change: Change?) { @draft = change }
 
 // A warning would never be replaced, so holding down a key would pile them up.
 pub fn explain(refusal: Refusal) { toasts.show(words.refusal(refusal)) }

@@ -31,11 +31,11 @@ live rejoin_laps = selection.coming_stop.map(
   lap => @replay.laps_at(F64(editor.race.time(selection.car, lap) + merge_time))
 )
 
-// How many laps the leader has run.
-pub live laps_run = (@scrubbed_to else @rejoin_laps else @earliest).clamp(@earliest, @race_laps)
-pub live is_finished = @laps_run == @race_laps
-pub live lap = (@laps_run.floor() + 1.0).to_int_clamped(1, editor.race.laps())
-pub live time = @replay.time_after(@laps_run)
+// How far the leader has gone at the moment that's shown, in laps.
+pub live playhead = (@scrubbed_to else @rejoin_laps else @earliest).clamp(@earliest, @race_laps)
+pub live is_finished = @playhead == @race_laps
+pub live lap = (@playhead.floor() + 1.0).to_int_clamped(1, editor.race.laps())
+pub live time = @replay.time_after(@playhead)
 pub live places = @replay.places(@time)
 
 pub fn scrub_to(laps: F64) {
@@ -43,9 +43,9 @@ pub fn scrub_to(laps: F64) {
   @scrubbed_to = laps.clamp(@earliest, @race_laps)
 }
 
-pub fn next_lap() { scrub_to(@laps_run.floor() + 1.0) }
+pub fn next_lap() { scrub_to(@playhead.floor() + 1.0) }
 
-pub fn previous_lap() { scrub_to(@laps_run.ceil() - 1.0) }
+pub fn previous_lap() { scrub_to(@playhead.ceil() - 1.0) }
 
 pub fn follow_selection() {
   if not @is_playing { @scrubbed_to = none }
@@ -58,7 +58,7 @@ pub fn follow_caution() {
 }
 
 pub fn toggle() {
-  @scrubbed_to = if @is_finished { @earliest } else { @laps_run }
+  @scrubbed_to = if @is_finished { @earliest } else { @playhead }
   @is_playing = not @is_playing
 }
 

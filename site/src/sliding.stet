@@ -43,7 +43,7 @@ fn follow() {
   lane = page.rect("#ruler") else return
   laps = F64(editor.scenario.laps) * (@drag.pointer.x - @grabbed_at) / lane.width
   @laps_moved = laps.round().to_int_clamped(-editor.scenario.laps, editor.scenario.laps)
-  editor.preview(handles.slide(editor.committed, handle, @laps_moved)?.change)
+  editor.set_draft(handles.slide(editor.committed, handle, @laps_moved)?.change)
   if handle is not :stop(_, _) { playback.follow_caution() }
 }
 
@@ -54,7 +54,7 @@ fn drop() {
 
 fn let_go() {
   @held = none
-  editor.preview(none)
+  editor.set_draft(none)
 }
 
 task cancel_on_escape {

@@ -11,13 +11,25 @@ pub data Visit { seat: Seat, lap: Int, arrives: Int, starts: Int, leaves: Int }
 pub type Garage {
   pub readonly plan: Plan,
   pub readonly visits: List<Visit> = [],
-  first_lap: Int,
-  second_lap: Int,
+  first_seat_lap: Int,
+  second_seat_lap: Int,
 }
-  claim 1 <= @first_lap <= @plan.laps() and 1 <= @second_lap <= @plan.laps()
+  claim 1 <= @first_seat_lap <= @plan.laps() and 1 <= @second_seat_lap <= @plan.laps()
   // A car has a set only once its teammate has run all of its own earlier laps on it.
-  claim is_done_with(@plan, :second, @plan.set_on(:first, @first_lap), @second_lap, @first_lap)
-  claim is_done_with(@plan, :first, @plan.set_on(:second, @second_lap), @first_lap, @second_lap)
+  claim is_done_with(
+    @plan,
+    :second,
+    @plan.set_on(:first, @first_seat_lap),
+    @second_seat_lap,
+    @first_seat_lap,
+  )
+  claim is_done_with(
+    @plan,
+    :first,
+    @plan.set_on(:second, @second_seat_lap),
+    @first_seat_lap,
+    @second_seat_lap,
+  )
   // Work on a car starts only when it has arrived, and every car before it has left.
   claim every visit in @visits { visit.arrives <= visit.starts < visit.leaves }
   claim every later in 0..@visits.size {
@@ -28,7 +40,7 @@ pub type Garage {
 pub fn Garage.new(take plan: Plan, lap: Int = 1) -> Garage {
   require 1 <= lap <= plan.laps()
 
-  Garage { plan, first_lap: lap, second_lap: lap }
+  Garage { plan, first_seat_lap: lap, second_seat_lap: lap }
 }
 
 // Whether a car stays off a set from lap `from` to lap `to`.
@@ -40,7 +52,7 @@ spec fn is_done_with(plan: Plan, seat: Seat, set: TireSet, from: Int, to: Int) -
 
 // The lap that a car is on. One that's waiting for tires is still on the lap that it came in from.
 pub fn Garage.lap(self, seat: Seat) -> Int {
-  if seat == :first { @first_lap } else { @second_lap }
+  if seat == :first { @first_seat_lap } else { @second_seat_lap }
 }
 
 pub fn Garage.set_on(self, seat: Seat) -> TireSet { @plan.set_on(seat, @lap(seat)) }
@@ -76,7 +88,7 @@ pub fn Garage.wave_by(edit self, seat: Seat) {
   claim @visits == old @visits
   claim identical(@plan, old @plan) and @lap(seat.other()) == old @lap(seat.other())
 
-  if seat == :first { @first_lap += 1 } else { @second_lap += 1 }
+  if seat == :first { @first_seat_lap += 1 } else { @second_seat_lap += 1 }
 }
 
 // Changes a car's tires, which takes `duration`, as soon as the box is free.
@@ -93,7 +105,7 @@ pub fn Garage.serve(edit self, seat: Seat, arrives: Int, duration: Int) -> Visit
   starts = max(arrives, @visits.last()?.leaves else arrives)
   visit = Visit { seat, lap: @lap(seat), arrives, starts, leaves: starts + duration }
   @visits.push(visit)
-  if seat == :first { @first_lap += 1 } else { @second_lap += 1 }
+  if seat == :first { @first_seat_lap += 1 } else { @second_seat_lap += 1 }
   visit
 }
 

@@ -33,7 +33,7 @@ pub spec fn keeps_the_past(scenario: Scenario, race: Race) -> Bool {
 
 // A lap begins as the one before it, and any stop, is over. So the forecast's first lap begins from
 // the grid, or at the gaps of the last lap that has been run.
-pub spec fn has_no_gaps(race: Race) -> Bool {
+pub spec fn runs_laps_back_to_back(race: Race) -> Bool {
   every car: Car {
     every lap in race.first_lap()..=race.laps_begun(car) {
       race.lap(car, lap).starts == race.time(car, lap - 1)

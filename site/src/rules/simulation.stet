@@ -22,7 +22,7 @@ type Simulation { scenario: Scenario, garages: List<Garage>, traffic: List<Traff
   claim @keeps_time()
   claim @has_small_times()
   claim regulations.starts_from_the_grid(@scenario, @race)
-  claim regulations.has_no_gaps(@race)
+  claim regulations.runs_laps_back_to_back(@race)
   claim regulations.pays_for_wear(@scenario, @race)
   claim regulations.pays_for_stops(@scenario, @race)
   claim @knows_its_last_stops()
@@ -41,7 +41,7 @@ pub fn run(scenario: Scenario) -> Race {
   claim regulations.is_complete(scenario, result)
   claim regulations.starts_from_the_grid(scenario, result)
   claim regulations.keeps_the_past(scenario, result)
-  claim regulations.has_no_gaps(result)
+  claim regulations.runs_laps_back_to_back(result)
   claim regulations.pays_for_wear(scenario, result)
   claim regulations.pays_for_stops(scenario, result)
   claim regulations.takes_turns_in_the_box(scenario, result)

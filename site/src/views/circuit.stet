@@ -55,7 +55,7 @@ view Dot(place: Place) {
 }
 
 view SafetyCar() {
-  live at = track.point(playback.laps_run + 0.016)
+  live at = track.point(playback.playhead + 0.016)
 
   <g class="safety-car">
     <rect x={@at.x - 8.0} y={@at.y - 5.5} width="16" height="11" rx="3"/>

@@ -1,4 +1,4 @@
-// The plan on one sheet of paper: each of our cars' stints, and the gaps that are likely.
+// The printed plan: each of our cars' stints, and the gaps that are likely.
 import icons { Icon }
 import widgets/dialog
 import ../editor

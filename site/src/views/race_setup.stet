@@ -61,12 +61,12 @@ view Slider(setting: Setting) {
       step={setting.step}
       value={@current}
       on.pointerdown={drags.hold_slider(event)}
-      on.input={editor.preview(setting.change_to(value))}
+      on.input={editor.set_draft(setting.change_to(value))}
       on.change={
         editor.apply(setting.change_to(value))
-        editor.preview(none)
+        editor.set_draft(none)
       }
-      on.pointercancel={editor.preview(none)}
+      on.pointercancel={editor.set_draft(none)}
     />
     <p class="hint">{setting.hint}</p>
   </div>

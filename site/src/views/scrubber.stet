@@ -14,7 +14,7 @@ pub view Scrubber() {
 }
 
 pub view ScrubSlider(...input) {
-  live step = (playback.laps_run * steps_a_lap).round().to_int_clamped(0, Int.max_value())
+  live step = (playback.playhead * steps_a_lap).round().to_int_clamped(0, Int.max_value())
 
   <input
     type="range"
@@ -29,5 +29,5 @@ pub view ScrubSlider(...input) {
 }
 
 pub view Playhead() {
-  <div class="playhead" style.left="{100.0 * playback.laps_run / F64(editor.scenario.laps)}%"></div>
+  <div class="playhead" style.left="{100.0 * playback.playhead / F64(editor.scenario.laps)}%"></div>
 }
