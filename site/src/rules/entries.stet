@@ -4,9 +4,10 @@ import unicode
 
 type Thousandths = Decimal(3)
 
-pub table Unit | names: List<Text> | thousandths_each: Int {
-  milliseconds | ["s"]             | 1
-  laps         | ["laps", "lap"]   | 1000
+// `advice` is for someone whose entry couldn't be read.
+pub table Unit | names: List<Text> | thousandths_each: Int | advice: Str {
+  milliseconds | ["s"]             | 1                     | "Type plain seconds, with up to three decimals."
+  laps         | ["laps", "lap"]   | 1000                  | "Type whole laps."
 }
 
 // A time is shown and typed in seconds.
@@ -20,7 +21,10 @@ pub fn Unit.show(self, number: Int) -> Text {
 // The unit's name may follow the number. `decimal_mark` is the person's own, and a point will
 // always do too. It's none for anything else, or a number that would have to be rounded.
 pub fn Unit.read(self, text: Str, decimal_mark: Str) -> Int? {
-  entry = unicode.trim(in_ascii(text.replace(decimal_mark, "."))).lower_ascii().replace("+ ", "+")
+  plain = unicode.trim(in_ascii(text.replace(decimal_mark, "."))).lower_ascii()
+
+  // A copied gap may have a space after its sign, as in "+ 1.5", which can only mean one number.
+  entry = plain.replace("+ ", "+")
   figures = @names.filter_map(name => entry.strip_suffix(name)).first() else entry
   thousandths = (try Thousandths.read(unicode.trim(figures))).units
   if thousandths % @thousandths_each != 0 { return none }

@@ -2,12 +2,12 @@
 import icons { Icon }
 import ../editor
 import ../rules/field { Car }
-import ../rules/standing { max_typed_gap }
+import ../rules/quantities
 import ./axis
 import ./number_fields { NumberField }
 
 live laps_run = editor.scenario.laps_run()
-live limit = editor.scenario.laps - 1
+live quantity = quantities.laps_run(editor.scenario.laps)
 
 pub view LapsRun() {
   <div class="laps-run">
@@ -23,16 +23,15 @@ pub view LapsRun() {
     </button>
     <NumberField
       label="Laps run"
-      quantity={:laps_run}
+      quantity={@quantity}
       number={@laps_run}
-      limit={@limit}
       on.enter={editor.apply(:laps_run(value))}
     />
     <button
       class="icon small"
       aria-label="One more lap run"
       data-tip="One more lap"
-      disabled={@laps_run == @limit}
+      disabled={@laps_run == @quantity.limit}
       on.click={editor.apply(:laps_run(@laps_run + 1))}
     >
       <Icon name={icons.plus}/>
@@ -48,9 +47,8 @@ pub view GapFields() {
         <div class.ours={car.is_ours()}>
           <NumberField
             label="{car.driver}'s gap"
-            quantity={:gap}
+            quantity={quantities.gap}
             number={editor.scenario.standing(@laps_run).gap(car)}
-            limit={max_typed_gap}
             on.enter={editor.apply(:gap(car, value))}
           />
         </div>

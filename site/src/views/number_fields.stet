@@ -4,34 +4,7 @@
 import browser
 import widgets/toasts
 import ../commands
-import ../rules/entries { Unit }
-
-// An arrow moves a number by `step`, to a multiple of `grain`.
-pub table Quantity | unit: Unit    | step: Int | grain: Int | has_arrows: Bool {
-  laps_run         | :laps         | 1         | 1          | false
-  gap              | :milliseconds | 1000      | 1          | false
-  lap_cost         | :milliseconds | 5         | 5          | true
-  age              | :laps         | 1         | 1          | true
-}
-
-fn Quantity.range(self, limit: Int) -> Text {
-  match self {
-    :laps_run => "a whole number from 0 to {limit}"
-    :gap => "from 0 to {limit / 1000} s, to a thousandth"
-    :lap_cost => "from 0 to {F64(limit) / 1000.0} s"
-    :age => "from 0 to {limit} laps"
-  }
-}
-
-table advice(unit: Unit) -> Str {
-  :milliseconds => "Type plain seconds, with up to three decimals."
-  :laps         => "Type whole laps."
-}
-
-fn Quantity.stepped(self, number: Int, is_up: Bool) -> Int {
-  if is_up { return number.floor_div(@grain) * @grain + @step }
-  max(number.ceil_div(@grain) * @grain - @step, 0)
-}
+import ../rules/quantities { Quantity }
 
 // `locale` would give the page's mark, and not the browser's.
 fn decimal_mark() -> Text {
@@ -39,8 +12,8 @@ fn decimal_mark() -> Text {
   parts.first_where(part => part.type == "decimal")?.value else "."
 }
 
-// `number` is from 0 to `limit`, in the quantity's unit.
-pub view NumberField(label: Str, quantity: Quantity, number: Int, limit: Int, on.enter: Int) {
+// `number` is in the quantity's unit.
+pub view NumberField(label: Str, quantity: Quantity, number: Int, on.enter: Int) {
   // What's been typed, until it's handed in.
   var entry: Text? = none
   live saved_text = quantity.unit.show(number)
@@ -54,17 +27,17 @@ pub view NumberField(label: Str, quantity: Quantity, number: Int, limit: Int, on
 
   fn finish() {
     typed = @entry.take() else return
-    rule = "{label} has to be {quantity.range(limit)}."
+    rule = "{label} has to be {quantity.range}."
     match quantity.unit.read(typed, decimal_mark()) {
-      some(read) if 0 <= read <= limit => on.enter(read)
+      some(read) if quantity.allows(read) => on.enter(read)
       some(_) => toasts.show(rule)
-      none => toasts.show("{rule} {advice(quantity.unit)}")
+      none => toasts.show("{rule} {quantity.unit.advice}")
     }
   }
 
   fn step(is_up: Bool) {
     read = quantity.unit.read(@text, decimal_mark()) else return
-    if 0 <= read <= limit { @entry = quantity.unit.show(quantity.stepped(read, is_up)) }
+    if quantity.allows(read) { @entry = quantity.unit.show(quantity.stepped(read, is_up)) }
   }
 
   fn press_key(event: KeyEvent) {
@@ -107,7 +80,7 @@ pub view NumberField(label: Str, quantity: Quantity, number: Int, limit: Int, on
       aria-label={label}
       aria-valuenow={@saved_text}
       aria-valuemin="0"
-      aria-valuemax={quantity.unit.show(limit)}
+      aria-valuemax={quantity.unit.show(quantity.limit)}
       value={@text}
       on.input={@entry = value}
       on.change={finish()}

@@ -2,6 +2,7 @@
 import extra/sortable { Sortable }
 import ../drags
 import ../editor
+import ../rules/quantities
 import ../rules/scenario { Change }
 import ../rules/setup { Conditions }
 import ./marks { CarMark }
@@ -92,9 +93,8 @@ view StartingGrid() {
           <CarMark car={car}/>
           <NumberField
             label="{car.driver}'s pace"
-            quantity={:lap_cost}
+            quantity={quantities.car_pace}
             number={editor.scenario.deficit(car)}
-            limit={setup.max_deficit}
             on.enter={editor.apply(:deficit(car, value))}
           />
         </span>

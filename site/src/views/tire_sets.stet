@@ -3,8 +3,8 @@ import fields
 import extra/data_table
 import ../editor
 import ../rules/field { Team }
-import ../rules/forecast
 import ../rules/plan { Seat }
+import ../rules/quantities
 import ../rules/tires { Rubber, TireSet }
 import ../selection
 import ./axis
@@ -63,23 +63,20 @@ view Cell(team: Team, set: TireSet, field: Str) {
     }
     "pace" => <NumberField
       label="{set.label}'s pace"
-      quantity={:lap_cost}
+      quantity={quantities.set_pace}
       number={@rubber.pace}
-      limit={tires.max_pace}
       on.enter={change(Rubber { ..@rubber, pace: value })}
     />
     "wear" => <NumberField
       label="{set.label}'s wear"
-      quantity={:lap_cost}
+      quantity={quantities.wear}
       number={@rubber.wear_rate}
-      limit={forecast.max_planned_wear}
       on.enter={change(Rubber { ..@rubber, wear_rate: value })}
     />
     "used" => <NumberField
       label="{set.label}'s age"
-      quantity={:age}
+      quantity={quantities.age}
       number={@rubber.used_laps}
-      limit={tires.max_used_laps}
       on.enter={change(Rubber { ..@rubber, used_laps: value })}
     />
     "stints" => <Usage team={team} set={set}/>
