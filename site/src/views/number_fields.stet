@@ -6,69 +6,20 @@ import widgets/toasts
 import ../commands
 import ../rules/quantities { Quantity }
 
-// `locale` would give the page's mark, and not the browser's.
-fn decimal_mark() -> Text {
-  parts = NumberFormat(navigator.language).format_to_parts(0.5) catch _ { return "." }
-  parts.first_where(part => part.type == "decimal")?.value else "."
-}
-
 // `number` is in the quantity's unit.
 pub view NumberField(label: Str, quantity: Quantity, number: Int, on.enter: Int) {
-  // What's been typed, until it's handed in.
-  var entry: Text? = none
-  live saved_text = quantity.unit.show(number)
-  live text = @entry else @saved_text
-
-  task follow_number {
-    restart on number
-
-    @entry = none
-  }
-
-  fn finish() {
-    typed = @entry.take() else return
-    rule = "{label} has to be {quantity.range}."
-    match quantity.unit.read(typed, decimal_mark()) {
-      some(read) if quantity.allows(read) => on.enter(read)
-      some(_) => toasts.show(rule)
-      none => toasts.show("{rule} {quantity.unit.advice}")
-    }
-  }
-
-  fn step(is_up: Bool) {
-    read = quantity.unit.read(@text, decimal_mark()) else return
-    if quantity.allows(read) { @entry = quantity.unit.show(quantity.stepped(read, is_up)) }
-  }
+  live entry = number_entry(label, quantity, number, on.enter: on.enter(value))
 
   fn press_key(event: KeyEvent) {
     match event.key {
-      "Enter" => finish()
+      "Enter" => @entry.hand_in()
       "ArrowUp" | "ArrowDown" => {
         event.prevent_default()
-        step(event.key == "ArrowUp")
-        finish()
+        @entry.step(event.key == "ArrowUp")
+        @entry.hand_in()
       }
-      else => if @text != @saved_text and commands.press_in_entry(event) { @entry = none }
+      else => if @entry.is_unfinished and commands.press_in_entry(event) { @entry.discard() }
     }
-  }
-
-  // An arrow repeats while it's held, and letting go makes that one change.
-  action hold_arrow(is_up: Bool) {
-    restart if running
-
-    step(is_up)
-    await race(
-      () => await Window.wait_for(["pointerup", "pointercancel"]),
-      () => {
-        await sleep(300ms)
-        loop {
-          step(is_up)
-          await sleep(50ms)
-        }
-      },
-    )
-
-    finish()
   }
 
   <label class="number-field" class.with-arrows={quantity.has_arrows}>
@@ -78,30 +29,91 @@ pub view NumberField(label: Str, quantity: Quantity, number: Int, on.enter: Int)
       autocomplete="off"
       spellcheck="false"
       aria-label={label}
-      aria-valuenow={@saved_text}
+      aria-valuenow={@entry.saved_text}
       aria-valuemin="0"
       aria-valuemax={quantity.unit.show(quantity.limit)}
-      value={@text}
-      on.input={@entry = value}
-      on.change={finish()}
+      value={@entry.text}
+      on.input={@entry.write(value)}
+      on.change={@entry.hand_in()}
       // Once the page has written in a field, the browser may not count an entry as a change.
-      on.blur={finish()}
+      on.blur={@entry.hand_in()}
       on.keydown={press_key(event)}
     />
-    if quantity.has_arrows {
-      for is_up in [true, false] {
-        <span
-          class={if is_up { "up" } else { "down" }}
-          aria-hidden="true"
-          // Losing the focus would hand in the first step by itself.
-          on.mousedown={event.prevent_default()}
-          on.pointerdown={
-            // The row that the field is in may be one that can be dragged.
-            event.stop_propagation()
-            if event.button == 0 { hold_arrow(is_up) }
-          }
-        ></span>
-      }
-    }
+    if quantity.has_arrows { <Arrows entry={@entry}/> }
   </label>
+}
+
+// The text in a field. That's the saved number, or else what's been typed or stepped to, until it's
+// handed in.
+helper number_entry(label: Str, quantity: Quantity, number: Int, on.enter: Int) {
+  var typed: Text? = none
+  pub live saved_text = quantity.unit.show(number)
+  pub live text = @typed else @saved_text
+  pub live is_unfinished = @text != @saved_text
+
+  task follow_number {
+    restart on number
+
+    @typed = none
+  }
+
+  pub fn write(text: Str) { @typed = text }
+
+  pub fn discard() { @typed = none }
+
+  pub fn step(is_up: Bool) {
+    read = quantity.unit.read(@text, decimal_mark()) else return
+    if quantity.allows(read) { @typed = quantity.unit.show(quantity.stepped(read, is_up)) }
+  }
+
+  pub fn hand_in() {
+    entry = @typed.take() else return
+    rule = "{label} has to be {quantity.range}."
+    match quantity.unit.read(entry, decimal_mark()) {
+      some(read) if quantity.allows(read) => on.enter(read)
+      some(_) => toasts.show(rule)
+      none => toasts.show("{rule} {quantity.unit.advice}")
+    }
+  }
+}
+
+// `locale` would give the page's mark, and not the browser's.
+fn decimal_mark() -> Text {
+  parts = NumberFormat(navigator.language).format_to_parts(0.5) catch _ { return "." }
+  parts.first_where(part => part.type == "decimal")?.value else "."
+}
+
+// An arrow repeats while it's held, and letting go makes that one change.
+view Arrows(entry: number_entry) {
+  action hold(is_up: Bool) {
+    restart if running
+
+    entry.step(is_up)
+    await race(
+      () => await Window.wait_for(["pointerup", "pointercancel"]),
+      () => {
+        await sleep(300ms)
+        loop {
+          entry.step(is_up)
+          await sleep(50ms)
+        }
+      },
+    )
+
+    entry.hand_in()
+  }
+
+  for is_up in [true, false] {
+    <span
+      class={if is_up { "up" } else { "down" }}
+      aria-hidden="true"
+      // Losing the focus would hand in the first step by itself.
+      on.mousedown={event.prevent_default()}
+      on.pointerdown={
+        // The row that the field is in may be one that can be dragged.
+        event.stop_propagation()
+        if event.button == 0 { hold(is_up) }
+      }
+    ></span>
+  }
 }
