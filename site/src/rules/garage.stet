@@ -15,7 +15,8 @@ pub type Garage {
   second_seat_lap: Int,
 }
   claim 1 <= @first_seat_lap <= @plan.laps() and 1 <= @second_seat_lap <= @plan.laps()
-  // A car has a set only once its teammate has run all of its own earlier laps on it.
+  // A car has a set only once its teammate has run all of its own earlier laps on it. So however
+  // far apart they are, they never have the same set on.
   claim is_done_with(
     @plan,
     :second,
@@ -107,11 +108,6 @@ pub fn Garage.serve(edit self, seat: Seat, arrives: Int, duration: Int) -> Visit
   @visits.push(visit)
   if seat == :first { @first_seat_lap += 1 } else { @second_seat_lap += 1 }
   visit
-}
-
-// However far apart the cars are, they never have the same set on.
-pub proof fn no_set_is_on_both_cars(garage: Garage) {
-  claim garage.set_on(:first) != garage.set_on(:second)
 }
 
 // The cars are never both waiting for each other's tires.

@@ -170,12 +170,8 @@ pub spec fn Plan.is_refit_of(self, before: Plan, seat: Seat, stint: Stint) -> Bo
 pub fn Plan.fit(edit self, seat: Seat, stint: Stint) {
   require 1 <= stint.first <= stint.last <= @laps()
   claim succeeds == (old self).has_room_for(seat, stint)
-  claim if fails { identical(self, old self) } else { @is_stint(seat, stint) }
-  claim @laps() == old @laps()
-  claim every lap in 1..=@laps() {
-    @set_on(seat.other(), lap) == (old self).set_on(seat.other(), lap)
-      and (stint.first <= lap <= stint.last or @set_on(seat, lap) == (old self).set_on(seat, lap))
-  }
+  claim if fails { identical(self, old self) } else { @is_refit_of(old self, seat, stint) }
+  claim if succeeds { @is_stint(seat, stint) }
 
   if @clash(seat, stint) is some(clash) { fail clash }
   edit sets = if seat == :first { @first } else { @second }

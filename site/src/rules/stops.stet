@@ -9,7 +9,6 @@ pub fn add(edit plan: Plan, seat: Seat, lap: Int, set: TireSet) {
   spec stint = added(old plan, seat, lap, set)
   claim succeeds == (old plan).has_room_for(seat, stint)
   claim if fails { identical(plan, old plan) } else { plan.is_refit_of(old plan, seat, stint) }
-  claim plan.laps() == old plan.laps()
   claim if succeeds {
     plan.set_on(seat, lap + 1) == set and every other in 1..plan.laps() {
       plan.stops_on(seat, other) == (other == lap or (old plan).stops_on(seat, other))
@@ -43,7 +42,6 @@ pub fn move(edit plan: Plan, seat: Seat, from: Int, to: Int) {
   spec stint = lengthened(old plan, seat, from, to)
   claim succeeds == (old plan).has_room_for(seat, stint)
   claim if fails { identical(plan, old plan) } else { plan.is_refit_of(old plan, seat, stint) }
-  claim plan.laps() == old plan.laps()
   claim if succeeds {
     every lap in 1..plan.laps() {
       plan.stops_on(seat, lap) == (lap == to or (lap != from and (old plan).stops_on(seat, lap)))
@@ -64,7 +62,6 @@ pub fn remove(edit plan: Plan, seat: Seat, stop: Int) {
   spec stint = joined(old plan, seat, stop)
   claim succeeds == (old plan).has_room_for(seat, stint)
   claim if fails { identical(plan, old plan) } else { plan.is_refit_of(old plan, seat, stint) }
-  claim plan.laps() == old plan.laps()
   claim if succeeds {
     every lap in 1..plan.laps() {
       plan.stops_on(seat, lap) == (lap != stop and (old plan).stops_on(seat, lap))
@@ -88,7 +85,6 @@ pub fn change_set(edit plan: Plan, seat: Seat, lap: Int, set: TireSet) {
   spec stint = on_other_set(old plan, seat, lap, set)
   claim succeeds == (old plan).has_room_for(seat, stint)
   claim if fails { identical(plan, old plan) } else { plan.is_refit_of(old plan, seat, stint) }
-  claim plan.laps() == old plan.laps()
   claim if succeeds { plan.set_on(seat, lap) == set }
   claim every other in 1..plan.laps() {
     plan.stops_on(seat, other) == (old plan).stops_on(seat, other)

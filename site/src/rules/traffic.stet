@@ -51,6 +51,9 @@ pub spec fn allowed_time(pace: Int, is_caution: Bool, is_leader: Bool) -> Int {
 
 // A caution bunches up the field. On each of its laps, a car that can do the catch-up pace either
 // reaches the car ahead or gains at least 18 s on the leader.
+//
+// No proof calls this. It's kept because it says that the car closes up to the very next one, where
+// `regulations.bunches_under_caution` only says that it's behind some car that was ahead.
 pub proof fn a_caution_bunches_the_field(traffic: Traffic, at: Int) {
   require traffic.is_caution and 1 <= at < traffic.runs.size
   require traffic.runs[at].pace <= 92_000
