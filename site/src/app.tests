@@ -1,5 +1,5 @@
 import test_tabs { css, open_tab }
-import ./helpers { open_race, stints_of }
+import ./helpers { finish_of, open_race, stints_of }
 import ./rules/fixtures { procession }
 
 with test_tabs
@@ -8,6 +8,29 @@ test "the page opens on a race, with every car's stints" {
   tab = open_tab("/")
   expect tab.count(css(".car")) == 10
   expect stints_of(tab, :lindqvist) == ["S3 9 laps", "M2 25 laps", "S1 10 laps · 9 old"]
+}
+
+test "README.md's example runs as it's shown" {
+  tab = open_tab("/")
+  if each(false, true) {
+    for button in ["Remove the stop on lap 9", "Tanaka", "Start over", "Okafor's stop on lap 26"] {
+      tab.click(button)
+    }
+  }
+
+  expect finish_of(tab, :okafor) == "P7 +30.0"
+  expect tab.texts(css(".headline")) == ["Okafor stops on lap 26 from P3 for S2 and rejoins P9"]
+  expect tab.is_visible("Tanaka by 1.2 s, on H2 · 1.16 s slower · can't be passed")
+  expect tab.is_visible("Held up for 18 laps, losing 26.8 s, behind Tanaka.")
+  expect tab.texts(css(".advice")) == ["Best is 1 lap later: P1, 27.3 s faster."]
+
+  tab.click("Stop on lap 27: rejoins P9, finishes P1, 27.3 s faster")
+  expect tab.is_visible("Tanaka by 0.4 s, on H2 · 1.20 s slower · can be passed")
+  expect finish_of(tab, :okafor) == "P1 wins"
+
+  tab.click("Print plan")
+  tab.click("Print")
+  expect tab.texts(css("#plan-okafor h3")) == ["Okafor starts P3 and finishes P1"]
 }
 
 test "every tab fits a phone, where the circuit has its own slider" {
